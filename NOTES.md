@@ -1,0 +1,22 @@
+# Notes
+
+## Open questions about the spec
+- **Where does a suffix end when there are several documents?** We end it with its document, so
+  what's in the next document never affects its order. Equal suffixes go in document order.
+- **How large is a large text?** Positions take 32 bits, which halves the memory that sorting needs,
+  so the documents can have 4 GiB less one byte in all. More than that is refused.
+- **May a repeat's occurrences overlap?** We count them all, so "aa" occurs three times in "aaaa".
+- **Does "lengthened" mean at either end?** We take it so. A passage isn't reported if the same byte
+  comes before all of its occurrences, or the same byte comes after them all.
+
+## Rules that must always hold
+1. The array lists every position once, in true byte order.
+2. I get the same answers with any number of threads.
+3. What two neighboring suffixes are said to have in common is exactly what they do.
+4. A reported repeat never spans two documents, and it's at just the places that are reported.
+5. A repeat is reported only if it can't be lengthened without losing an occurrence.
+6. A report never leaves out a repeat that ranks above one that it lists.
+7. Highly repetitive text doesn't make me wait much longer than ordinary text does.
+
+## Other rules
+- An empty document is allowed. It has a number like any other, and no positions.
