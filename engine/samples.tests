@@ -1,0 +1,42 @@
+// Inputs that several modules' tests share.
+
+import ./corpus { Corpus }
+import ./tuning { Tuning }
+
+// With so few bytes, generated documents repeat a lot. The extremes catch a byte that's mistaken
+// for the end of a document.
+pub table Letter | byte: u8 {
+  lowest         | 0
+  middle         | 'a'
+  highest        | 255
+}
+
+// A document is made of repeated phrases, so that its repeats are longer than a prefix key.
+pub data Phrase { letters: List<Letter>, times: Int } where letters.size <= 4, 1 <= times <= 24
+pub type Document = List<Phrase> where it.size <= 3
+
+// Each is added as many times as it's picked, so that some suffixes are equal.
+pub data Sample { documents: [Document; 3], picks: List<Pick>, uses_all_bytes: Bool }
+  where picks.size <= 5
+
+pub type Pick = Int where 0 <= it < 3
+
+pub fn Sample.texts(self) -> List<List<u8>> {
+  var texts = @picks.map(pick => {
+    @documents[pick].flat_map(phrase => phrase.letters.map(each => each.byte).repeat(phrase.times))
+  })
+
+  // This makes the prefix keys as short as they can be.
+  if @uses_all_bytes { texts.push(List.filled_by(256, byte => u8(byte))) }
+  texts
+}
+
+pub fn corpus_of(texts: [List<u8>]) -> Corpus {
+  var corpus = Corpus.new()
+  for text in texts { corpus.add(text) }
+  corpus
+}
+
+pub data TinyTuning { block: Int } where 1 <= block <= 40
+
+pub fn TinyTuning.tuning(self) -> Tuning { Tuning { block: @block } }

@@ -1,0 +1,13 @@
+// How the work is cut up among threads. No answer depends on these sizes, and tests make them tiny
+// so that a short text takes every path that a long one does.
+
+pub type Portion = Int where 1 <= it <= 1 << 32
+
+pub data Tuning {
+  // How many items a thread handles at a time.
+  block: Portion,
+}
+
+pub fn Tuning.for_size(size: Size) -> Tuning {
+  Tuning { block: (size / 256).clamp(1 << 12, 1 << 17) }
+}
