@@ -1,0 +1,29 @@
+// A slot is an index into the suffix array, and a position is an index into the text.
+
+// Some slots in a row.
+pub data Span { start: u32, end: u32 } where start <= end
+
+pub inline fn Span.new(start: Int, end: Int) -> Span { Span { start: u32(start), end: u32(end) } }
+pub inline fn Span.size(self) -> Size { @end - @start }
+
+// Cuts a span into spans of at most `size` slots.
+pub fn Span.cut(self, size: Int) -> List<Span> {
+  require size > 0
+
+  List.filled_by(@size().ceil_div(size), part => {
+    start = @start + part * size
+    Span(start, min(start + size, @end))
+  })
+}
+
+// An entry is a position, with a value such as its key or its rank above it. So sorting entries as
+// plain numbers orders them by value, and equal values by position.
+pub inline fn entry(value: u32, position: u32) -> u64 { (u64(value) << 32) | u64(position) }
+pub inline fn value_of(packed: u64) -> u32 { u32(packed >> 32) }
+pub inline fn position_of(packed: u64) -> u32 { u32.wrap(packed) }
+
+// Turns the size of each bin into its start, and the last item into the total.
+pub fn sizes_to_starts(edit counts: [u32]) {
+  var total: u32 = 0
+  for edit count in counts { total += replace(edit count, total) }
+}
