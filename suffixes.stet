@@ -3,8 +3,22 @@
 pub module
 
 import ./engine/corpus
+import ./engine/doubling
+import ./engine/tuning { Tuning }
 
 // The documents to be indexed. Start with `Corpus.new()` and `add` each, or use `Corpus.of(text)`.
 pub type Corpus = corpus.Corpus
 pub type Place = corpus.Place
 pub type TooLarge = corpus.TooLarge
+
+// Returns the suffix array, which lists every position of `documents.text` in the byte order of
+// what follows it. A suffix ends with its document, and equal ones are in document order.
+pub fn sort(documents: Corpus) -> List<u32> {
+  tested claim result.size == documents.text.size
+  tested claim every slot in 1..result.size {
+    (documents.suffix(result[slot - 1]), result[slot - 1])
+      < (documents.suffix(result[slot]), result[slot])
+  }
+
+  doubling.sort(documents, Tuning.for_size(documents.text.size))
+}

@@ -40,3 +40,23 @@ pub fn corpus_of(texts: [List<u8>]) -> Corpus {
 pub data TinyTuning { block: Int } where 1 <= block <= 40
 
 pub fn TinyTuning.tuning(self) -> Tuning { Tuning { block: @block } }
+
+// Returns the worst kinds of corpus for prefix doubling, each of about `size` bytes.
+pub fn repetitive(size: Size) -> List<List<List<u8>>> {
+  run = List.filled(size, u8('a'))
+  every_byte = List.filled_by(256, byte => u8(byte))
+  var fibonacci = copy "ab".bytes, shorter = copy "a".bytes
+  while fibonacci.size < size { (fibonacci, shorter) = (fibonacci + shorter, fibonacci) }
+  [
+    [run],
+    [run + ['b']],
+    [List.filled(size, u8(0)), every_byte],
+    ["abc".bytes.repeat(size / 3)],
+    [fibonacci],
+    [fibonacci, every_byte],
+    [List.filled_by(size, at => u8(u64(at).count_ones() % 2))],
+    [every_byte, every_byte, every_byte],
+    List.filled(size / 3, copy "aba".bytes),
+    List.filled_by(size.isqrt(), length => copy run[..length]),
+  ]
+}
