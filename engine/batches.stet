@@ -32,8 +32,9 @@ pub fn Round.fetch_keys(self, edit members: [u64]) {
   }
 }
 
-// Some groups, in order. No other batch has a group between them.
-pub data Batch { groups: List<Span> }
+// Some groups, in order, with no other group between them. They're new if they were split from an
+// enormous group in this round, so that their ranks have changed even if they come through whole.
+pub data Batch { groups: List<Span>, is_new: Bool = false }
 
 // The groups that are left after a round, and the slots whose ranks it changed.
 pub data Outcome { groups: List<Span> = [], changed: List<Span> = [] }
@@ -60,6 +61,7 @@ pub fn Batch.refine(self, edit entries: [u64], round: Round) -> Outcome {
       at += members.size
       if is_tied(members, round) {
         outcome.groups.push(group)
+        if @is_new { outcome.changed.push(group) }
       } else {
         numbers.sort_u64s(edit members)
         outcome.split(group, members, edit entries[group.start - first..group.end - first], round)

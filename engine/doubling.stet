@@ -7,6 +7,7 @@
 import parallel
 import ./batches { Batch, Round }
 import ./corpus { Corpus }
+import ./enormous
 import ./prefix_keys { PrefixKeys }
 import ./scatter { Job }
 import ./slots { Span, entry, position_of }
@@ -16,8 +17,15 @@ import ./tuning { Tuning }
 // keys and publish no ranks.
 const prefix_depth = 8
 
-// `entries` has each slot's position and rank, and `batches` has the groups that aren't settled.
-type Sorter { entries: List<u64>, batches: List<Batch>, scratch: List<u32>, tuning: Tuning }
+type Sorter {
+  // Each slot's position and rank.
+  entries: List<u64>,
+  // Every group is in one of these two.
+  batches: List<Batch> = [],
+  enormous_groups: List<Span> = [],
+  scratch: List<u32>,
+  tuning: Tuning,
+}
 
 // Returns every position, in the order of their suffixes.
 pub fn sort(corpus: Corpus, tuning: Tuning) -> List<u32> {
@@ -45,23 +53,42 @@ pub fn sort(corpus: Corpus, tuning: Tuning) -> List<u32> {
 
 // Starts with every suffix in one group.
 fn Sorter.new(size: Size, tuning: Tuning) -> Sorter {
-  Sorter {
-    entries: parallel.filled_by(size, position => entry(0, u32(position))),
-    batches: if size > 1 { [Batch { groups: [Span(0, size)] }] } else { [] },
-    scratch: List.filled(size, u32(0)),
-    tuning,
+  entries = parallel.filled_by(size, position => entry(0, u32(position)))
+  var sorter = Sorter { entries, scratch: List.filled(size, u32(0)), tuning }
+  if size > 1 { sorter.add_group(Span(0, size)) }
+  sorter
+}
+
+fn Sorter.add_group(edit self, group: Span) {
+  if @tuning.is_enormous(group.size()) {
+    @enormous_groups.push(group)
+  } else {
+    @batches.push(Batch { groups: [group] })
   }
 }
 
-fn Sorter.is_settled(self) -> Bool { @batches.is_empty() }
+fn Sorter.is_settled(self) -> Bool { @batches.is_empty() and @enormous_groups.is_empty() }
 
 // Runs a round, and returns the slots whose ranks it changed.
 fn Sorter.refine(edit self, round: Round) -> List<Job> {
-  batches_before = replace(edit @batches, [])
-  bounds = batches_before.map(batch => Int(batch.start())) + [@entries.size]
+  var to_sort = replace(edit @batches, []), stale = List<Job>()
+  for group in replace(edit @enormous_groups, []) {
+    edit members = @entries[group.start..group.end]
+    pieces = enormous.split(group, edit members, edit @scratch, round, @tuning)
+    for piece in pieces.unsorted { to_sort.push(Batch { groups: [piece], is_new: true }) }
+    for piece in pieces.tied { @add_group(piece) }
+    for piece in pieces.changed { stale.append(scatter.jobs_for(piece, @tuning)) }
+  }
+
+  to_sort.sort_by_int(batch => batch.start())
+  stale + @refine_batches(to_sort, round)
+}
+
+fn Sorter.refine_batches(edit self, to_sort: [Batch], round: Round) -> List<Job> {
+  bounds = to_sort.map(batch => Int(batch.start())) + [@entries.size]
   block = @tuning.block
   outcomes = parallel.map_parts(edit @entries, bounds, (at, edit entries) => {
-    outcome = batches_before[at].refine(edit entries, round)
+    outcome = to_sort[at].refine(edit entries, round)
     (batches.deal(outcome.groups, block), take outcome.changed)
   })
 

@@ -8,6 +8,9 @@ pub data Tuning {
   block: Portion,
 }
 
+// Whether all threads share a group of this size.
+pub fn Tuning.is_enormous(self, group_size: Size) -> Bool { group_size > 4 * @block }
+
 pub fn Tuning.for_size(size: Size) -> Tuning {
   Tuning { block: (size / 256).clamp(1 << 12, 1 << 17) }
 }
