@@ -4,6 +4,7 @@ pub module
 
 import ./engine/corpus
 import ./engine/doubling
+import ./engine/neighbors
 import ./engine/tuning { Tuning }
 
 // The documents to be indexed. Start with `Corpus.new()` and `add` each, or use `Corpus.of(text)`.
@@ -21,4 +22,25 @@ pub fn sort(documents: Corpus) -> List<u32> {
   }
 
   doubling.sort(documents, Tuning.for_size(documents.text.size))
+}
+
+// Documents with their suffixes sorted and measured.
+pub type Index {
+  pub readonly corpus: Corpus,
+  // The suffix array, as `sort` returns it.
+  pub readonly order: List<u32>,
+  // How many bytes each suffix in `order` shares with the one before it. The first is 0.
+  pub readonly common: List<u32>,
+}
+
+pub fn Index.new(take documents: Corpus) -> Index {
+  tested claim every slot in 1..result.order.size {
+    result.common[slot]
+      == result.corpus.suffix(result.order[slot - 1])
+        .common_prefix(result.corpus.suffix(result.order[slot])).size
+  }
+
+  order = sort(documents)
+  common = neighbors.common_lengths(documents, order, Tuning.for_size(order.size))
+  Index { corpus: documents, order, common }
 }

@@ -1,0 +1,16 @@
+import ./plain
+import ./samples { Sample, TinyTuning, corpus_of }
+
+fn lengths_for(texts: [List<u8>], tiny: TinyTuning) -> List<u32> {
+  common_lengths(corpus_of(texts), plain.suffix_array(texts), tiny.tuning())
+}
+
+test "it agrees with comparing bytes" (sample: Sample, tiny: TinyTuning) {
+  texts = sample.texts()
+  expect lengths_for(texts, tiny) == plain.common_lengths(texts)
+}
+
+test "it agrees with comparing bytes on repetitive text" {
+  texts = each(samples.repetitive(300))
+  expect lengths_for(texts, TinyTuning { block: each(1, 7, 40) }) == plain.common_lengths(texts)
+}
