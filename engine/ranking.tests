@@ -1,0 +1,25 @@
+type Small = Int where 0 <= it <= 4
+
+test "two merged lists keep what sorting everything would" (
+  measure: Measure,
+  limit: Small,
+  min_length: Small,
+  offers: List<(Small, Small, Bool)>,
+) {
+  var left = Shortlist(measure, limit, min_length), right = Shortlist(measure, limit, min_length)
+  var all = List<Repeat>()
+  for first_slot, (length, count, goes_left) in offers {
+    repeat = Repeat { length, count, first_slot }
+    if goes_left { left.offer(repeat) } else { right.offer(repeat) }
+    if length >= min_length { all.push(repeat) }
+  }
+
+  left.merge(right)
+  all.sort_by(it => if measure is :longest {
+    (-it.length, -it.count)
+  } else {
+    (-it.count, -it.length)
+  })
+
+  expect left.best_first() == all.first_items(limit)
+}
