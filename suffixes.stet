@@ -5,12 +5,17 @@ pub module
 import ./engine/corpus
 import ./engine/doubling
 import ./engine/neighbors
+import ./engine/ranking { Measure, Shortlist }
+import ./engine/repeats { LeftBreaks }
 import ./engine/tuning { Tuning }
 
 // The documents to be indexed. Start with `Corpus.new()` and `add` each, or use `Corpus.of(text)`.
 pub type Corpus = corpus.Corpus
 pub type Place = corpus.Place
 pub type TooLarge = corpus.TooLarge
+
+// A passage of `length` bytes that occurs `count` times. Use it only with the Index that found it.
+pub type Repeat = ranking.Repeat
 
 // Returns the suffix array, which lists every position of `documents.text` in the byte order of
 // what follows it. A suffix ends with its document, and equal ones are in document order.
@@ -31,6 +36,8 @@ pub type Index {
   pub readonly order: List<u32>,
   // How many bytes each suffix in `order` shares with the one before it. The first is 0.
   pub readonly common: List<u32>,
+  left_breaks: LeftBreaks,
+  tuning: Tuning,
 }
 
 pub fn Index.new(take documents: Corpus) -> Index {
@@ -40,7 +47,43 @@ pub fn Index.new(take documents: Corpus) -> Index {
         .common_prefix(result.corpus.suffix(result.order[slot])).size
   }
 
-  order = sort(documents)
-  common = neighbors.common_lengths(documents, order, Tuning.for_size(order.size))
-  Index { corpus: documents, order, common }
+  tuning = Tuning.for_size(documents.text.size)
+  Index.with_tuning(documents, tuning)
+}
+
+fn Index.with_tuning(take documents: Corpus, tuning: Tuning) -> Index {
+  order = doubling.sort(documents, tuning)
+  common = neighbors.common_lengths(documents, order, tuning)
+  left_breaks = LeftBreaks(documents, order, tuning)
+  Index { corpus: documents, order, common, left_breaks, tuning }
+}
+
+// Returns up to `limit` repeats of at least `min_length` bytes, longest first. A tie goes to the
+// more repeated, and then to byte order.
+//
+// A repeat is a passage within one document that occurs twice or more, counting overlaps, and that
+// would lose an occurrence if it were lengthened at either end.
+pub fn Index.longest_repeats(self, limit: Size, min_length: Size = 1) -> List<Repeat> {
+  @best(:longest, limit, min_length)
+}
+
+// Returns up to `limit` repeats of at least `min_length` bytes, most repeated first. A tie goes to
+// the longer, and then to byte order.
+pub fn Index.most_repeated(self, limit: Size, min_length: Size = 1) -> List<Repeat> {
+  @best(:most_repeated, limit, min_length)
+}
+
+fn Index.best(self, measure: Measure, limit: Size, min_length: Size) -> List<Repeat> {
+  // The empty passage isn't a repeat.
+  repeats.best(@common, @left_breaks, Shortlist(measure, limit, max(min_length, 1)), @tuning)
+}
+
+// Returns a repeat's bytes.
+pub fn Index.passage(self, repeat: Repeat) -> [u8] {
+  @corpus.suffix(@order[repeat.first_slot])[..repeat.length]
+}
+
+// Returns where a repeat's occurrences start, in order of document and offset.
+pub fn Index.places(self, repeat: Repeat) -> List<Place> {
+  @order[repeat.first_slot..][..repeat.count].sorted().map(position => @corpus.place(position))
 }

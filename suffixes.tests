@@ -1,3 +1,7 @@
+import random
+import ./engine/plain { Found }
+import ./engine/samples { Letter, TinyTuning }
+
 fn corpus_of(documents: [Str]) -> Corpus {
   var all = Corpus.new()
   for document in documents { all.add(document) }
@@ -22,4 +26,83 @@ expect Index(Corpus.of("banana")).common == [0, 1, 3, 0, 0, 2]
 
 test "what neighbors share stops at the end of a document" {
   expect Index(corpus_of(["ab", "ab", "ab"])).common == [0, 2, 2, 0, 1, 1]
+}
+
+fn Index.described(self, found: [Repeat]) -> List<Text> {
+  found.map(repeat => "{@passage(repeat).utf8_lossy()} x{repeat.count}")
+}
+
+fn longest_in(documents: [Str]) -> List<Text> {
+  index = Index(corpus_of(documents))
+  index.described(index.longest_repeats(9))
+}
+
+test "a text with no repeats reports none" {
+  expect longest_in([]).is_empty() and longest_in(["", ""]).is_empty()
+  expect longest_in(["abc"]).is_empty()
+}
+
+test "a repeat that could be lengthened at either end isn't reported" {
+  expect longest_in(["banana"]) == ["ana x2", "a x3"]
+  expect longest_in(["1abc2abc3"]) == ["abc x2"]
+}
+
+test "occurrences may overlap" { expect longest_in(["aaaa"]) == ["aaa x2", "aa x3", "a x4"] }
+
+test "a repeat never spans two documents" {
+  expect longest_in(["ab", "cd", "abcd"]) == ["ab x2", "cd x2"]
+}
+
+test "the end of one document doesn't lengthen a repeat at the start of the next" {
+  expect longest_in(["x", "ab", "xab"]) == ["ab x2", "x x2"]
+}
+
+test "the most repeated passages come with their places" {
+  index = Index(corpus_of(["to be or not to be", "", "let it be"]))
+  found = index.most_repeated(2, min_length: 3)
+  expect index.described(found) == [" be x3", "to be x2"]
+  expect index.places(found[0]).map(it => (it.document, it.offset)) == [(0, 2), (0, 15), (2, 6)]
+  expect index.most_repeated(0).is_empty()
+}
+
+fn Index.in_full(self, found: [Repeat]) -> List<Found> {
+  found.map(repeat => {
+    places = @places(repeat).map(place => (Int(place.document), Int(place.offset)))
+    Found { passage: copy @passage(repeat), places }
+  })
+}
+
+fn expect_plain_reports(texts: [List<u8>], tiny: TinyTuning) {
+  index = Index.with_tuning(samples.corpus_of(texts), tiny.tuning())
+  all = plain.repeats(texts)
+  for min_length in [0, 2, 5] {
+    wanted = all.filter(it => it.passage.size >= min_length)
+    longest = wanted.sorted_by(it => (-it.passage.size, -it.places.size))
+    most_repeated = wanted.sorted_by(it => (-it.places.size, -it.passage.size))
+    for limit in [1, 3, 1 << 56] {
+      expect index.in_full(index.longest_repeats(limit, min_length)) == longest.first_items(limit)
+      expect index.in_full(index.most_repeated(limit, min_length))
+        == most_repeated.first_items(limit)
+    }
+  }
+}
+
+type ShortText = List<Letter> where it.size <= 50
+type ShortTexts = List<ShortText> where it.size <= 6
+
+test "the reports agree with counting every passage" (texts: ShortTexts, tiny: TinyTuning) {
+  expect_plain_reports(texts.map(text => text.map(letter => letter.byte)), tiny)
+}
+
+test "the reports agree with counting every passage of repetitive text" {
+  expect_plain_reports(each(samples.repetitive(100)), TinyTuning { block: each(1, 40) })
+}
+
+test "the reports agree with counting every passage of long random text" (
+  seed: u8,
+  tiny: TinyTuning,
+) {
+  var rng = random.new(seed)
+  texts = List.filled_by(8, _ => List.filled_by(rng.below(60), _ => u8(rng.below(2))))
+  expect_plain_reports(texts, tiny)
 }

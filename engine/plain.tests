@@ -21,3 +21,35 @@ pub fn common_lengths(texts: [List<u8>]) -> List<u32> {
     u32(length)
   })
 }
+
+// A passage, and the document and offset of each of its occurrences.
+pub data Found { passage: List<u8>, places: List<(Int, Int)> }
+
+// Returns each passage that occurs twice or more, and would lose an occurrence if it were a byte
+// longer at either end. They're in byte order.
+pub fn repeats(texts: [List<u8>]) -> List<Found> {
+  var places = Map<[u8], List<(Int, Int)>>()
+  for document, text in texts {
+    for start in 0..text.size {
+      for end in start + 1..=text.size {
+        places.get_or_insert(text[start..end], []).push((document, start))
+      }
+    }
+  }
+
+  var can_lengthen = Set<[u8]>()
+  for longer, its_places in places {
+    for shorter in [longer[1..], longer[..longer.size - 1]] {
+      if places.get(shorter)?.size == its_places.size { can_lengthen.add(shorter) }
+    }
+  }
+
+  var found = List<Found>()
+  for passage, its_places in places {
+    if its_places.size > 1 and not can_lengthen.has(passage) {
+      found.push(Found { passage: copy passage, places: its_places })
+    }
+  }
+
+  found.sorted_by(each => each.passage)
+}

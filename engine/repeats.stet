@@ -1,0 +1,107 @@
+// Finds the repeats that can't be lengthened.
+//
+// The suffixes that begin with a passage are in a row in the suffix array. The passage can't be
+// lengthened to the right if it's all that some two neighbors in that row share, nor to the left
+// if some two come after different bytes.
+
+import parallel
+import ./corpus { Corpus }
+import ./ranking { Repeat, Shortlist }
+import ./tuning { Tuning }
+
+const prefetch_distance = 32
+
+// A search is cut into this many parts, each with a shortlist of its own.
+const search_parts = 64
+
+// A bit for each slot. It's set unless the same byte comes before the slot's suffix and the
+// previous slot's. No byte comes before the start of a document.
+pub type LeftBreaks { words: List<u64> }
+
+pub fn LeftBreaks.new(corpus: Corpus, order: [u32], tuning: Tuning) -> LeftBreaks {
+  var words = List.filled(order.size.ceil_div(64), u64(0))
+  words.parallel_chunks(tuning.block.ceil_div(64), (first_word, edit block) => {
+    start = 64 * first_word
+    positions = order[start..].first_items(64 * block.size)
+    var last = if start == 0 { none } else { byte_before(corpus, order[start - 1]) }
+    for at, position in positions {
+      if at + prefetch_distance < positions.size {
+        corpus.text.prefetch(Int(positions[at + prefetch_distance]) - 1)
+      }
+
+      byte = byte_before(corpus, position)
+      block[at / 64] |= u64(byte is none or byte != last) << (at % 64)
+      last = byte
+    }
+  })
+
+  LeftBreaks { words }
+}
+
+inline fn byte_before(corpus: Corpus, position: Int) -> u8? {
+  if corpus.place(position).offset == 0 { none } else { corpus.text[position - 1] }
+}
+
+inline fn LeftBreaks.has(self, slot: Size) -> Bool { ((@words[slot / 64] >> (slot % 64)) & 1) == 1 }
+
+// A row of suffixes that share `length` bytes, whose end hasn't been reached yet.
+type OpenRow { length: u32, first_slot: u32, has_break: Bool }
+
+// Offers every repeat to a copy of `empty`, and returns the best.
+pub fn best(common: [u32], breaks: LeftBreaks, empty: Shortlist, tuning: Tuning) -> List<Repeat> {
+  require empty.length_to_reach() > 0
+
+  // No repeat that's long enough crosses a slot that shares less, so a search can start at one.
+  // Each block takes the stretches that start in it, however far they run.
+  min_length = empty.length_to_reach()
+  shortlist = parallel.fold(
+    common.size.ceil_div(tuning.block),
+    search_parts,
+    empty,
+    (edit found, block) => {
+      start = block * tuning.block
+      end = min(start + tuning.block, common.size)
+      first = common[start..end].find_where(length => length < min_length) else return
+      rest = common[end..].find_where(length => length < min_length) else common.size - end
+      search(common[..end + rest], start + first, breaks, edit found)
+    },
+    (edit found, take later) => found.merge(later),
+  )
+
+  shortlist.best_first()
+}
+
+// Offers each repeat whose slots are among `start..common.size`.
+fn search(common: [u32], start: Size, breaks: LeftBreaks, edit found: Shortlist) {
+  // The rows that hold the current slot, from the widest to `inner`.
+  var outer = List<OpenRow>()
+  var inner = OpenRow { length: 0, first_slot: u32(start), has_break: false }
+  for slot in start + 1..common.size + 1 {
+    // Treating a short match as none only disturbs rows that are too short for the list.
+    length = if slot < common.size and common[slot] >= found.length_to_reach() {
+      common[slot]
+    } else {
+      0
+    }
+
+    if length == 0 and inner.length == 0 { continue }
+
+    var first_slot = u32(slot - 1), has_break = false
+    while inner.length > length {
+      (first_slot, has_break) = (inner.first_slot, has_break or inner.has_break)
+      if has_break {
+        found.offer(Repeat { length: inner.length, count: slot - first_slot, first_slot })
+      }
+
+      inner = outer.pop() else panic("the widest row has length 0, and never ends")
+    }
+
+    if length == 0 { continue }
+    has_break = has_break or breaks.has(slot)
+    if length > inner.length {
+      outer.push(replace(edit inner, OpenRow { length, first_slot, has_break }))
+    } else {
+      inner.has_break = inner.has_break or has_break
+    }
+  }
+}
