@@ -33,7 +33,7 @@ pub fn Round.fetch_keys(self, edit members: [u64]) {
 }
 
 // Some groups, in order, with no other group between them. They're new if they were split from an
-// enormous group in this round, so that their ranks have changed even if they come through whole.
+// enormous group in this round, so that all of their ranks have yet to be published.
 pub data Batch { groups: List<Span>, is_new: Bool = false }
 
 // The groups that are left after a round, and the slots whose ranks it changed.
@@ -61,7 +61,6 @@ pub fn Batch.refine(self, edit entries: [u64], round: Round) -> Outcome {
       at += members.size
       if is_tied(members, round) {
         outcome.groups.push(group)
-        if @is_new { outcome.changed.push(group) }
       } else {
         numbers.sort_u64s(edit members)
         outcome.split(group, members, edit entries[group.start - first..group.end - first], round)
@@ -71,6 +70,7 @@ pub fn Batch.refine(self, edit entries: [u64], round: Round) -> Outcome {
     done = fetched
   }
 
+  if @is_new { outcome.changed = @groups }
   outcome
 }
 
@@ -85,18 +85,29 @@ inline fn is_tied(members: [u64], round: Round) -> Bool {
 inline fn Outcome.split(edit self, group: Span, members: [u64], edit entries: [u64], round: Round) {
   require entries.size == members.size
 
-  var run_start = group.start
-  for at, member in members {
-    entries[at] = entry(run_start, position_of(member))
-    key = value_of(member)
-    if at + 1 == members.size or value_of(members[at + 1]) != key or round.is_final(key) {
-      run = Span(run_start, group.start + at + 1)
-      if run.size() > 1 { @groups.push(run) }
-      run_start = run.end
+  old_rank = value_of(entries[0])
+  var start = 0, unchanged = Span(group.end, group.end)
+  while start < members.size {
+    key = value_of(members[start])
+    var end = start + 1
+    if not round.is_final(key) {
+      while end < members.size and value_of(members[end]) == key { end += 1 }
     }
+
+    run = Span(group.start + start, group.start + end)
+    rank = run.rank_after(old_rank)
+    for at in start..end { entries[at] = entry(rank, position_of(members[at])) }
+    if run.size() > 1 { @groups.push(run) }
+    if rank == old_rank { unchanged = run }
+    start = end
   }
 
-  @changed.push(group)
+  @mark_changed(Span(group.start, unchanged.start))
+  @mark_changed(Span(unchanged.end, group.end))
+}
+
+inline fn Outcome.mark_changed(edit self, span: Span) {
+  if span.size() > 0 { @changed.push(span) }
 }
 
 // Deals groups, in order, into batches of about `size` slots.

@@ -83,18 +83,15 @@ fn Pieces.add(edit self, piece: Span, key: u32?, old_rank: u32, round: Round) ->
     return none
   }
 
-  // A rank in the middle stays inside a group that loses a few members at either end each round,
-  // as a long run of one byte does. The rest then have no new ranks to publish.
-  middle = u32(piece.start + piece.size() / 2)
+  rank = piece.rank_after(old_rank)
   if key is none {
     @unsorted.push(piece)
-    return middle
+  } else {
+    @tied.push(piece)
+    if rank != old_rank { @changed.push(piece) }
   }
 
-  @tied.push(piece)
-  if piece.start <= old_rank < piece.end { return old_rank }
-  @changed.push(piece)
-  middle
+  rank
 }
 
 // Aims for pieces of about a block.

@@ -6,6 +6,16 @@ pub data Span { start: u32, end: u32 } where start <= end
 pub inline fn Span.new(start: Int, end: Int) -> Span { Span { start: u32(start), end: u32(end) } }
 pub inline fn Span.size(self) -> Size { @end - @start }
 
+// Returns the rank for a piece of a group that had `old_rank`. Any of the piece's slots would do,
+// but one that doesn't change needn't be published again. In repetitive text a group often loses a
+// few members at either end each round, so a rank in the middle lasts the longest.
+pub inline fn Span.rank_after(self, old_rank: u32) -> u32 {
+  require @size() > 0
+  claim @start <= result < @end
+
+  if @start <= old_rank < @end { old_rank } else { @start + (@end - @start) / 2 }
+}
+
 // Cuts a span into spans of at most `size` slots.
 pub fn Span.cut(self, size: Int) -> List<Span> {
   require size > 0

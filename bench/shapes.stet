@@ -1,0 +1,64 @@
+// Makes large texts of the kinds that are hard in different ways. They're the same on every run.
+
+import random
+import suffixes { Corpus }
+
+pub type Shape = words | noise | dna | run | period | fibonacci | twins | revisions | tiny_documents
+
+pub fn Shape.corpus(self, size: Size) -> Corpus {
+  var rng = random.new(1), corpus = Corpus.new()
+  match self {
+    :words => corpus.add(words(edit rng, size))
+    :noise => corpus.add(rng.bytes(size))
+    :dna => corpus.add(List.filled_by(size, _ => "ACGT"[rng.below(4)]))
+    :run => corpus.add(List.filled(size, u8('a')))
+    :period => corpus.add(rng.bytes(1000).repeat(size.ceil_div(1000))[..size])
+    :fibonacci => corpus.add(fibonacci(size))
+    :twins => {
+      text = words(edit rng, size / 2)
+      corpus.add(text)
+      corpus.add(text)
+    }
+    :revisions => {
+      var text = words(edit rng, size.ceil_div(100))
+      while corpus.text.size < size {
+        corpus.add(text)
+        for _ in 0..10 { text[rng.below(text.size)] = u8(rng.below(256)) }
+      }
+    }
+    :tiny_documents => while corpus.text.size < size {
+      corpus.add(List.filled_by(rng.below(16), _ => u8(rng.below(2))))
+    }
+  }
+
+  corpus
+}
+
+// A few of the words are very common and most are rare, as in real prose.
+fn words(edit rng: random.Rng, size: Size) -> List<u8> {
+  vocabulary = List.filled_by(1 << 16, _ => {
+    List.filled_by(rng.between(2, 9), _ => u8('a' + rng.below(26)))
+  })
+
+  var text = List<u8>()
+  while text.size < size {
+    text.extend(vocabulary[rng.below(2 << rng.below(16))])
+    text.push(' ')
+  }
+
+  text.truncate(size)
+  text
+}
+
+fn fibonacci(size: Size) -> List<u8> {
+  var text = copy "ab".bytes, last_size = 1
+  while text.size < size {
+    // Each Fibonacci word is the last one, and then the one before that, which is its prefix.
+    shorter = copy text[..last_size]
+    last_size = text.size
+    text.append(shorter)
+  }
+
+  text.truncate(size)
+  text
+}
