@@ -76,8 +76,7 @@ pub fn Batch.refine(self, edit entries: [u64], round: Round) -> Outcome {
 
 // In repetitive text, most groups come through most rounds whole.
 inline fn is_tied(members: [u64], round: Round) -> Bool {
-  key = value_of(members[0])
-  members.all(member => value_of(member) == key) and not round.is_final(key)
+  slots.have_one_value(members) and not round.is_final(value_of(members[0]))
 }
 
 // Stores a group's sorted members with their new ranks, and keeps each run of equal keys as a

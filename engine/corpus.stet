@@ -5,7 +5,7 @@
 pub const max_size = 0xffff_ffff
 
 // A page is the stretch of text that one entry of `first_in_page` covers.
-const page_size = 512
+const page_size = 4096
 
 // A byte of one document. Documents are numbered from 0, in the order that they were added.
 pub data Place { document: Size, offset: Size }

@@ -13,6 +13,7 @@ import ./tuning { Tuning }
 const max_splitters = 1023
 const samples_per_splitter = 8
 const max_blocks = 256
+const lanes = 8
 
 // `unsorted` has the groups that this round has yet to sort, and `tied` those that it's done with.
 // `changed` has the other slots whose ranks have changed.
@@ -118,33 +119,49 @@ fn Splitters.key_of_piece(self, number: Size) -> u32? {
   if number % 2 == 1 { @keys[number / 2] } else { none }
 }
 
-// This is a binary search with no branch that depends on the key.
-inline fn Splitters.piece_for(self, key: u32) -> Size {
-  var below = 0, step = @keys.size / 2
+// Replaces each member's key with the number of its piece. The binary searches run side by side
+// and have no branch that depends on a key, so that none waits for another.
+inline fn Splitters.classify<count>(self, edit members: [u64]) {
+  require members.size == count
+
+  var below = [0; count], step = @keys.size / 2
   while step > 0 {
-    below += step * Int(@keys[below + step - 1] < key)
+    for k in 0..count {
+      below[k] += step & -Int(@keys[below[k] + step - 1] < value_of(members[k]))
+    }
+
     step /= 2
   }
 
-  2 * below + Int(@keys[below] == key)
+  for k in 0..count {
+    number = 2 * below[k] + Int(@keys[below[k]] == value_of(members[k]))
+    members[k] = entry(u32(number), position_of(members[k]))
+  }
 }
 
 // Writes the members' positions in order of piece, and returns where each piece starts, and then
 // where the last one ends. It overwrites the members' values.
 fn Splitters.sort_block(self, edit members: [u64], edit out: [u32], round: Round) -> List<u32> {
+  require 0 < members.size == out.size
+
   round.fetch_keys(edit members)
   var starts = List.filled(@piece_count() + 1, u32(0))
-  for edit member in members {
-    number = @piece_for(value_of(member))
-    starts[number] += 1
-    member = entry(u32(number), position_of(member))
+  if slots.have_one_value(members) {
+    @classify<1>(edit members[..1])
+    starts[value_of(members[0]) + 1..].fill(u32(members.size))
+    for at, member in members { out[at] = position_of(member) }
+    return starts
   }
 
+  for at in 0..members.size / lanes { @classify<lanes>(edit members.chunk(at, lanes)) }
+  for at in members.size / lanes * lanes..members.size { @classify<1>(edit members.chunk(at, 1)) }
+  for member in members { starts[value_of(member)] += 1 }
   sizes_to_starts(edit starts)
   var next = copy starts
   for member in members {
-    out[next[value_of(member)]] = position_of(member)
-    next[value_of(member)] += 1
+    at = next[value_of(member)]
+    next[value_of(member)] = at + 1
+    out[at] = position_of(member)
   }
 
   starts

@@ -32,6 +32,12 @@ pub inline fn entry(value: u32, position: u32) -> u64 { (u64(value) << 32) | u64
 pub inline fn value_of(packed: u64) -> u32 { u32(packed >> 32) }
 pub inline fn position_of(packed: u64) -> u32 { u32.wrap(packed) }
 
+pub inline fn have_one_value(entries: [u64]) -> Bool {
+  require not entries.is_empty()
+
+  entries.all(other => value_of(other) == value_of(entries[0]))
+}
+
 // Turns the size of each bin into its start, and the last item into the total.
 pub fn sizes_to_starts(edit counts: [u32]) {
   var total: u32 = 0
