@@ -6,11 +6,11 @@
 
 import sorted/numbers
 import ./slots { Span, entry, position_of, value_of }
+import ./tuning { prefetch_distance }
 
-// How many entries have their keys fetched together, and how far the prefetches run ahead. Fetching
-// a group at a time would leave a tiny one waiting for memory.
+// How many entries have their keys fetched together. Fetching a group at a time would leave a tiny
+// one waiting for memory.
 const fetch_size = 2048
-const prefetch_distance = 32
 
 // What one round sorts by. A suffix's key is the one that's `offset` bytes on. If a key lacks the
 // bits of `goes_on`, its document ends there, and so position breaks any tie.

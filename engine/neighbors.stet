@@ -7,9 +7,7 @@
 import ./corpus { Corpus }
 import ./scatter
 import ./slots { Span, entry }
-import ./tuning { Tuning }
-
-const prefetch_distance = 32
+import ./tuning { Tuning, prefetch_distance }
 
 // Returns how many bytes each slot's suffix shares with the previous slot's, which is 0 for slot 0.
 pub fn common_lengths(corpus: Corpus, order: [u32], tuning: Tuning) -> List<u32> {

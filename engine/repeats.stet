@@ -7,9 +7,7 @@
 import parallel
 import ./corpus { Corpus }
 import ./ranking { Repeat, Shortlist }
-import ./tuning { Tuning }
-
-const prefetch_distance = 32
+import ./tuning { Tuning, prefetch_distance }
 
 // A search is cut into this many parts, each with a shortlist of its own.
 const search_parts = 64

@@ -1,6 +1,9 @@
 // How the work is cut up among threads. No answer depends on these sizes, and tests make them tiny
 // so that a short text takes every path that a long one does.
 
+// How many items ahead a loop asks for memory that it reads at random.
+pub const prefetch_distance = 96
+
 pub type Portion = Int where 1 <= it <= 1 << 32
 
 pub data Tuning {
