@@ -33,3 +33,15 @@ test "no piece is much larger than a block, even if the keys have a period" {
   (_, pieces) = split_keys(keys, 100, TinyTuning { block: 40 })
   expect (pieces.unsorted + pieces.tied).all(piece => piece.size() <= 4 * 40)
 }
+
+test "a group can end at the last slot of the largest corpus, and have the highest key" {
+  top = u32.max_value()
+  keys: List<u32> = [top, 0, top, top - 1, top, top, top, top]
+  var members = List.filled_by(8, position => entry(top - 1, u32(position)))
+  var scratch = List.filled(8, u32(0))
+  round = Round { keys, offset: 0, goes_on: 0 }
+  tuning = TinyTuning { block: 1 }.tuning()
+  pieces = split(Span(top - 8, top), edit members, edit scratch, round, tuning)
+  expect pieces.tied == [Span(top - 6, top)]
+  expect members.map(member => position_of(member)) == [1, 3, 0, 2, 4, 5, 6, 7]
+}
