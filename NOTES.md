@@ -8,6 +8,8 @@
 - **May a repeat's occurrences overlap?** We count them all, so "aa" occurs three times in "aaaa".
 - **Does "lengthened" mean at either end?** We take it so. A passage isn't reported if the same byte
   comes before all of its occurrences, or the same byte comes after them all.
+- **Should a report thin out repeats that overlap each other?** We don't, since each meets the
+  spec's rule. So one long run of spaces can fill a report with runs of 20, 21, 22 and so on.
 
 ## Rules that must always hold
 1. The array lists every position once, in true byte order.
@@ -20,3 +22,4 @@
 
 ## Other rules
 - An empty document is allowed. It has a number like any other, and no positions.
+- The empty passage is never a repeat, so a `min_length` of 0 is the same as 1.
