@@ -2,8 +2,22 @@
 
 import random
 import suffixes { Corpus }
+import ./lifelike
 
-pub type Shape = words | noise | dna | run | period | fibonacci | twins | revisions | tiny_documents
+pub type Shape =
+  | words
+  | noise
+  | dna
+  | run
+  | period
+  | fibonacci
+  | twins
+  | revisions
+  | tiny_documents
+  | source_tree
+  | logs
+  | genomes
+  | source_lines
 
 pub fn Shape.corpus(self, size: Size) -> Corpus {
   var rng = random.new(1), corpus = Corpus.new()
@@ -29,6 +43,10 @@ pub fn Shape.corpus(self, size: Size) -> Corpus {
     :tiny_documents => while corpus.text.size < size {
       corpus.add(List.filled_by(rng.below(16), _ => u8(rng.below(2))))
     }
+    :source_tree => return lifelike.source_tree(edit rng, size)
+    :logs => return lifelike.logs(edit rng, size)
+    :genomes => return lifelike.genomes(edit rng, size)
+    :source_lines => return lifelike.source_lines(edit rng, size)
   }
 
   corpus

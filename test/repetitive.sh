@@ -14,5 +14,5 @@ awk '
   { total = $2 + $6 }
   $1 == "words:" { prose = total }
   total > slowest { slowest = total }
-  END { exit !(NR == 9 && slowest <= 20 * prose) }
+  END { exit !(NR == 13 && slowest <= 20 * prose) }
 ' "$work/times.txt"

@@ -1,0 +1,62 @@
+// Times a caller's whole job: it adds the documents, indexes them, and asks for the 100 longest and
+// the 100 most repeated passages of 40 bytes or more, with their bytes and places. A digest of the
+// answers goes to standard output and the times to standard error.
+
+import cli
+import io
+import suffixes { Corpus, Index, Repeat }
+import ./shapes { Shape }
+
+// Times adding, indexing and reporting on one shape of text.
+data Options {
+  shape: Shape,
+  bytes: Size = 100_000_000,  // the size of the text
+}
+
+Options is cli.Cli { shape as "SHAPE" }
+
+fn main() -> u8 {
+  options = cli.read<Options>("load") catch e { return cli.report(e) }
+  (corpus, adding) = add_again(options.shape.corpus(options.bytes))
+  started = Clock.monotonic()
+  index = Index(corpus)
+  indexed = Clock.monotonic()
+  found = index.longest_repeats(100, min_length: 40) + index.most_repeated(100, min_length: 40)
+  searched = Clock.monotonic()
+  Console.print("{found.sum(repeat => repeat.count)} places, digest {digest(index, found).hex(16)}")
+  finished = Clock.monotonic()
+
+  parts = [
+    "add {adding.ms()}",
+    "index {(indexed - started).ms()}",
+    "search {(searched - indexed).ms()}",
+    "places {(finished - searched).ms()}",
+  ]
+
+  title = "{options.shape.name}, {index.corpus.document_count()} documents"
+  io.print_error("{title}: {(finished - started + adding).ms()} ms ({parts.join(", ")})")
+  0
+}
+
+// Copies the documents to a new corpus, so that the time leaves out generating them.
+fn add_again(take generated: Corpus) -> (Corpus, Duration) {
+  started = Clock.monotonic()
+  var corpus = Corpus.new()
+  for document in 0..generated.document_count() {
+    corpus.add(generated.text[generated.start_of(document)..generated.end_of(document)])
+  }
+
+  (corpus, Clock.monotonic() - started)
+}
+
+fn digest(index: Index, found: [Repeat]) -> u64 {
+  var hash: u64 = 0
+  for repeat in found {
+    for byte in index.passage(repeat) { hash = hash *% 33 +% u64(byte) }
+    for place in index.places(repeat) {
+      hash = hash *% 33 +% (u64(place.document).rotate_left(32) ^ u64(place.offset))
+    }
+  }
+
+  hash
+}
