@@ -5,6 +5,7 @@ pub module
 import ./engine/corpus
 import ./engine/doubling
 import ./engine/neighbors
+import ./engine/places
 import ./engine/ranking { Measure, Shortlist }
 import ./engine/repeats { LeftBreaks }
 import ./engine/tuning { Tuning }
@@ -85,5 +86,5 @@ pub fn Index.passage(self, repeat: Repeat) -> [u8] {
 
 // Returns where a repeat's occurrences start, in order of document and offset.
 pub fn Index.places(self, repeat: Repeat) -> List<Place> {
-  @order[repeat.first_slot..][..repeat.count].sorted().map(position => @corpus.place(position))
+  places.in_order(@corpus, @order[repeat.first_slot..][..repeat.count], @tuning)
 }
