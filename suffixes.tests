@@ -63,6 +63,7 @@ test "the most repeated passages come with their places" {
   expect index.described(found) == [" be x3", "to be x2"]
   expect index.places(found[0]).map(it => (it.document, it.offset)) == [(0, 2), (0, 15), (2, 6)]
   expect index.most_repeated(0).is_empty()
+  expect index.most_repeated(2, min_length: 1 << 32).is_empty()
 }
 
 fn Index.in_full(self, found: [Repeat]) -> List<Found> {

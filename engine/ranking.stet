@@ -29,6 +29,11 @@ pub fn Shortlist.new(measure: Measure, limit: Size, min_length: Size) -> Shortli
 // Nothing shorter than this can get on the list any more.
 pub inline fn Shortlist.length_to_reach(self) -> Size { @min_length }
 
+// Nor can anything that occurs less often than this.
+pub inline fn Shortlist.count_to_reach(self) -> Size {
+  if @measure is :longest or @kept.size < @limit { 0 } else { @kept.peek()?.count else 0 }
+}
+
 pub inline fn Shortlist.offer(edit self, repeat: Repeat) {
   if repeat.length < @min_length { return }
   measure = @measure
