@@ -8,14 +8,12 @@ import parallel
 import ./batches { Batch, Round }
 import ./corpus { Corpus }
 import ./enormous
-import ./prefix_keys { PrefixKeys }
+import ./first_round { Sorted }
+import ./marks
+import ./prefixes
 import ./scatter { Job }
 import ./slots { Span, entry, position_of }
 import ./tuning { Tuning }
-
-// Nearly every rank changes in the first rounds, so up to this depth it's quicker to sort by prefix
-// keys and publish no ranks.
-const prefix_depth = 8
 
 type Sorter {
   // Each slot's position and rank.
@@ -29,15 +27,9 @@ type Sorter {
 
 // Returns every position, in the order of their suffixes.
 pub fn sort(corpus: Corpus, tuning: Tuning) -> List<u32> {
-  var sorter = Sorter.new(corpus.text.size, tuning), depth = 0
-  PrefixKeys { keys, width } = take prefix_keys.of(corpus, tuning)
-  while depth < prefix_depth and not sorter.is_settled() {
-    _ = sorter.refine(Round { keys, offset: depth, goes_on: prefix_keys.goes_on })
-    depth += width
-  }
-
-  // The keys' memory now holds each position's rank.
-  var ranks = take keys, stale = scatter.jobs_for(Span(0, corpus.text.size), tuning)
+  size = corpus.text.size
+  var sorter = Sorter.new(first_round.sort(corpus, tuning), tuning), depth = prefixes.width
+  var ranks = List.filled(size, u32(0)), stale = scatter.jobs_for(Span(0, size), tuning)
   while not sorter.is_settled() {
     sorter.publish(stale, edit ranks)
     stale = sorter.refine(Round { keys: ranks, offset: depth, goes_on: 0 })
@@ -51,11 +43,24 @@ pub fn sort(corpus: Corpus, tuning: Tuning) -> List<u32> {
   ranks
 }
 
-// Starts with every suffix in one group.
-fn Sorter.new(size: Size, tuning: Tuning) -> Sorter {
-  entries = parallel.filled_by(size, position => entry(0, u32(position)))
-  var sorter = Sorter { entries, scratch: List.filled(size, u32(0)), tuning }
-  if size > 1 { sorter.add_group(Span(0, size)) }
+fn Sorter.new(take first: Sorted, tuning: Tuning) -> Sorter {
+  size = first.order.size
+  entries = parallel.filled_by(size, slot => entry(u32(slot), first.order[slot]))
+  var sorter = Sorter { entries, scratch: List.filled(size, u32(0)), tuning }, small = List<Span>()
+  for group in marks.groups_in(first.marks, Span(0, size)) {
+    for slot in group.start..group.end {
+      sorter.entries[slot] = entry(group.start, first.order[slot])
+    }
+
+    if tuning.is_enormous(group.size()) {
+      sorter.enormous_groups.push(group)
+      sorter.batches.append(batches.deal(small.take(), tuning.block))
+    } else {
+      small.push(group)
+    }
+  }
+
+  sorter.batches.append(batches.deal(small, tuning.block))
   sorter
 }
 

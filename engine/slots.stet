@@ -1,5 +1,7 @@
 // A slot is an index into the suffix array, and a position is an index into the text.
 
+import masks
+
 // Some slots in a row.
 pub data Span { start: u32, end: u32 } where start <= end
 
@@ -42,4 +44,15 @@ pub inline fn have_one_value(entries: [u64]) -> Bool {
 pub fn sizes_to_starts(edit counts: [u32]) {
   var total: u32 = 0
   for edit count in counts { total += replace(edit count, total) }
+}
+
+// Visits each slot before `end` whose bit is set, where the lowest bit is for slot `first`.
+pub inline fn each_set(bits: u64, first: Size, end: Size, visit: fn(Size)) {
+  require first < end
+
+  var left = bits & (u64.max_value() >> max(first + 64 - end, 0))
+  while left != 0 {
+    visit(first + masks.first_set_bit(left))
+    left = masks.clear_first_set_bit(left)
+  }
 }

@@ -4,16 +4,21 @@
 // How many items ahead a loop asks for memory that it reads at random.
 pub const prefetch_distance = 96
 
-pub type Portion = Int where 1 <= it <= 1 << 32
+pub const max_block = 1 << 23
+
+pub type Portion = Int where 1 <= it <= max_block
 
 pub data Tuning {
   // How many items a thread handles at a time.
   block: Portion,
 }
 
+// How many items a thread sorts at a time, which should fit in its core's cache.
+pub fn Tuning.batch(self) -> Portion { @block.ceil_div(32) }
+
 // Whether all threads share a group of this size.
 pub fn Tuning.is_enormous(self, group_size: Size) -> Bool { group_size > 4 * @block }
 
 pub fn Tuning.for_size(size: Size) -> Tuning {
-  Tuning { block: (size / 256).clamp(1 << 12, 1 << 17) }
+  Tuning { block: (size / 256).clamp(1 << 15, max_block) }
 }

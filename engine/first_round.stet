@@ -1,0 +1,202 @@
+// The first round of doubling, which has no ranks to go by. It sorts every suffix by its prefix.
+//
+// All threads split the suffixes into piles by eight bytes at a time, until a pile is small enough
+// for one thread to finish. A suffix stays in its own block of `items` meanwhile, so a pile is made
+// of a run from each block.
+
+import parallel
+import ./bins
+import ./buckets { Suffix }
+import ./corpus { Corpus }
+import ./marks { follow_same_byte, left_break }
+import ./prefixes { Length }
+import ./slots { Span }
+import ./splitters { Splitters, has_one_key }
+import ./tuning { Tuning, max_block, prefetch_distance }
+
+// Every position in the order of their prefixes, and then in their own, with a mark for each slot.
+pub data Sorted { order: List<u32>, marks: List<u8> }
+
+pub fn sort(corpus: Corpus, tuning: Tuning) -> Sorted {
+  size = corpus.text.size
+  var order = List.filled(size, u32(0)), marks = List.filled(size, u8(0))
+  var items = List.filled(size, u32(0))
+  items.parallel_chunks(tuning.block, (start, edit block) => write_items(corpus, start, edit block))
+
+  var piles = List<Pile>(), seams = List<Int>()
+  if size > 0 {
+    piles.push(Pile { first_slot: 0, word: 0, runs: Span(0, size).cut(tuning.block) })
+  }
+
+  while piles.pop() is some(pile) {
+    (enormous, small) = pile.split(corpus.text, edit items, tuning)
+    piles.append(enormous)
+    for bucket in small { seams.push(bucket.first_slot) }
+    if small.is_empty() { continue }
+    source = Source { text: corpus.text, items, block: tuning.block }
+    first = small[0].first_slot
+    source.finish(small, edit order[first..], edit marks[first..])
+  }
+
+  for slot in seams { marks[slot] = mark_at(corpus, order, slot) }
+  Sorted { order, marks }
+}
+
+// An item is a Suffix in 32 bits, whose position is counted from the start of its block.
+inline fn item_of(offset: Size, length: Length, starts_document: Bool) -> u32 {
+  u32((2 * length + Int(starts_document)) * max_block + offset)
+}
+
+inline fn suffix_of(item: u32, block_start: Size) -> Suffix {
+  Suffix {
+    position: u32(block_start + item % max_block),
+    length: u8(item / max_block / 2),
+    starts_document: item / max_block % 2 == 1,
+  }
+}
+
+simd fn write_items(corpus: Corpus, start: Size, edit block: [u32]) {
+  require block.size <= max_block
+
+  var done = 0
+  while done < block.size {
+    document = corpus.document_at(start + done)
+    end = corpus.end_of(document) - start
+    for at in done..min(end, block.size) {
+      block[at] = item_of(at, min(end - at, prefixes.goes_on), false)
+    }
+
+    block[done] |= item_of(0, 0, corpus.start_of(document) == start + done)
+    done = end
+  }
+}
+
+// Suffixes that go in a row from `first_slot` on, and whose prefixes agree before `word`. `runs`
+// has their span of each block of the items.
+type Pile { first_slot: Size, word: Size, runs: List<Span> }
+
+fn Pile.size(self) -> Size { @runs.sum(run => run.size()) }
+
+inline fn Pile.key_of(self, text: [u8], item: u32, block_start: Size) -> u64 {
+  suffix = suffix_of(item, block_start)
+  prefixes.load_word(text, suffix.position, suffix.length, @word)
+}
+
+// Returns the piles that are still enormous, and then the others in order.
+fn Pile.split(self, text: [u8], edit items: [u32], tuning: Tuning) -> (List<Pile>, List<Pile>) {
+  bounds = bins.bounds(@runs.size, block => @runs[block].size())
+  splitters = Splitters.choose(@size(), tuning.batch(), at => {
+    block = bounds.partition_point(bound => bound <= at) - 1
+    @key_of(text, items[@runs[block].start + at - bounds[block]], block * tuning.block)
+  })
+
+  var starts = List.filled(@runs.size, List<u32>())
+  parallel.each_index(@runs.size, block => {
+    (run, start) = (@runs[block], block * tuning.block)
+    edit all = items.chunk_up_to(block, tuning.block)
+    edit part = all[run.start - start..run.end - start]
+    keys = @keys_of(text, part, start)
+    starts[block] = splitters.sort(edit part, keys)
+  })
+
+  pieces = parallel.filled_by(splitters.piece_count(), piece => {
+    List.filled_by(@runs.size, block => {
+      first = @runs[block].start
+      Span(first + starts[block][piece], first + starts[block][piece + 1])
+    })
+  })
+
+  var enormous = List<Pile>(), small = List<Pile>(), first_slot = @first_slot
+  for piece, runs in take pieces {
+    pile = Pile { first_slot, word: @word + Int(has_one_key(piece)), runs }
+    size = pile.size()
+    first_slot += size
+    if size == 0 { continue }
+    if pile.word == prefixes.word_count {
+      small.append(pile.in_parts(tuning.block))
+    } else if tuning.is_enormous(size) {
+      enormous.push(pile)
+    } else {
+      small.push(pile)
+    }
+  }
+
+  (enormous, small)
+}
+
+simd fn Pile.keys_of(self, text: [u8], items: [u32], block_start: Size) -> List<u64> {
+  List.filled_by(items.size, at => {
+    if at + prefetch_distance < items.size {
+      text.prefetch(block_start + items[at + prefetch_distance] % max_block)
+    }
+
+    @key_of(text, items[at], block_start)
+  })
+}
+
+// Cuts a pile whose prefixes are all equal, and so are in order already.
+fn Pile.in_parts(self, part_size: Size) -> List<Pile> {
+  var parts = List<Pile>(), first_slot = @first_slot, size = 0
+  for run in @runs {
+    if run.size() == 0 { continue }
+    if parts.is_empty() or size >= part_size {
+      parts.push(Pile { first_slot, word: @word, runs: [] })
+      size = 0
+    }
+
+    parts[parts.size - 1].runs.push(run)
+    first_slot += run.size()
+    size += run.size()
+  }
+
+  parts
+}
+
+type Source { text: [u8], items: [u32], block: Size }
+
+// Sorts each pile on a thread of its own. `order` and `marks` begin at the first pile's slot. No
+// parallel loop edits uneven parts of two lists, so this halves the work instead.
+fn Source.finish(self, piles: [Pile], edit order: [u32], edit marks: [u8]) {
+  if piles is [pile] {
+    suffixes = @gather(pile)
+    buckets.sort(@text, suffixes, edit order[..suffixes.size], edit marks[..suffixes.size])
+    return
+  }
+
+  half = piles.size / 2
+  cut = piles[half].first_slot - piles[0].first_slot
+  order.edit_split(cut, (edit low_order, edit high_order) => {
+    marks.edit_split(cut, (edit low_marks, edit high_marks) => {
+      _ = parallel.both_complete(
+        () => @finish(piles[..half], edit low_order, edit low_marks),
+        () => @finish(piles[half..], edit high_order, edit high_marks),
+      )
+    })
+  })
+}
+
+simd fn Source.gather(self, pile: Pile) -> List<Suffix> {
+  var suffixes = List.filled(pile.size(), Suffix { position: 0, length: 0, starts_document: false })
+  var done = 0
+  for at, run in pile.runs {
+    if pile.runs.get(at + 4) is some(ahead) {
+      for slot in Int(ahead.start)..min(Int(ahead.end), Int(ahead.start) + 256) by 16 {
+        @items.prefetch(slot)
+      }
+    }
+
+    block_start = run.start - run.start % @block
+    edit part = suffixes[done..done + run.size()]
+    for k, item in @items[run.start..run.end] { part[k] = suffix_of(item, block_start) }
+    done += run.size()
+  }
+
+  suffixes
+}
+
+fn mark_at(corpus: Corpus, order: [u32], slot: Size) -> u8 {
+  if slot == 0 { return left_break }
+  (a, b) = (order[slot - 1], order[slot])
+  length = prefixes.shared_length(prefixes.of(corpus, a), prefixes.of(corpus, b))
+  length | if follow_same_byte(corpus, a, b) { 0 } else { left_break }
+}
