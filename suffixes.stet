@@ -4,10 +4,11 @@ pub module
 
 import ./engine/corpus
 import ./engine/doubling
+import ./engine/left_breaks { LeftBreaks }
 import ./engine/neighbors
 import ./engine/places
 import ./engine/ranking { Measure, Shortlist }
-import ./engine/repeats { LeftBreaks }
+import ./engine/repeats
 import ./engine/tuning { Tuning }
 
 // The documents to be indexed. Start with `Corpus.new()` and `add` each, or use `Corpus.of(text)`.
@@ -27,7 +28,7 @@ pub fn sort(documents: Corpus) -> List<u32> {
       < (documents.suffix(result[slot]), result[slot])
   }
 
-  doubling.sort(documents, Tuning.for_size(documents.text.size))
+  doubling.sort(documents, Tuning.for_size(documents.text.size)).order
 }
 
 // Documents with their suffixes sorted and measured.
@@ -53,10 +54,10 @@ pub fn Index.new(take documents: Corpus) -> Index {
 }
 
 fn Index.with_tuning(take documents: Corpus, tuning: Tuning) -> Index {
-  order = doubling.sort(documents, tuning)
-  common = neighbors.common_lengths(documents, order, tuning)
-  left_breaks = LeftBreaks(documents, order, tuning)
-  Index { corpus: documents, order, common, left_breaks, tuning }
+  sorted = doubling.sort(documents, tuning)
+  common = neighbors.common_lengths(documents, sorted, tuning)
+  left_breaks = LeftBreaks(documents, sorted, tuning)
+  Index { corpus: documents, order: take sorted.order, common, left_breaks, tuning }
 }
 
 // Returns up to `limit` repeats of at least `min_length` bytes, longest first. A tie goes to the

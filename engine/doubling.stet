@@ -25,10 +25,12 @@ type Sorter {
   tuning: Tuning,
 }
 
-// Returns every position, in the order of their suffixes.
-pub fn sort(corpus: Corpus, tuning: Tuning) -> List<u32> {
+// Returns every position in the order of their suffixes, with the first round's marks.
+pub fn sort(corpus: Corpus, tuning: Tuning) -> Sorted {
   size = corpus.text.size
-  var sorter = Sorter.new(first_round.sort(corpus, tuning), tuning), depth = prefixes.width
+  var first = first_round.sort(corpus, tuning)
+  marks.mark_mixed_groups(edit first.marks, tuning.block)
+  var sorter = Sorter.new(first, tuning), depth = prefixes.width
   var ranks = List.filled(size, u32(0)), stale = scatter.jobs_for(Span(0, size), tuning)
   while not sorter.is_settled() {
     sorter.publish(stale, edit ranks)
@@ -40,10 +42,10 @@ pub fn sort(corpus: Corpus, tuning: Tuning) -> List<u32> {
     for at, edit position in block { position = position_of(sorter.entries[start + at]) }
   })
 
-  ranks
+  Sorted { order: ranks, marks: take first.marks }
 }
 
-fn Sorter.new(take first: Sorted, tuning: Tuning) -> Sorter {
+fn Sorter.new(first: Sorted, tuning: Tuning) -> Sorter {
   size = first.order.size
   entries = parallel.filled_by(size, slot => entry(u32(slot), first.order[slot]))
   var sorter = Sorter { entries, scratch: List.filled(size, u32(0)), tuning }, small = List<Span>()

@@ -2,6 +2,7 @@
 // bits are the number of bytes that they share, or at least `tied` if their prefixes can't tell.
 
 import masks
+import parallel
 import ./corpus { Corpus }
 import ./prefixes
 import ./slots { Span }
@@ -13,9 +14,11 @@ pub const left_break: u8 = 128
 
 // No byte comes before the start of a document.
 pub fn follow_same_byte(corpus: Corpus, a: Size, b: Size) -> Bool {
-  corpus.place(a).offset > 0
-    and corpus.place(b).offset > 0
+  a > 0
+    and b > 0
     and corpus.text[a - 1] == corpus.text[b - 1]
+    and corpus.place(a).offset > 0
+    and corpus.place(b).offset > 0
 }
 
 pub inline fn code_of(mark: u8) -> u8 { mark & ~left_break }
@@ -49,3 +52,40 @@ pub simd fn groups_in(marks: [u8], block: Span) -> List<Span> {
 
   groups
 }
+
+// Returns the slots of a block whose suffixes were tied with the previous slot's.
+pub simd fn tied_slots(marks: [u8], block: Span) -> List<u32> {
+  var found = List<u32>()
+  for first in Int(block.start)..Int(block.end) by 64 {
+    slots.each_set(
+      bits_where(marks, first, is_tied),
+      first,
+      block.end,
+      slot => found.push(u32(slot)),
+    )
+  }
+
+  found
+}
+
+// Cuts the slots into parts of about `size`, without cutting a group, and returns their bounds.
+pub fn bounds_between_groups(marks: [u8], size: Size) -> List<Int> {
+  starts = parallel.map(Span(0, marks.size).cut(size), block => {
+    marks[block.start..block.end].find_where(mark => not is_tied(mark)).map(at => block.start + at)
+  })
+
+  starts.filter_map(start => start) + [marks.size]
+}
+
+// A group is mixed unless the same byte comes before all of its members. Sorting it can move its
+// left breaks, so this gives it one at each of its tied slots.
+pub fn mark_mixed_groups(edit marks: [u8], part_size: Size) {
+  parallel.parts(edit marks, bounds_between_groups(marks, part_size), (_, edit part) => {
+    for group in groups_in(part, Span(0, part.size)) {
+      edit rest = part[group.start + 1..group.end]
+      if rest.any(is_mixed) { rest.fill(tied | left_break) }
+    }
+  })
+}
+
+pub inline fn is_mixed(mark: u8) -> Bool { mark >= (tied | left_break) }

@@ -1,84 +1,109 @@
 // Measures what each suffix has in common with the one before it in the suffix array.
 //
-// This is Kärkkäinen, Manzini and Puglisi's method, which goes through the suffixes in text order.
-// There each shares at most one byte less than the last did, so the work is linear however long
-// the repeats are.
+// The marks have the short lengths. For the rest this is the sparse form of Kärkkäinen, Manzini and
+// Puglisi's method. In text order, each suffix shares at most one byte less than the last did. So
+// evenly spaced samples can be measured in linear time, however long the repeats are, and they tell
+// any other suffix where to start comparing.
 
+import parallel
 import ./corpus { Corpus }
-import ./scatter
-import ./slots { Span, entry }
-import ./tuning { Tuning, prefetch_distance }
+import ./first_round { Sorted }
+import ./marks
+import ./slots { Span }
+import ./tuning { Tuning }
+
+const spacing = 64
+
+// How many slots have their memory asked for together.
+const fetch_size = 64
 
 // Returns how many bytes each slot's suffix shares with the previous slot's, which is 0 for slot 0.
-pub fn common_lengths(corpus: Corpus, order: [u32], tuning: Tuning) -> List<u32> {
-  require order.size == corpus.text.size
-
-  // Each position first gets its neighbor's position, and then the length that they share. The
-  // first suffix has no neighbor, and is given itself.
-  var by_position = List.filled(order.size, u32(0)), by_slot = List.filled(order.size, u32(0))
-  jobs = scatter.jobs_for(Span(0, order.size), tuning)
-  scatter.write(edit by_position, jobs, edit by_slot, tuning, slot => {
-    entry(order[max(slot - 1, 0)], order[slot])
+pub fn common_lengths(corpus: Corpus, sorted: Sorted, tuning: Tuning) -> List<u32> {
+  samples = measure_samples(corpus, neighbors_of_samples(sorted, tuning), tuning)
+  var common = List.filled(sorted.order.size, u32(0))
+  common.parallel_chunks(tuning.block, (start, edit block) => {
+    measure_slots(corpus, sorted, samples, start, edit block)
   })
 
-  first_lengths = measure_block_starts(corpus, by_position, tuning.block)
-  by_position.parallel_chunks(tuning.block, (start, edit block) => {
-    measure_block(corpus, start, first_lengths[start / tuning.block], edit block)
-  })
-
-  // The scatter may have grown its scratch space.
-  by_slot.truncate(order.size)
-  by_slot.parallel_chunks(tuning.block, (start, edit block) => {
-    positions = order[start..start + block.size]
-    for at, edit length in block {
-      if at + prefetch_distance < positions.size {
-        by_position.prefetch(positions[at + prefetch_distance])
-      }
-
-      length = by_position[positions[at]]
-    }
-  })
-
-  by_slot
+  common
 }
 
-// This is done in order, since if each block started from nothing, they'd all read through the
-// same long repeat.
-fn measure_block_starts(corpus: Corpus, neighbors: [u32], block_size: Int) -> List<Int> {
-  require block_size > 0
+// A sample that wasn't tied with its neighbor is given itself.
+fn neighbors_of_samples(sorted: Sorted, tuning: Tuning) -> List<u32> {
+  order = sorted.order[..]
+  found = parallel.map(Span(0, order.size).cut(tuning.block), block => {
+    var pairs = List<(u32, u32)>()
+    for slot in marks.tied_slots(sorted.marks, block) {
+      if order[slot] % spacing == 0 { pairs.push((order[slot] / spacing, order[slot - 1])) }
+    }
 
-  var lengths = List<Int>(), known = 0
-  for position in 0..neighbors.size by block_size {
-    length = measure(corpus, position, neighbors[position], known)
-    lengths.push(length)
-    known = max(length - block_size, 0)
+    pairs
+  })
+
+  var neighbors = List.filled_by(order.size.ceil_div(spacing), sample => u32(sample * spacing))
+  for pairs in found {
+    for (sample, neighbor) in pairs { neighbors[sample] = neighbor }
   }
 
-  lengths
+  neighbors
 }
 
-// Replaces each neighbor in `block`, which begins at position `start`, with the shared length.
-fn measure_block(corpus: Corpus, start: Size, first_length: Int, edit block: [u32]) {
-  require not block.is_empty()
+// Replaces each sample's neighbor with the length that they share.
+fn measure_samples(corpus: Corpus, take samples: List<u32>, tuning: Tuning) -> List<u32> {
+  // The first of each block is measured in order, since if each block started from nothing, they'd
+  // all read through the same long repeat.
+  block_size = tuning.block.ceil_div(spacing)
+  var first_lengths = List<Int>()
+  for sample in 0..samples.size by block_size {
+    known = max((first_lengths.last() else 0) - block_size * spacing, 0)
+    first_lengths.push(measure(corpus, sample * spacing, samples[sample], known))
+  }
 
-  var length = first_length, last_neighbor = replace(edit block[0], u32(first_length))
-  for at in 1..block.size {
-    if at + prefetch_distance < block.size { corpus.text.prefetch(block[at + prefetch_distance]) }
-    neighbor = block[at]
-    if length > 1 and neighbor == last_neighbor + 1 {
-      // It's the same match as the last, one byte on.
-      length -= 1
-    } else {
-      length = measure(corpus, start + at, neighbor, max(length - 1, 0))
+  samples.parallel_chunks(block_size, (start, edit block) => {
+    var known = first_lengths[start / block_size]
+    for at, edit sample in block {
+      sample = u32(measure(corpus, (start + at) * spacing, sample, known))
+      known = max(Int(sample) - spacing, 0)
+    }
+  })
+
+  samples
+}
+
+// Fills in `block`, which begins at slot `start`.
+simd fn measure_slots(
+  corpus: Corpus,
+  sorted: Sorted,
+  samples: [u32],
+  start: Size,
+  edit block: [u32],
+) {
+  order = sorted.order[..]
+  for at, mark in sorted.marks[start..start + block.size] { block[at] = marks.code_of(mark) }
+
+  var known = [0; fetch_size]
+  for tied in marks.tied_slots(sorted.marks, Span(start, start + block.size)).chunks(fetch_size) {
+    for at, slot in tied {
+      position = Int(order[slot])
+      known[at] = max(samples[position / spacing] - position % spacing, marks.tied - 1)
     }
 
-    block[at] = u32(length)
-    last_neighbor = neighbor
+    for at, slot in tied {
+      corpus.text.prefetch(order[slot] + known[at])
+      corpus.text.prefetch(order[slot - 1] + known[at])
+    }
+
+    for at, slot in tied {
+      block[slot - start] = u32(measure(corpus, order[slot], order[slot - 1], known[at]))
+    }
   }
 }
 
 // Returns how many bytes two suffixes share, given that they share at least `known`.
 inline fn measure(corpus: Corpus, position: Int, neighbor: Int, known: Int) -> Int {
   if neighbor == position { return 0 }
-  known + corpus.suffix(position)[known..].common_prefix(corpus.suffix(neighbor)[known..]).size
+
+  // The neighbor sorts first, so if the match runs to the end of either document, its own ends
+  // no later.
+  known + corpus.suffix(neighbor)[known..].common_prefix(corpus.text[position + known..]).size
 }

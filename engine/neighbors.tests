@@ -1,8 +1,10 @@
+import ./doubling
 import ./plain
 import ./samples { Sample, TinyTuning, corpus_of }
 
 fn lengths_for(texts: [List<u8>], tiny: TinyTuning) -> List<u32> {
-  common_lengths(corpus_of(texts), plain.suffix_array(texts), tiny.tuning())
+  corpus = corpus_of(texts)
+  common_lengths(corpus, doubling.sort(corpus, tiny.tuning()), tiny.tuning())
 }
 
 test "it agrees with comparing bytes" (sample: Sample, tiny: TinyTuning) {

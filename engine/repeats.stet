@@ -6,42 +6,12 @@
 
 import masks
 import parallel
-import ./corpus { Corpus }
+import ./left_breaks { LeftBreaks }
 import ./ranking { Repeat, Shortlist }
-import ./tuning { Tuning, prefetch_distance }
+import ./tuning { Tuning }
 
 // A search is cut into this many parts, each with a shortlist of its own.
 const search_parts = 64
-
-// A bit for each slot. It's set unless the same byte comes before the slot's suffix and the
-// previous slot's. No byte comes before the start of a document.
-pub type LeftBreaks { words: List<u64> }
-
-pub fn LeftBreaks.new(corpus: Corpus, order: [u32], tuning: Tuning) -> LeftBreaks {
-  var words = List.filled(order.size.ceil_div(64), u64(0))
-  words.parallel_chunks(tuning.block.ceil_div(64), (first_word, edit block) => {
-    start = 64 * first_word
-    positions = order[start..].first_items(64 * block.size)
-    var last = if start == 0 { none } else { byte_before(corpus, order[start - 1]) }
-    for at, position in positions {
-      if at + prefetch_distance < positions.size {
-        corpus.text.prefetch(Int(positions[at + prefetch_distance]) - 1)
-      }
-
-      byte = byte_before(corpus, position)
-      block[at / 64] |= u64(byte is none or byte != last) << (at % 64)
-      last = byte
-    }
-  })
-
-  LeftBreaks { words }
-}
-
-inline fn byte_before(corpus: Corpus, position: Int) -> u8? {
-  if corpus.place(position).offset == 0 { none } else { corpus.text[position - 1] }
-}
-
-inline fn LeftBreaks.has(self, slot: Size) -> Bool { ((@words[slot / 64] >> (slot % 64)) & 1) == 1 }
 
 // A row of suffixes that share `length` bytes, whose end hasn't been reached yet.
 type OpenRow { length: u32, first_slot: u32, has_break: Bool }
