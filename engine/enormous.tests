@@ -1,20 +1,27 @@
 import ./samples { TinyTuning }
 
-// Splits a group that has a member for each key, and starts at slot 100.
-fn split_keys(keys: [u32], old_rank: u32, tiny: TinyTuning) -> (List<u64>, Pieces) {
-  var members = List.filled_by(keys.size, position => entry(old_rank, u32(position)))
-  var scratch = List.filled(keys.size, u32(0))
-  round = Round { keys, offset: 0, goes_on: 0 }
-  pieces = split(Span(100, 100 + keys.size), edit members, edit scratch, round, tiny.tuning())
+// Splits a group that has a member for each key.
+fn split_keys(
+  keys: [u32],
+  rank: u32,
+  tiny: TinyTuning,
+  start: Int = 100,
+) -> (List<u32>, List<Piece>) {
+  var members = List.filled_by(keys.size, position => u32(position))
+  group = Group { span: Span(start, start + keys.size), rank }
+  pieces = split(group, edit members, keys, tiny.tuning())
   (members, pieces)
 }
 
 test "sorting the unsorted pieces sorts the group" (keys: List<u32>, tiny: TinyTuning) {
   if keys.is_empty() { return }
   (members, pieces) = split_keys(keys, 100, tiny)
-  var positions = members.map(member => Int(position_of(member)))
-  for piece in pieces.unsorted {
-    positions[piece.start - 100..piece.end - 100].sort_by(at => keys[at])
+  var positions = members.map(member => Int(member))
+  for piece in pieces {
+    span = piece.group.span
+    if not piece.is_sorted {
+      positions[span.start - 100..span.end - 100].sort_by(at => keys[at])
+    }
   }
 
   expect positions == keys.sorted_indexes((a, b) => a < b)
@@ -22,26 +29,26 @@ test "sorting the unsorted pieces sorts the group" (keys: List<u32>, tiny: TinyT
 
 test "members that share a common key need no sorting, and keep their rank" {
   keys = List.filled_by(1000, at => if at < 997 { u32(50) } else { u32(1000 - at) })
-  (members, pieces) = split_keys(keys, 600, TinyTuning { block: 40 })
-  expect pieces == Pieces { unsorted: [Span(100, 103)], tied: [Span(103, 1100)], changed: [] }
-  expect members[3..].all(member => value_of(member) == 600)
+  (_, pieces) = split_keys(keys, 600, TinyTuning { block: 40 })
+  expect pieces.map(piece => (piece.group.span, piece.is_sorted))
+    == [(Span(100, 103), false), (Span(103, 1100), true)]
+  expect pieces[1].group.rank == 600
 }
 
 test "no piece is much larger than a block, even if the keys have a period" {
   period = each(100, 128, 4000)
   keys = List.filled_by(4000, at => u32(at % period))
   (_, pieces) = split_keys(keys, 100, TinyTuning { block: 40 })
-  expect (pieces.unsorted + pieces.tied).all(piece => piece.size() <= 4 * 40)
+  expect pieces.all(piece => piece.group.span.size() <= 4 * 40)
 }
 
 test "a group can end at the last slot of the largest corpus, and have the highest key" {
   top = u32.max_value()
   keys: List<u32> = [top, 0, top, top - 1, top, top, top, top]
-  var members = List.filled_by(8, position => entry(top - 1, u32(position)))
-  var scratch = List.filled(8, u32(0))
-  round = Round { keys, offset: 0, goes_on: 0 }
-  tuning = TinyTuning { block: 1 }.tuning()
-  pieces = split(Span(top - 8, top), edit members, edit scratch, round, tuning)
-  expect pieces.tied == [Span(top - 6, top)]
-  expect members.map(member => position_of(member)) == [1, 3, 0, 2, 4, 5, 6, 7]
+  (members, pieces) = split_keys(keys, top - 1, TinyTuning { block: 1 }, start: top - 8)
+  expect pieces
+      .filter(piece => piece.is_sorted and piece.group.span.size() > 1)
+      .map(piece => piece.group.span)
+    == [Span(top - 6, top)]
+  expect members == [1, 3, 0, 2, 4, 5, 6, 7]
 }

@@ -28,24 +28,6 @@ pub fn Span.cut(self, size: Int) -> List<Span> {
   })
 }
 
-// An entry is a position, with a value such as its key or its rank above it. So sorting entries as
-// plain numbers orders them by value, and equal values by position.
-pub inline fn entry(value: u32, position: u32) -> u64 { (u64(value) << 32) | u64(position) }
-pub inline fn value_of(packed: u64) -> u32 { u32(packed >> 32) }
-pub inline fn position_of(packed: u64) -> u32 { u32.wrap(packed) }
-
-pub inline fn have_one_value(entries: [u64]) -> Bool {
-  require not entries.is_empty()
-
-  entries.all(other => value_of(other) == value_of(entries[0]))
-}
-
-// Turns the size of each bin into its start, and the last item into the total.
-pub fn sizes_to_starts(edit counts: [u32]) {
-  var total: u32 = 0
-  for edit count in counts { total += replace(edit count, total) }
-}
-
 // Visits each slot before `end` whose bit is set, where the lowest bit is for slot `first`.
 pub inline fn each_set(bits: u64, first: Size, end: Size, visit: fn(Size)) {
   require first < end
