@@ -28,7 +28,8 @@ pub fn sort(documents: Corpus) -> List<u32> {
       < (documents.suffix(result[slot]), result[slot])
   }
 
-  doubling.sort(documents, Tuning.for_size(documents.text.size)).order
+  tuning = Tuning.for_size(documents.text.size)
+  doubling.sort(documents, tuning).unpack(tuning).order
 }
 
 // Documents with their suffixes sorted and measured.
@@ -54,8 +55,9 @@ pub fn Index.new(take documents: Corpus) -> Index {
 }
 
 fn Index.with_tuning(take documents: Corpus, tuning: Tuning) -> Index {
-  sorted = doubling.sort(documents, tuning)
-  common = neighbors.common_lengths(documents, sorted, tuning)
+  bundled = doubling.sort(documents, tuning)
+  common = neighbors.common_lengths(documents, bundled, tuning)
+  sorted = bundled.unpack(tuning)
   left_breaks = LeftBreaks(documents, sorted, tuning)
   Index { corpus: documents, order: take sorted.order, common, left_breaks, tuning }
 }

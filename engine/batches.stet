@@ -8,13 +8,24 @@ import ./tuning { Tuning, prefetch_distance }
 // A span of two or more slots whose suffixes can't be told apart yet. Its members are in order of
 // position, and they share a rank, which is one of the group's slots. A suffix that's in no group
 // is settled, and its rank is its slot.
-pub data Group { span: Span, rank: u32 }
+// The group leads a bundle of `width` groups, counting itself.
+pub data Group { span: Span, rank: u32, width: u8 = 1 }
 
 // Returns some of a group's slots as a group of their own.
 pub inline fn Group.piece(self, span: Span) -> Group {
   require span.size() > 0
 
   Group { ..self, span, rank: span.rank_after(@rank) }
+}
+
+// Cuts a group into parts that threads can share.
+pub fn Group.cut(self, size: Int) -> List<Group> {
+  @span.cut(size).map(span => Group { ..self, span })
+}
+
+// Returns what to add to the ranks of a member and its followers, if it had `old_rank` before.
+pub inline fn Group.change(self, member: u32, old_rank: u32) -> Write {
+  Write { position: member - (@width - 1), value: @rank -% old_rank, width: @width }
 }
 
 // Some groups, in order, with no other group between them. `size` counts their members.
@@ -103,7 +114,7 @@ inline fn Outcome.split(edit self, group: Group, members: [u64], edit order: [u3
     piece = group.piece(Span(group.span.start + start, group.span.start + end))
     if end - start > 1 { @groups.push(piece) }
     if piece.rank != group.rank {
-      for position in order[start..end] { @changes.push(Write { position, value: piece.rank }) }
+      for position in order[start..end] { @changes.push(piece.change(position, group.rank)) }
     }
 
     start = end

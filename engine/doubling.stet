@@ -9,33 +9,36 @@
 
 import parallel
 import ./batches { Agenda, Batch, Group }
+import ./bundles { Bundled }
 import ./corpus { Corpus }
 import ./enormous
-import ./first_round { Sorted }
+import ./first_round
 import ./marks
 import ./prefixes
 import ./ranks
 import ./scatter { Mail }
 import ./tuning { Tuning }
 
-// Returns every position in the order of their suffixes, with the first round's marks.
-pub fn sort(corpus: Corpus, tuning: Tuning) -> Sorted {
+// Returns every position in the order of their suffixes, once the result is unpacked.
+pub fn sort(corpus: Corpus, tuning: Tuning) -> Bundled {
   var sorted = first_round.sort(corpus, tuning)
-  if parallel.find_where(sorted.marks, marks.is_tied) is none { return sorted }
+  if parallel.find_where(sorted.marks, marks.is_tied) is none {
+    return Bundled { order: take sorted.order, marks: take sorted.marks }
+  }
 
   var by_position = List.filled(corpus.text.size, u32(0))
-  marks.mark_mixed_groups(edit sorted.marks, tuning.block)
-  agenda = ranks.first_groups(sorted, tuning)
-  ranks.publish_first(edit by_position, sorted, agenda, tuning)
+  leaders = bundles.form(edit sorted, edit by_position, tuning)
+  ranks.publish_first(edit by_position, sorted, leaders, tuning)
+  bundled = Bundled(sorted, by_position, tuning)
 
-  var sorter = Sorter { order: take sorted.order, ranks: by_position, next: agenda, tuning }
+  var sorter = Sorter { order: take bundled.order, ranks: by_position, next: leaders, tuning }
   var depth = prefixes.width
   while not sorter.next.is_empty() {
     sorter.run_round(depth)
     depth *= 2
   }
 
-  Sorted { order: take sorter.order, marks: take sorted.marks }
+  Bundled { order: take sorter.order, marks: take bundled.marks }
 }
 
 // `order` has each slot's position, and `ranks` has each position's rank.
@@ -63,10 +66,7 @@ fn Sorter.split_enormous(edit self, group: Group, depth: Size) -> List<Batch> {
   pieces = enormous.split(group, edit members, @ranks[depth..], @tuning)
   var unsorted = List<Batch>(), changed = List<Group>()
   for enormous.Piece { group: piece, is_sorted } in pieces {
-    if piece.rank != group.rank {
-      for span in piece.span.cut(@tuning.batch()) { changed.push(Group { ..piece, span }) }
-    }
-
+    if piece.rank != group.rank { changed.append(piece.cut(@tuning.batch())) }
     if not is_sorted {
       unsorted.push(Batch { groups: [piece], size: piece.span.size() })
     } else if piece.span.size() > 1 {
@@ -75,7 +75,11 @@ fn Sorter.split_enormous(edit self, group: Group, depth: Size) -> List<Batch> {
   }
 
   order = @order[..]
-  scatter.run(edit @ranks, changed, part => ranks.members_of([part], order))
+  scatter.run(edit @ranks, changed, (part, table) => {
+    changes = order[part.span.start..part.span.end].map(member => part.change(member, group.rank))
+    Mail(changes, :add, table.size)
+  })
+
   unsorted
 }
 
@@ -84,7 +88,7 @@ fn Sorter.refine(edit self, wave: [Batch], depth: Size) {
   (keys, size, tuning) = (@ranks[depth..], @ranks.size, @tuning)
   outcomes = parallel.map_parts(edit @order, bounds, (at, edit part) => {
     outcome = wave[at].refine(edit part, keys)
-    (Agenda.of(outcome.groups, tuning), Mail(outcome.changes, size))
+    (Agenda.of(outcome.groups, tuning), Mail(take outcome.changes, :add, size))
   })
 
   var changes = List<Mail>()

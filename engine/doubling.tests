@@ -3,11 +3,13 @@ import ./samples { Sample, TinyTuning, corpus_of }
 
 test "it agrees with a plain sort" (sample: Sample, tiny: TinyTuning) {
   texts = sample.texts()
-  expect sort(corpus_of(texts), tiny.tuning()).order == plain.suffix_array(texts)
+  expect sort(corpus_of(texts), tiny.tuning()).unpack(tiny.tuning()).order
+    == plain.suffix_array(texts)
 }
 
 test "it agrees with a plain sort on repetitive text" {
   texts = each(samples.repetitive(300))
   tiny = TinyTuning { block: each(1, 7, 40) }
-  expect sort(corpus_of(texts), tiny.tuning()).order == plain.suffix_array(texts)
+  expect sort(corpus_of(texts), tiny.tuning()).unpack(tiny.tuning()).order
+    == plain.suffix_array(texts)
 }

@@ -4,7 +4,7 @@ import ./samples { Sample, TinyTuning, corpus_of }
 test "it agrees with looking at the byte before each suffix" (sample: Sample, tiny: TinyTuning) {
   texts = sample.texts()
   corpus = corpus_of(texts)
-  sorted = doubling.sort(corpus, tiny.tuning())
+  sorted = doubling.sort(corpus, tiny.tuning()).unpack(tiny.tuning())
   breaks = LeftBreaks(corpus, sorted, tiny.tuning())
   befores =
     texts.flat_map(text => List.filled_by(text.size, at => text.get(at - 1).map(it => Int(it))))

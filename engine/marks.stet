@@ -1,5 +1,10 @@
 // A mark is a byte for each slot, which says how its suffix relates to the previous slot's. Its low
 // bits are the number of bytes that they share, or at least `tied` if their prefixes can't tell.
+//
+// So a group is a slot and the tied slots after it. Once bundles are formed, all of those tied
+// slots have the same mark. It has a leader's width or a follower's distance from its leader, and
+// has a left break if the group is mixed, which means that no one byte comes before all its
+// members.
 
 import masks
 import parallel
@@ -8,6 +13,9 @@ import ./prefixes
 import ./slots { Span }
 
 pub const tied: u8 = prefixes.goes_on
+
+// How many groups a bundle can have. Leaders and followers each get half of the tied codes.
+pub const max_width = 48
 
 // This bit is set unless the same byte comes before both suffixes.
 pub const left_break: u8 = 128
@@ -23,6 +31,14 @@ pub fn follow_same_byte(corpus: Corpus, a: Size, b: Size) -> Bool {
 
 pub inline fn code_of(mark: u8) -> u8 { mark & ~left_break }
 pub inline fn is_tied(mark: u8) -> Bool { code_of(mark) >= tied }
+pub inline fn is_follower(mark: u8) -> Bool { code_of(mark) >= tied + max_width }
+pub inline fn is_leader(mark: u8) -> Bool { is_tied(mark) & (code_of(mark) < tied + max_width) }
+pub inline fn is_mixed(mark: u8) -> Bool { mark >= (tied | left_break) }
+
+pub inline fn for_leader(width: Int) -> u8 { u8(width - 1 + tied) }
+pub inline fn width_of(leader: u8) -> u32 { code_of(leader) - tied + 1 }
+pub inline fn for_follower(distance: Int) -> u8 { u8(distance + tied + max_width) }
+pub inline fn distance_of(follower: u8) -> u32 { code_of(follower) - tied - max_width }
 
 // Returns a bit for each of the 64 slots from `start` on, which is set if its mark passes the test.
 pub inline fn bits_where(marks: [u8], start: Size, passes: pure fn(u8) -> Bool) -> u64 {
@@ -33,32 +49,42 @@ pub inline fn bits_where(marks: [u8], start: Size, passes: pure fn(u8) -> Bool) 
   bits
 }
 
-// Returns the groups of tied suffixes that start in a block, however far they run.
-pub simd fn groups_in(marks: [u8], block: Span) -> List<Span> {
-  var groups = List<Span>()
-  for first in Int(block.start)..Int(block.end) by 64 {
-    starts = ~bits_where(marks, first, is_tied) & bits_where(marks, first + 1, is_tied)
-    slots.each_set(starts, first, block.end, start => {
-      var end = start + 1
-      loop {
-        run = (~bits_where(marks, end, is_tied)).trailing_zeros()
-        end += run
-        if run < 64 { break }
-      }
-
-      groups.push(Span(start, end))
-    })
+// Returns the groups that start in a block, however far they run, and whose tied slots pass the
+// test.
+pub simd fn groups_in(marks: [u8], block: Span, passes: pure fn(u8) -> Bool) -> List<Span> {
+  // These are each group's first slot and then its last.
+  var edges = List<u32>(), is_open: u64 = 0
+  start = first_failing(marks[..block.end], block.start, passes)
+  for first in start..Int(block.end) by 64 {
+    continues = bits_where(marks, first + 1, passes)
+    changes = continues ^ ((continues <<% 1) | is_open)
+    slots.each_set(changes, first, block.end, slot => edges.push(u32(slot)))
+    is_open = continues >> 63
   }
 
-  groups
+  if edges.size % 2 == 1 { edges.push(u32(first_failing(marks, block.end, passes) - 1)) }
+  List.filled_by(edges.size / 2, at => Span { start: edges[2 * at], end: edges[2 * at + 1] + 1 })
 }
 
-// Returns the slots of a block whose suffixes were tied with the previous slot's.
-pub simd fn tied_slots(marks: [u8], block: Span) -> List<u32> {
+inline fn first_failing(marks: [u8], from: Size, passes: pure fn(u8) -> Bool) -> Size {
+  var slot = from
+  loop {
+    run = (~bits_where(marks, slot, passes)).trailing_zeros()
+    slot += run
+    if run < 64 { return slot }
+  }
+}
+
+pub inline fn has_mixed(marks: [u8], group: Span) -> Bool {
+  first_failing(marks, group.start + 1, mark => is_tied(mark) & (mark < left_break)) < group.end
+}
+
+// Returns the tied slots of a block's leaders.
+pub simd fn leader_slots(marks: [u8], block: Span) -> List<u32> {
   var found = List<u32>()
   for first in Int(block.start)..Int(block.end) by 64 {
     slots.each_set(
-      bits_where(marks, first, is_tied),
+      bits_where(marks, first, is_leader),
       first,
       block.end,
       slot => found.push(u32(slot)),
@@ -76,16 +102,3 @@ pub fn bounds_between_groups(marks: [u8], size: Size) -> List<Int> {
 
   starts.filter_map(start => start) + [marks.size]
 }
-
-// A group is mixed unless the same byte comes before all of its members. Sorting it can move its
-// left breaks, so this gives it one at each of its tied slots.
-pub fn mark_mixed_groups(edit marks: [u8], part_size: Size) {
-  parallel.parts(edit marks, bounds_between_groups(marks, part_size), (_, edit part) => {
-    for group in groups_in(part, Span(0, part.size)) {
-      edit rest = part[group.start + 1..group.end]
-      if rest.any(is_mixed) { rest.fill(tied | left_break) }
-    }
-  })
-}
-
-pub inline fn is_mixed(mark: u8) -> Bool { mark >= (tied | left_break) }

@@ -6,8 +6,8 @@
 // any other suffix where to start comparing.
 
 import parallel
+import ./bundles { Bundled }
 import ./corpus { Corpus }
-import ./first_round { Sorted }
 import ./marks
 import ./slots { Span }
 import ./tuning { Tuning }
@@ -18,23 +18,27 @@ const spacing = 64
 const fetch_size = 64
 
 // Returns how many bytes each slot's suffix shares with the previous slot's, which is 0 for slot 0.
-pub fn common_lengths(corpus: Corpus, sorted: Sorted, tuning: Tuning) -> List<u32> {
+pub fn common_lengths(corpus: Corpus, sorted: Bundled, tuning: Tuning) -> List<u32> {
   samples = measure_samples(corpus, neighbors_of_samples(sorted, tuning), tuning)
   var common = List.filled(sorted.order.size, u32(0))
   common.parallel_chunks(tuning.block, (start, edit block) => {
     measure_slots(corpus, sorted, samples, start, edit block)
   })
 
+  sorted.spread_lengths(edit common, tuning)
   common
 }
 
 // A sample that wasn't tied with its neighbor is given itself.
-fn neighbors_of_samples(sorted: Sorted, tuning: Tuning) -> List<u32> {
+fn neighbors_of_samples(sorted: Bundled, tuning: Tuning) -> List<u32> {
   order = sorted.order[..]
   found = parallel.map(Span(0, order.size).cut(tuning.block), block => {
     var pairs = List<(u32, u32)>()
-    for slot in marks.tied_slots(sorted.marks, block) {
-      if order[slot] % spacing == 0 { pairs.push((order[slot] / spacing, order[slot - 1])) }
+    for slot in marks.leader_slots(sorted.marks, block) {
+      past_sample = order[slot] % spacing
+      if past_sample < marks.width_of(sorted.marks[slot]) {
+        pairs.push((order[slot] / spacing, order[slot - 1] - past_sample))
+      }
     }
 
     pairs
@@ -73,7 +77,7 @@ fn measure_samples(corpus: Corpus, take samples: List<u32>, tuning: Tuning) -> L
 // Fills in `block`, which begins at slot `start`.
 simd fn measure_slots(
   corpus: Corpus,
-  sorted: Sorted,
+  sorted: Bundled,
   samples: [u32],
   start: Size,
   edit block: [u32],
@@ -82,7 +86,7 @@ simd fn measure_slots(
   for at, mark in sorted.marks[start..start + block.size] { block[at] = marks.code_of(mark) }
 
   var known = [0; fetch_size]
-  for tied in marks.tied_slots(sorted.marks, Span(start, start + block.size)).chunks(fetch_size) {
+  for tied in marks.leader_slots(sorted.marks, Span(start, start + block.size)).chunks(fetch_size) {
     for at, slot in tied {
       position = Int(order[slot])
       known[at] = max(samples[position / spacing] - position % spacing, marks.tied - 1)

@@ -1,38 +1,23 @@
 // Builds the table of each position's rank, from what the first round found.
 
-import parallel
 import ./batches { Agenda, Group }
 import ./first_round { Sorted }
 import ./marks
-import ./scatter { Write }
+import ./scatter { Mail, Write }
 import ./slots { Span }
 import ./tuning { Tuning }
 
-// Returns the groups that the first round left.
-pub fn first_groups(sorted: Sorted, tuning: Tuning) -> Agenda {
-  found = parallel.map(Span(0, sorted.order.size).cut(tuning.block), block => {
-    Agenda.of(
-      marks.groups_in(sorted.marks, block).map(span => Group { span, rank: span.start }),
-      tuning,
-    )
-  })
-
-  var agenda = Agenda {}
-  for part in take found { agenda.append(part) }
-  agenda
-}
-
 // Gives each position the first slot of its group, or its own if it's settled.
-pub fn publish_first(edit ranks: [u32], sorted: Sorted, agenda: Agenda, tuning: Tuning) {
+pub fn publish_first(edit ranks: [u32], sorted: Sorted, leaders: Agenda, tuning: Tuning) {
+  blocks = Span(0, ranks.size).cut(tuning.batch())
+  scatter.run(edit ranks, blocks, (block, table) => Mail(untied(sorted, block), :store, table.size))
   scatter.run(
     edit ranks,
-    Span(0, ranks.size).cut(2 * tuning.batch()),
-    block => untied(sorted, block),
+    leaders.batches,
+    (batch, table) => tied(batch.groups, sorted.order, table),
   )
-  scatter.run(edit ranks, agenda.batches, batch => members_of(batch.groups, sorted.order))
-  parts = agenda.enormous.flat_map(group => group.span.cut(tuning.batch())
-    .map(span => Group { ..group, span }))
-  scatter.run(edit ranks, parts, part => members_of([part], sorted.order))
+  parts = leaders.enormous.flat_map(group => group.cut(tuning.batch()))
+  scatter.run(edit ranks, parts, (part, table) => tied([part], sorted.order, table))
 }
 
 // Ranks the suffixes that are settled or are first in their group.
@@ -53,13 +38,23 @@ simd fn untied(sorted: Sorted, block: Span) -> List<Write> {
   writes
 }
 
-pub fn members_of(groups: [Group], order: [u32]) -> List<Write> {
-  var writes = List<Write>()
-  for group in groups {
-    for position in order[group.span.start..group.span.end] {
-      writes.push(Write { position, value: group.rank })
+// Copies each bundle's ranks from its first member to the others.
+simd fn tied(leaders: [Group], order: [u32], ranks: [u32]) -> Mail {
+  var writes = List<Write>(), values = List<u32>()
+  writes.reserve(leaders.sum(group => group.span.size()))
+  for at, group in leaders {
+    if leaders.get(at + 32) is some(far) { order.prefetch(far.rank) }
+    if leaders.get(at + 16) is some(near) {
+      ranks.prefetch(order[near.rank])
+      ranks.prefetch(order[near.rank] - (near.width - 1))
+    }
+
+    (width, value) = (group.width, u32(values.size))
+    values.extend(ranks[order[group.rank] - (width - 1)..][..width])
+    for member in order[max(group.span.start, group.rank + 1)..group.span.end] {
+      writes.push(Write { position: member - (width - 1), value, width })
     }
   }
 
-  writes
+  Mail(writes, :copy_from(values), ranks.size)
 }

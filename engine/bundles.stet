@@ -1,0 +1,171 @@
+// Lets a round sort a long repeat's groups together.
+//
+// A passage that occurs at 100 and 700 makes the groups {100, 700}, {101, 701}, {102, 702} and so
+// on. Each is the next with the same byte in front, so they all split in the same way. They form a
+// bundle, whose last group is the leader, and whose others are followers. A round sorts only the
+// leader, and changes the ranks of the whole bundle, which are side by side in the table.
+
+import masks
+import parallel
+import ./batches { Agenda, Group }
+import ./first_round { Sorted }
+import ./marks { max_width }
+import ./scatter { Mail, Write }
+import ./slots { Span }
+import ./tuning { Tuning }
+
+const groups_ahead = 24
+
+// Like Sorted, except that a follower's slots in `order` aren't filled in. Its first has the first
+// slot of its leader.
+pub data Bundled { order: List<u32>, marks: List<u8> }
+
+// Marks each group as a leader or a follower, and returns the leaders. `scratch` has a zero for
+// each position, and is overwritten only at the first member of each group.
+pub fn form(edit sorted: Sorted, edit scratch: [u32], tuning: Tuning) -> Agenda {
+  size = scratch.size
+  blocks = Span(0, size).cut(4 * tuning.batch())
+  scatter.run(
+    edit scratch,
+    blocks,
+    (block, _) => Mail(describe_groups(sorted, block), :store, size),
+  )
+  follows =
+    parallel.filled_by(size.ceil_div(max_width), row => followers_in(scratch[row * max_width..]))
+
+  bounds = marks.bounds_between_groups(sorted.marks, tuning.block)
+  found = parallel.map_parts(edit sorted.marks, bounds, (at, edit part) => {
+    Agenda.of(assign_roles(edit part, bounds[at], sorted.order, follows), tuning)
+  })
+
+  var agenda = Agenda {}
+  for part in take found { agenda.append(part) }
+  agenda
+}
+
+// Each group's first member gets twice the group's size, plus one if it isn't mixed.
+simd fn describe_groups(sorted: Sorted, block: Span) -> List<Write> {
+  marks.groups_in(sorted.marks, block, marks.is_tied).filter_map(group => {
+    is_pure = not marks.has_mixed(sorted.marks, group)
+
+    // A group that's too large for this is the only one of its size, and so has no bundle to join.
+    Write {
+      position: sorted.order[group.start],
+      value: try u32.of(2 * group.size() + Int(is_pure)),
+    }
+  })
+}
+
+// Returns a bit for each position of a row whose group follows the next position's. If the next
+// group isn't mixed, then the positions just before its members are all in one group, and if the
+// sizes are equal, they're the whole of it. No bundle goes past the end of a row.
+simd fn followers_in(described: [u32]) -> u64 {
+  if described.size > 64 {
+    bits = masks.bitmask_x64(k => described[k + 1] == (described[k] | 1))
+    return bits & ((1 << (max_width - 1)) - 1)
+  }
+
+  var bits: u64 = 0
+  for k in 0..min(described.size, max_width) - 1 {
+    bits |= u64(described[k + 1] == (described[k] | 1)) << k
+  }
+
+  bits
+}
+
+// `part` has the marks from slot `first` on.
+simd fn assign_roles(edit part: [u8], first: Size, order: [u32], follows: [u64]) -> List<Group> {
+  var leaders = List<Group>()
+  groups = marks.groups_in(part, Span(0, part.size), marks.is_tied)
+  for at, group in groups {
+    if groups.get(at + groups_ahead) is some(ahead) {
+      follows.prefetch(order[first + ahead.start] / max_width)
+    }
+
+    position = Int(order[first + group.start])
+    (row, column) = (follows[position / max_width], position % max_width)
+    distance = (~(row >> column)).trailing_zeros()
+    width = 1 + (~((row <<% (63 - column)) <<% 1)).leading_zeros()
+    if distance == 0 {
+      span = Span(first + group.start, first + group.end)
+      leaders.push(Group { span, rank: span.start, width: u8(width) })
+    }
+
+    code = if distance == 0 { marks.for_leader(width) } else { marks.for_follower(distance) }
+    mixed = if marks.has_mixed(part, group) { marks.left_break } else { 0 }
+    part[group.start + 1..group.end].fill(code | mixed)
+  }
+
+  leaders
+}
+
+// Points each follower to its leader. Each rank is still the first slot of its group.
+pub fn Bundled.new(take sorted: Sorted, ranks: [u32], tuning: Tuning) -> Bundled {
+  bounds = marks.bounds_between_groups(sorted.marks, 4 * tuning.batch())
+  parallel.parts(edit sorted.order, bounds, (number, edit part) => {
+    part_marks = sorted.marks[bounds[number]..][..part.size]
+    followers = marks.groups_in(part_marks, Span(0, part.size), marks.is_follower)
+    for group in followers {
+      part[group.start] += marks.distance_of(part_marks[group.start + 1])
+    }
+
+    for at, group in followers {
+      if followers.get(at + groups_ahead) is some(ahead) { ranks.prefetch(part[ahead.start]) }
+      part[group.start] = ranks[part[group.start]]
+    }
+  })
+
+  Bundled { order: take sorted.order, marks: take sorted.marks }
+}
+
+// Gives each follower its leader's order.
+pub fn Bundled.unpack(take self, tuning: Tuning) -> Sorted {
+  fill_followers(edit @order, @marks, none, tuning)
+  Sorted { order: take @order, marks: take @marks }
+}
+
+// Gives each follower its shared lengths, from those of its leader.
+pub fn Bundled.spread_lengths(self, edit common: [u32], tuning: Tuning) {
+  fill_followers(edit common, @marks, @order[..], tuning)
+}
+
+// `table` is the shared lengths if `order` is given, and otherwise the order itself. Threads can't
+// read a table that others are writing, so they fill in copies of their parts, a wave at a time.
+fn fill_followers(edit table: [u32], all_marks: [u8], order: [u32]?, tuning: Tuning) {
+  bounds = marks.bounds_between_groups(all_marks, tuning.batch())
+  for first in 0..bounds.size - 1 by scatter.wave_size {
+    wave = bounds[first..].first_items(scatter.wave_size + 1)
+    filled = parallel.filled_by(wave.size - 1, at => {
+      filled_part(table, all_marks, order, Span(wave[at], wave[at + 1]))
+    })
+
+    parallel.parts(edit table, wave, (at, edit part) => {
+      if filled[at] is some(values) { part.copy_from(values) }
+    })
+  }
+}
+
+// Returns none if the part has no followers.
+simd fn filled_part(table: [u32], all_marks: [u8], order: [u32]?, part: Span) -> List<u32>? {
+  followers = marks.groups_in(all_marks, part, marks.is_follower)
+  if followers.is_empty() { return none }
+  links = order else table
+  var values = copy table[part.start..part.end]
+  for at, group in followers {
+    if followers.get(at + groups_ahead) is some(ahead) {
+      table.prefetch(links[ahead.start])
+      table.prefetch(links[ahead.start] + min(ahead.size() - 1, 16))
+    }
+
+    distance = marks.distance_of(all_marks[group.start + 1])
+    from = table[links[group.start]..][..group.size()]
+    edit to = values[group.start - part.start..][..from.size]
+    if order is none {
+      for k in 0..from.size { to[k] = from[k] - distance }
+    } else {
+      for k in 1..from.size { to[k] = from[k] + distance }
+    }
+  }
+
+  values
+}
