@@ -2,91 +2,111 @@
 // copies, so a hash table finds the different ones, and only those are sorted.
 
 import sorted/numbers
+import ./bins
 import ./marks { left_break }
 import ./prefixes { Prefix }
 
 // Each suffix takes two lines of the cache, so this is shorter than the usual distance.
 const fetch_ahead = 24
 
-// A suffix's position, the Length of its prefix, and whether it's the whole of its document.
-pub data Suffix { position: u32, length: u8, starts_document: Bool }
+// How many prefixes are hashed before any is looked up.
+const hashes_at_once = 32
+
+// A suffix's position, the Length of its prefix, and the byte before it. Until that byte has been
+// read, `before` is 0.
+pub data Suffix { position: u32, length: u16, before: u16 }
 
 // Stands for the byte before the start of a document.
-const no_byte: u16 = 256
+pub const no_byte: u16 = 256
 
 // Writes the positions to `order`, with equal prefixes in the order given, and writes their marks.
 // The first mark is left for the caller, who knows what's before it.
-pub simd fn sort(text: [u8], suffixes: [Suffix], edit order: [u32], edit marks: [u8]) {
+pub fn sort(text: [u8], take suffixes: List<Suffix>, edit order: [u32], edit marks: [u8]) {
   require 0 < suffixes.size, order.size == suffixes.size, marks.size == suffixes.size
 
-  census = Census.of(text, suffixes)
-  kinds = census.kinds[..]
-  var tallies = kinds.map(kind => Tally { slot: 0, mark: prefixes.length_of(kind) })
-  for member in census.members { tallies[member.kind].slot += 1 }
-
+  Census { kinds, kind_of } = Census.of(text, edit suffixes)
   sorted_kinds = in_order(kinds)
-  var total: u32 = 0
-  for kind in sorted_kinds { total += replace(edit tallies[kind].slot, total) }
+  var place_of = List.filled(kinds.size, u32(0))
+  for place, kind in sorted_kinds { place_of[kind] = u32(place) }
 
-  var befores = List.filled(suffixes.size, u16(0))
-  for at, member in census.members {
-    edit tally = tallies[member.kind]
-    slot = tally.slot
-    tally.slot = slot + 1
-    order[slot] = suffixes[at].position
-    marks[slot] = tally.mark
-    befores[slot] = member.before
+  var sorted = List.filled(suffixes.size, Suffix { position: 0, length: 0, before: 0 })
+  starts = bins.sort(suffixes, edit sorted, kinds.size, at => place_of[kind_of[at]])
+  var last = no_byte
+  for slot, suffix in sorted {
+    order[slot] = suffix.position
+    breaks = (suffix.before != last) | (suffix.before == no_byte)
+    marks[slot] = u8(suffix.length) | (u8(breaks) * left_break)
+    last = suffix.before
   }
 
-  for at in 1..sorted_kinds.size {
-    (last, kind) = (sorted_kinds[at - 1], sorted_kinds[at])
-    marks[tallies[last].slot] = prefixes.shared_length(kinds[last], kinds[kind])
-  }
+  mark_first_members(kinds, sorted_kinds, starts, edit marks)
+}
 
-  for slot in 1..marks.size {
-    breaks = (befores[slot] != befores[slot - 1]) | (befores[slot] == no_byte)
-    marks[slot] |= if breaks { left_break } else { 0 }
+simd fn mark_first_members(kinds: [Prefix], sorted_kinds: [u32], starts: [u32], edit marks: [u8]) {
+  lengths = List.filled_by(sorted_kinds.size - 1, at => {
+    if sorted_kinds.get(at + fetch_ahead) is some(ahead) { kinds.prefetch(ahead) }
+    prefixes.shared_length(kinds[sorted_kinds[at]], kinds[sorted_kinds[at + 1]])
+  })
+
+  for at, length in lengths {
+    edit mark = marks[starts[at + 1]]
+    mark = (mark & left_break) | length
   }
 }
 
-// Where a kind's next member goes, and its mark if it isn't the first.
-type Tally { slot: u32, mark: u8 }
+// `kinds` has each different prefix, and `kind_of` says which of them each suffix has.
+type Census { kinds: List<Prefix>, kind_of: List<u32> }
 
-// `kinds` has each different prefix, and `members` has each suffix's kind and the byte before it.
-type Census { kinds: List<Prefix>, members: List<Member> }
-type Member { kind: u32, before: u16 }
-
-simd fn Census.of(text: [u8], suffixes: [Suffix]) -> Census {
+// This also reads the byte before each suffix, while it's in the cache.
+fn Census.of(text: [u8], edit suffixes: [Suffix]) -> Census {
   // A cell has 0, or one more than the number of a kind.
   table_bits = suffixes.size.bit_width() + 1
   var cells = List.filled(1 << table_bits, u32(0)), kinds = List<Prefix>()
-  var members = List.filled(suffixes.size, Member { kind: 0, before: 0 })
+  var kind_of = List.filled(suffixes.size, u32(0))
+  var loaded = [[u64(0); 4]; hashes_at_once], homes = [0; hashes_at_once]
   kinds.reserve(suffixes.size)
-  for at, suffix in suffixes {
-    if at + fetch_ahead < suffixes.size {
-      ahead = Int(suffixes[at + fetch_ahead].position)
-      text.prefetch(ahead - 1)
-      text.prefetch(ahead + prefixes.width)
-    }
-
-    prefix = prefixes.load(text, suffix.position, suffix.length)
-    var cell = Int(hash(prefix) >> (64 - table_bits))
-    loop {
-      if cells[cell] == 0 {
-        kinds.push(prefix)
-        cells[cell] = u32(kinds.size)
-        break
+  for first in 0..suffixes.size by hashes_at_once {
+    edit rest = suffixes[first..]
+    count = min(rest.size, hashes_at_once)
+    for k in 0..count {
+      if k + fetch_ahead < rest.size {
+        ahead = Int(rest[k + fetch_ahead].position)
+        text.prefetch(ahead - 1)
+        text.prefetch(ahead + prefixes.width)
       }
 
-      if prefixes.are_equal(kinds[cells[cell] - 1], prefix) { break }
-      cell = (cell + 1) & (cells.size - 1)
+      position = Int(rest[k].position)
+      prefix = prefixes.load(text, position, rest[k].length)
+      if rest[k].before != no_byte { rest[k].before = text[position - 1] }
+      home = Int(hash(prefix) >> (64 - table_bits))
+      cells.prefetch(home)
+      (loaded[k], homes[k]) = (prefix, home)
     }
 
-    before = if suffix.starts_document { no_byte } else { u16(text[suffix.position - 1]) }
-    members[at] = Member { kind: cells[cell] - 1, before }
+    for k in 0..count {
+      kind_of[first + k] = find_or_add(edit cells, edit kinds, loaded[k], homes[k])
+    }
   }
 
-  Census { kinds, members }
+  Census { kinds, kind_of }
+}
+
+inline fn find_or_add(
+  edit cells: [u32],
+  edit kinds: List<Prefix>,
+  prefix: Prefix,
+  home: Int,
+) -> u32 {
+  var cell = home
+  while cells[cell] != 0 {
+    kind = cells[cell] - 1
+    if prefixes.are_equal(kinds[kind], prefix) { return kind }
+    cell = (cell + 1) & (cells.size - 1)
+  }
+
+  kinds.push(prefix)
+  cells[cell] = u32(kinds.size)
+  u32(kinds.size - 1)
 }
 
 inline fn hash(prefix: Prefix) -> u64 {

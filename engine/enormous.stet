@@ -24,7 +24,8 @@ pub fn split(group: Group, edit members: [u32], keys: [u32], tuning: Tuning) -> 
     from = members.chunk_up_to(block, block_size)
     edit to = scratch.chunk_up_to(block, block_size)
     to.copy_from(from)
-    starts[block] = splitters.sort(edit to, fetch(keys, from))
+    starts[block] =
+      splitters.sort(edit to, (positions, edit found) => fetch(keys, positions, edit found))
   })
 
   // A piece is made of a run from each block in turn, so it's still in order of position.
@@ -52,9 +53,11 @@ pub fn split(group: Group, edit members: [u32], keys: [u32], tuning: Tuning) -> 
   pieces
 }
 
-fn fetch(keys: [u32], positions: [u32]) -> List<u64> {
-  List.filled_by(positions.size, at => {
+fn fetch(keys: [u32], positions: [u32], edit found: [u64]) {
+  require found.size <= positions.size
+
+  for at, edit key in found {
     if at + prefetch_distance < positions.size { keys.prefetch(positions[at + prefetch_distance]) }
-    u64(keys[positions[at]])
-  })
+    key = keys[positions[at]]
+  }
 }

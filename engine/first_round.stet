@@ -50,8 +50,8 @@ inline fn item_of(offset: Size, length: Length, starts_document: Bool) -> u32 {
 inline fn suffix_of(item: u32, block_start: Size) -> Suffix {
   Suffix {
     position: u32(block_start + item % max_block),
-    length: u8(item / max_block / 2),
-    starts_document: item / max_block % 2 == 1,
+    length: u16(item / max_block / 2),
+    before: u16(item / max_block % 2) * buckets.no_byte,
   }
 }
 
@@ -95,8 +95,8 @@ fn Pile.split(self, text: [u8], edit items: [u32], tuning: Tuning) -> (List<Pile
     (run, start) = (@runs[block], block * tuning.block)
     edit all = items.chunk_up_to(block, tuning.block)
     edit part = all[run.start - start..run.end - start]
-    keys = @keys_of(text, part, start)
-    starts[block] = splitters.sort(edit part, keys)
+    starts[block] =
+      splitters.sort(edit part, (rest, edit keys) => @fetch_keys(text, rest, start, edit keys))
   })
 
   pieces = parallel.filled_by(splitters.piece_count(), piece => {
@@ -124,14 +124,18 @@ fn Pile.split(self, text: [u8], edit items: [u32], tuning: Tuning) -> (List<Pile
   (enormous, small)
 }
 
-simd fn Pile.keys_of(self, text: [u8], items: [u32], block_start: Size) -> List<u64> {
-  List.filled_by(items.size, at => {
+fn Pile.fetch_keys(self, text: [u8], items: [u32], block_start: Size, edit keys: [u64]) {
+  require keys.size <= items.size, @word < prefixes.word_count
+
+  (rest, word) = (text[block_start..], @word)
+  for at, edit key in keys {
     if at + prefetch_distance < items.size {
-      text.prefetch(block_start + items[at + prefetch_distance] % max_block)
+      rest.prefetch(items[at + prefetch_distance] % max_block)
     }
 
-    @key_of(text, items[at], block_start)
-  })
+    suffix = suffix_of(items[at], 0)
+    key = prefixes.load_word(rest, suffix.position, suffix.length, word)
+  }
 }
 
 // Cuts a pile whose prefixes are all equal, and so are in order already.
@@ -158,8 +162,8 @@ type Source { text: [u8], items: [u32], block: Size }
 // parallel loop edits uneven parts of two lists, so this halves the work instead.
 fn Source.finish(self, piles: [Pile], edit order: [u32], edit marks: [u8]) {
   if piles is [pile] {
-    suffixes = @gather(pile)
-    buckets.sort(@text, suffixes, edit order[..suffixes.size], edit marks[..suffixes.size])
+    size = pile.size()
+    buckets.sort(@text, @gather(pile), edit order[..size], edit marks[..size])
     return
   }
 
@@ -176,7 +180,7 @@ fn Source.finish(self, piles: [Pile], edit order: [u32], edit marks: [u8]) {
 }
 
 simd fn Source.gather(self, pile: Pile) -> List<Suffix> {
-  var suffixes = List.filled(pile.size(), Suffix { position: 0, length: 0, starts_document: false })
+  var suffixes = List.filled(pile.size(), Suffix { position: 0, length: 0, before: 0 })
   var done = 0
   for at, run in pile.runs {
     if pile.runs.get(at + 4) is some(ahead) {

@@ -25,7 +25,7 @@ pub type Mail { action: Action, bins: Bins<Write> }
 // A part is larger than any write, which therefore touches at most two.
 fn shift_for(table_size: Size) -> Int { max((table_size / max_parts).bit_width(), 8) }
 
-pub simd fn Mail.new(take writes: List<Write>, take action: Action, table_size: Size) -> Mail {
+pub fn Mail.new(take writes: List<Write>, take action: Action, table_size: Size) -> Mail {
   shift = shift_for(table_size)
   var overhangs = List<Write>()
   for edit write in writes {

@@ -2,12 +2,14 @@
 // that have exactly that key, and one for those just below it. A key that many items share, as in
 // repetitive text, is almost sure to be chosen, so those need no sorting.
 
+import hint
 import sorted/numbers
 import ./bins
 
 const max_splitters = 4095
 const samples_per_splitter = 8
 const lanes = 8
+const keys_at_once = 512
 
 // The keys rise, and are padded with the highest key to a power of two. Piece `2 * n` is for what's
 // between keys `n - 1` and `n`, and piece `2 * n + 1` is for key `n`. `tree` has the same keys as a
@@ -47,14 +49,44 @@ pub fn Splitters.piece_count(self) -> Size { 2 * @keys.size }
 pub fn has_one_key(piece: Size) -> Bool { piece % 2 == 1 }
 
 // Puts the items in order of piece, keeping their order within each. Returns where each piece
-// starts, and then where the last one ends.
-pub simd fn Splitters.sort(self, edit items: [u32], keys: [u64]) -> List<u32> {
-  require keys.size == items.size
+// starts, and then where the last one ends. `fetch_keys` fills in the keys of the first few items
+// that it's given.
+pub inline fn Splitters.sort(
+  self,
+  edit items: [u32],
+  fetch_keys: pure fn([u32], edit [u64]),
+) -> List<u32> {
+  var pieces = List.filled(items.size, u16(0))
+  var keys = List.filled(min(items.size, keys_at_once), u64(0))
+  for first in 0..items.size by keys_at_once {
+    count = min(keys_at_once, items.size - first)
+    fetch_keys(items[first..], edit keys[..count])
+    @classify_all(keys[..count], edit pieces[first..first + count])
+  }
 
-  var pieces = List.filled(keys.size, u16(0))
-  if keys.first() is some(first) and keys.all(key => key == first) {
+  sort_by_piece(edit items, pieces, @piece_count())
+}
+
+fn sort_by_piece(edit items: [u32], pieces: [u16], piece_count: Size) -> List<u32> {
+  require pieces.size == items.size
+
+  if pieces.first() is some(first) and pieces.all(piece => piece == first) {
+    return List.filled_by(piece_count + 1, piece => if piece > first { u32(items.size) } else { 0 })
+  }
+
+  unsorted = copy items
+  bins.sort(unsorted, edit items, piece_count, at => pieces[at])
+}
+
+// This isn't `simd`, since moving the searches' nodes in and out of vectors is far slower.
+fn Splitters.classify_all(self, keys: [u64], edit pieces: [u16]) {
+  require 0 < keys.size == pieces.size
+
+  hint.no_inline()
+  if keys.all(key => key == keys[0]) {
     @classify<1>(keys[..1], edit pieces[..1])
-    return List.filled_by(@piece_count() + 1, at => if at > pieces[0] { u32(keys.size) } else { 0 })
+    pieces.fill(pieces[0])
+    return
   }
 
   for at in 0..keys.size / lanes {
@@ -64,9 +96,6 @@ pub simd fn Splitters.sort(self, edit items: [u32], keys: [u64]) -> List<u32> {
   for at in keys.size / lanes * lanes..keys.size {
     @classify<1>(keys.chunk(at, 1), edit pieces.chunk(at, 1))
   }
-
-  unsorted = copy items
-  bins.sort(unsorted, edit items, @piece_count(), at => pieces[at])
 }
 
 // The searches run side by side and have no branch that depends on a key, so that none waits for
