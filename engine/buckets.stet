@@ -10,7 +10,7 @@ import ./prefixes { Prefix }
 const fetch_ahead = 24
 
 // How many prefixes are hashed before any is looked up.
-const hashes_at_once = 32
+const hashes_at_once = 128
 
 // A suffix's position, the Length of its prefix, and the byte before it. Until that byte has been
 // read, `before` is 0.
@@ -83,6 +83,7 @@ fn Census.of(text: [u8], edit suffixes: [Suffix]) -> Census {
       (loaded[k], homes[k]) = (prefix, home)
     }
 
+    for k in 0..count { kinds.prefetch(Int(cells[homes[k]]) - 1) }
     for k in 0..count {
       kind_of[first + k] = find_or_add(edit cells, edit kinds, loaded[k], homes[k])
     }

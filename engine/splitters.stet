@@ -2,19 +2,19 @@
 // that have exactly that key, and one for those just below it. A key that many items share, as in
 // repetitive text, is almost sure to be chosen, so those need no sorting.
 
-import hint
+import masks
 import sorted/numbers
 import ./bins
 
-const max_splitters = 4095
+const fan_out = 16
+const max_splitters = fan_out * fan_out * fan_out - 1
 const samples_per_splitter = 8
-const lanes = 8
 const keys_at_once = 512
 
-// The keys rise, and are padded with the highest key to a power of two. Piece `2 * n` is for what's
-// between keys `n - 1` and `n`, and piece `2 * n + 1` is for key `n`. `tree` has the same keys as a
-// search tree, where the children of node `n` are `2 * n` and `2 * n + 1`.
-pub type Splitters { keys: List<u64>, tree: List<u64> }
+// Piece `2 * n` is for what's between keys `n - 1` and `n`, and piece `2 * n + 1` is for key `n`.
+// The three lists are the levels of a search tree, where each has the last key of every row of the
+// next. They're padded with the highest key to whole rows, and `count` includes one such key.
+pub type Splitters { count: Size, top: List<u64>, middle: List<u64>, keys: List<u64> }
 
 // Aims for pieces of about `piece_size`, among `count` items.
 pub fn Splitters.choose(count: Size, piece_size: Size, key_at: fn(Int) -> u64) -> Splitters {
@@ -30,20 +30,20 @@ pub fn Splitters.choose(count: Size, piece_size: Size, key_at: fn(Int) -> u64) -
   numbers.sort_u64s(edit sample)
   var keys = sample.chunks(samples_per_splitter).map(chunk => chunk[samples_per_splitter / 2])
   keys.dedup()
-  levels = keys.size.bit_width()
-  keys.grow_to(1 << levels, u64.max_value())
-  tree = List.filled_by(keys.size, node => {
-    if node == 0 {
-      0
-    } else {
-      keys[((2 * node + 1) << (levels - node.bit_width())) - keys.size - 1]
-    }
-  })
-
-  Splitters { keys, tree }
+  keys.push(u64.max_value())
+  chosen = keys.size
+  var middle = level_above(edit keys), top = level_above(edit middle)
+  top.grow_to(fan_out, u64.max_value())
+  Splitters { count: chosen, top, middle, keys }
 }
 
-pub fn Splitters.piece_count(self) -> Size { 2 * @keys.size }
+// Pads a level to whole rows, and returns the last key of each.
+fn level_above(edit level: List<u64>) -> List<u64> {
+  level.grow_to(level.size.round_up(fan_out), u64.max_value())
+  level.chunks(fan_out).map(row => row[fan_out - 1])
+}
+
+pub fn Splitters.piece_count(self) -> Size { 2 * @count }
 
 // Whether all the items of a piece have the same key.
 pub fn has_one_key(piece: Size) -> Bool { piece % 2 == 1 }
@@ -61,7 +61,7 @@ pub inline fn Splitters.sort(
   for first in 0..items.size by keys_at_once {
     count = min(keys_at_once, items.size - first)
     fetch_keys(items[first..], edit keys[..count])
-    @classify_all(keys[..count], edit pieces[first..first + count])
+    @classify(keys[..count], edit pieces[first..first + count])
   }
 
   sort_by_piece(edit items, pieces, @piece_count())
@@ -78,39 +78,28 @@ fn sort_by_piece(edit items: [u32], pieces: [u16], piece_count: Size) -> List<u3
   bins.sort(unsorted, edit items, piece_count, at => pieces[at])
 }
 
-// This isn't `simd`, since moving the searches' nodes in and out of vectors is far slower.
-fn Splitters.classify_all(self, keys: [u64], edit pieces: [u16]) {
+// Finds each key's piece. The searches go down a level together and have no branch that depends on
+// a key, so that none waits for another.
+simd fn Splitters.classify(self, keys: [u64], edit pieces: [u16]) {
   require 0 < keys.size == pieces.size
 
-  hint.no_inline()
-  if keys.all(key => key == keys[0]) {
-    @classify<1>(keys[..1], edit pieces[..1])
-    pieces.fill(pieces[0])
-    return
+  count = if keys.all(key => key == keys[0]) { 1 } else { keys.size }
+  (top, middle, bottom) = (@top[..fan_out], @middle[..], @keys[..])
+  for at in 0..count { pieces[at] = u16(descend(top, 0, keys[at])) }
+  for at in 0..count { pieces[at] = u16(descend(middle, pieces[at], keys[at])) }
+  for at in 0..count {
+    below = descend(bottom, pieces[at], keys[at])
+    pieces[at] = u16(Int(bottom[below] == keys[at]) + 2 * below)
   }
 
-  for at in 0..keys.size / lanes {
-    @classify<lanes>(keys.chunk(at, lanes), edit pieces.chunk(at, lanes))
-  }
-
-  for at in keys.size / lanes * lanes..keys.size {
-    @classify<1>(keys.chunk(at, 1), edit pieces.chunk(at, 1))
-  }
+  pieces[count..].fill(pieces[0])
 }
 
-// The searches run side by side and have no branch that depends on a key, so that none waits for
-// another.
-inline fn Splitters.classify<count>(self, keys: [u64], edit pieces: [u16]) {
-  require keys.size == count, pieces.size == count
-
-  tree = @tree[..]
-  var nodes = [1; count]
-  for _ in 1..tree.size.bit_width() {
-    for k in 0..count { nodes[k] = Int(tree[nodes[k]] < keys[k]) + 2 * nodes[k] }
-  }
-
-  for k in 0..count {
-    below = nodes[k] - tree.size
-    pieces[k] = u16(Int(@keys[below] == keys[k]) + 2 * below)
-  }
+// Returns how many of a level's keys are below `key`, given how many of its whole rows are.
+inline fn descend(level: [u64], rows: u16, key: u64) -> Int {
+  // Without this copy, the comparisons aren't vectorized.
+  from = level.chunk(rows, fan_out)
+  var row = [u64(0); fan_out]
+  for k in 0..fan_out { row[k] = from[k] }
+  Int(rows) * fan_out + masks.bitmask_x16(k => row[k] < key).count_ones()
 }
