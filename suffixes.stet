@@ -4,6 +4,7 @@ pub module
 
 import ./engine/corpus
 import ./engine/doubling
+import ./engine/edges { Edges }
 import ./engine/left_breaks { LeftBreaks }
 import ./engine/neighbors
 import ./engine/places
@@ -56,9 +57,10 @@ pub fn Index.new(take documents: Corpus) -> Index {
 
 fn Index.with_tuning(take documents: Corpus, tuning: Tuning) -> Index {
   bundled = doubling.sort(documents, tuning)
-  common = neighbors.common_lengths(documents, bundled, tuning)
+  edges = Edges(documents, tuning)
+  common = neighbors.common_lengths(edges, bundled, tuning)
   sorted = bundled.unpack(tuning)
-  left_breaks = LeftBreaks(documents, sorted, tuning)
+  left_breaks = LeftBreaks(edges, sorted, tuning)
   Index { corpus: documents, order: take sorted.order, common, left_breaks, tuning }
 }
 

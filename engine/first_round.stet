@@ -8,7 +8,7 @@ import parallel
 import ./bins
 import ./buckets { Suffix }
 import ./corpus { Corpus }
-import ./marks { follow_same_byte, left_break }
+import ./marks { left_break }
 import ./prefixes { Length }
 import ./slots { Span }
 import ./splitters { Splitters, has_one_key }
@@ -202,5 +202,6 @@ fn mark_at(corpus: Corpus, order: [u32], slot: Size) -> u8 {
   if slot == 0 { return left_break }
   (a, b) = (order[slot - 1], order[slot])
   length = prefixes.shared_length(prefixes.of(corpus, a), prefixes.of(corpus, b))
-  length | if follow_same_byte(corpus, a, b) { 0 } else { left_break }
+  at_start = corpus.place(a).offset == 0 or corpus.place(b).offset == 0
+  if at_start or corpus.text[a - 1] != corpus.text[b - 1] { length | left_break } else { length }
 }

@@ -1,8 +1,8 @@
 // Records where the byte before a suffix differs from the byte before its neighbor.
 
-import ./corpus { Corpus }
+import ./edges { Edges }
 import ./first_round { Sorted }
-import ./marks { follow_same_byte, left_break }
+import ./marks { left_break }
 import ./slots
 import ./tuning { Tuning, prefetch_distance }
 
@@ -10,10 +10,10 @@ import ./tuning { Tuning, prefetch_distance }
 // previous slot's. No byte comes before the start of a document.
 pub type LeftBreaks { pub readonly words: List<u64> }
 
-pub fn LeftBreaks.new(corpus: Corpus, sorted: Sorted, tuning: Tuning) -> LeftBreaks {
+pub fn LeftBreaks.new(edges: Edges, sorted: Sorted, tuning: Tuning) -> LeftBreaks {
   var words = List.filled(sorted.order.size.ceil_div(64), u64(0))
   words.parallel_chunks(tuning.block.ceil_div(64), (first_word, edit block) => {
-    fill(corpus, sorted, 64 * first_word, edit block)
+    fill(edges, sorted, 64 * first_word, edit block)
   })
 
   LeftBreaks { words }
@@ -24,7 +24,7 @@ pub inline fn LeftBreaks.has(self, slot: Size) -> Bool {
 }
 
 // The marks are from the first round. They're still right, except in and beside a mixed group.
-simd fn fill(corpus: Corpus, sorted: Sorted, start: Size, edit words: [u64]) {
+simd fn fill(edges: Edges, sorted: Sorted, start: Size, edit words: [u64]) {
   order = sorted.order[..]
   var stale = List<u32>()
   for at, edit word in words {
@@ -39,13 +39,13 @@ simd fn fill(corpus: Corpus, sorted: Sorted, start: Size, edit words: [u64]) {
   }
 
   for at, slot in stale {
-    if at + prefetch_distance < stale.size {
-      ahead = stale[at + prefetch_distance]
-      corpus.text.prefetch(Int(order[ahead]) - 1)
-      corpus.text.prefetch(Int(order[ahead - 1]) - 1)
+    if at + prefetch_distance / 2 < stale.size {
+      ahead = stale[at + prefetch_distance / 2]
+      edges.prefetch(Int(order[ahead]) - 1)
+      edges.prefetch(Int(order[ahead - 1]) - 1)
     }
 
-    breaks = not follow_same_byte(corpus, order[slot - 1], order[slot])
+    breaks = not edges.follow_same_byte(order[slot - 1], order[slot])
     words[(slot - start) / 64] |= u64(breaks) << Int(slot % 64)
   }
 }

@@ -5,7 +5,7 @@ test "it agrees with looking at the byte before each suffix" (sample: Sample, ti
   texts = sample.texts()
   corpus = corpus_of(texts)
   sorted = doubling.sort(corpus, tiny.tuning()).unpack(tiny.tuning())
-  breaks = LeftBreaks(corpus, sorted, tiny.tuning())
+  breaks = LeftBreaks(Edges(corpus, tiny.tuning()), sorted, tiny.tuning())
   befores =
     texts.flat_map(text => List.filled_by(text.size, at => text.get(at - 1).map(it => Int(it))))
   for slot in 1..sorted.order.size {

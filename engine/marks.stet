@@ -8,7 +8,6 @@
 
 import masks
 import parallel
-import ./corpus { Corpus }
 import ./prefixes
 import ./slots { Span }
 
@@ -19,15 +18,6 @@ pub const max_width = 48
 
 // This bit is set unless the same byte comes before both suffixes.
 pub const left_break: u8 = 128
-
-// No byte comes before the start of a document.
-pub fn follow_same_byte(corpus: Corpus, a: Size, b: Size) -> Bool {
-  a > 0
-    and b > 0
-    and corpus.text[a - 1] == corpus.text[b - 1]
-    and corpus.place(a).offset > 0
-    and corpus.place(b).offset > 0
-}
 
 pub inline fn code_of(mark: u8) -> u8 { mark & ~left_break }
 pub inline fn is_tied(mark: u8) -> Bool { code_of(mark) >= tied }

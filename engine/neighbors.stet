@@ -7,22 +7,23 @@
 
 import parallel
 import ./bundles { Bundled }
-import ./corpus { Corpus }
+import ./edges { Edges }
 import ./marks
+import ./prefixes
 import ./slots { Span }
-import ./tuning { Tuning }
+import ./tuning { Tuning, prefetch_distance }
 
 const spacing = 64
 
-// How many slots have their memory asked for together.
-const fetch_size = 64
+// A comparison takes several lines of the cache, so this is shorter than the usual distance.
+const compare_ahead = 12
 
 // Returns how many bytes each slot's suffix shares with the previous slot's, which is 0 for slot 0.
-pub fn common_lengths(corpus: Corpus, sorted: Bundled, tuning: Tuning) -> List<u32> {
-  samples = measure_samples(corpus, neighbors_of_samples(sorted, tuning), tuning)
+pub fn common_lengths(edges: Edges, sorted: Bundled, tuning: Tuning) -> List<u32> {
+  samples = measure_samples(edges, neighbors_of_samples(sorted, tuning), tuning)
   var common = List.filled(sorted.order.size, u32(0))
-  common.parallel_chunks(tuning.block, (start, edit block) => {
-    measure_slots(corpus, sorted, samples, start, edit block)
+  common.parallel_chunks(4 * tuning.batch(), (start, edit block) => {
+    measure_slots(edges, sorted, samples, start, edit block)
   })
 
   sorted.spread_lengths(edit common, tuning)
@@ -53,21 +54,26 @@ fn neighbors_of_samples(sorted: Bundled, tuning: Tuning) -> List<u32> {
 }
 
 // Replaces each sample's neighbor with the length that they share.
-fn measure_samples(corpus: Corpus, take samples: List<u32>, tuning: Tuning) -> List<u32> {
+fn measure_samples(edges: Edges, take samples: List<u32>, tuning: Tuning) -> List<u32> {
   // The first of each block is measured in order, since if each block started from nothing, they'd
   // all read through the same long repeat.
   block_size = tuning.block.ceil_div(spacing)
   var first_lengths = List<Int>()
   for sample in 0..samples.size by block_size {
-    known = max((first_lengths.last() else 0) - block_size * spacing, 0)
-    first_lengths.push(measure(corpus, sample * spacing, samples[sample], known))
+    known = (first_lengths.last() else 0) - block_size * spacing
+    first_lengths.push(measure(edges, sample * spacing, samples[sample], known))
   }
 
   samples.parallel_chunks(block_size, (start, edit block) => {
     var known = first_lengths[start / block_size]
-    for at, edit sample in block {
-      sample = u32(measure(corpus, (start + at) * spacing, sample, known))
-      known = max(Int(sample) - spacing, 0)
+    for at in 0..block.size {
+      if block.get(at + compare_ahead) is some(ahead) {
+        edges.prefetch(Int(ahead) + prefixes.width)
+      }
+
+      length = measure(edges, (start + at) * spacing, block[at], known)
+      block[at] = u32(length)
+      known = length - spacing
     }
   })
 
@@ -76,7 +82,7 @@ fn measure_samples(corpus: Corpus, take samples: List<u32>, tuning: Tuning) -> L
 
 // Fills in `block`, which begins at slot `start`.
 simd fn measure_slots(
-  corpus: Corpus,
+  edges: Edges,
   sorted: Bundled,
   samples: [u32],
   start: Size,
@@ -85,29 +91,25 @@ simd fn measure_slots(
   order = sorted.order[..]
   for at, mark in sorted.marks[start..start + block.size] { block[at] = marks.code_of(mark) }
 
-  var known = [0; fetch_size]
-  for tied in marks.leader_slots(sorted.marks, Span(start, start + block.size)).chunks(fetch_size) {
-    for at, slot in tied {
-      position = Int(order[slot])
-      known[at] = max(samples[position / spacing] - position % spacing, marks.tied - 1)
+  tied = marks.leader_slots(sorted.marks, Span(start, start + block.size))
+  known = List.filled_by(tied.size, at => {
+    if tied.get(at + prefetch_distance) is some(ahead) { samples.prefetch(order[ahead] / spacing) }
+    position = Int(order[tied[at]])
+    u32(max(samples[position / spacing] - position % spacing, prefixes.width))
+  })
+
+  for at, slot in tied {
+    if tied.get(at + compare_ahead) is some(ahead) {
+      skipped = Int(known[at + compare_ahead])
+      edges.prefetch_match(order[ahead - 1] + skipped, order[ahead] + skipped)
     }
 
-    for at, slot in tied {
-      corpus.text.prefetch(order[slot] + known[at])
-      corpus.text.prefetch(order[slot - 1] + known[at])
-    }
-
-    for at, slot in tied {
-      block[slot - start] = u32(measure(corpus, order[slot], order[slot - 1], known[at]))
-    }
+    block[slot - start] = u32(edges.shared_length(order[slot - 1], order[slot], known[at]))
   }
 }
 
-// Returns how many bytes two suffixes share, given that they share at least `known`.
-inline fn measure(corpus: Corpus, position: Int, neighbor: Int, known: Int) -> Int {
+// Returns how many bytes a sample shares with its neighbor, given that they share at least `known`.
+simd fn measure(edges: Edges, position: Size, neighbor: Size, known: Int) -> Int {
   if neighbor == position { return 0 }
-
-  // The neighbor sorts first, so if the match runs to the end of either document, its own ends
-  // no later.
-  known + corpus.suffix(neighbor)[known..].common_prefix(corpus.text[position + known..]).size
+  edges.shared_length(neighbor, position, max(known, prefixes.width))
 }

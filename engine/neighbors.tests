@@ -4,7 +4,7 @@ import ./samples { Sample, TinyTuning, corpus_of }
 
 fn lengths_for(texts: [List<u8>], tiny: TinyTuning) -> List<u32> {
   corpus = corpus_of(texts)
-  common_lengths(corpus, doubling.sort(corpus, tiny.tuning()), tiny.tuning())
+  common_lengths(Edges(corpus, tiny.tuning()), doubling.sort(corpus, tiny.tuning()), tiny.tuning())
 }
 
 test "it agrees with comparing bytes" (sample: Sample, tiny: TinyTuning) {
