@@ -41,22 +41,28 @@ The work uses every core. To use fewer, set `STET_CORES`, or call `cores.at_most
     tmp/repeats README.md SPEC.md NOTES.md --count 3 --min-length 12
 
 ## Speed
-These are seconds to index 100 MB on a 2.1 GHz Xeon with AVX-512.
+These are seconds on four cores of a shared 2.1 GHz Xeon with AVX-512, where times vary by a quarter from run to run. The whole job adds 100 MB of documents, indexes them, and lists the 100 longest and the 100 most repeated passages of 40 bytes or more, with their places.
 
-| Text | 1 thread | 2 threads | 4 threads |
+| Text | Indexing | The whole job | Peak memory |
 |-|-:|-:|-:|
-| Random words | 12.4 | 6.5 | 3.0 |
-| One byte, repeated | 14.5 | 7.8 | 3.9 |
-| Two copies of a 50 MB document | 34.8 | 17.6 | 8.8 |
-| A Fibonacci word, the slowest that we've found | 39.8 | 19.9 | 10.2 |
+| A source tree of 8,000 files | 3.9 | 4.6 | 1.13 GB |
+| Ten web server logs | 2.9 | 3.0 | 1.14 GB |
+| Twenty similar genomes | 2.2 | 2.3 | 1.06 GB |
+| 2.8 million lines of code, each a document | 3.2 | 4.4 | 1.14 GB |
 
-A report then takes about 0.1 to 0.2 s, or over a second for the repeated byte, where one thread does the search. Building takes 18 to 26 bytes of memory for each byte of text, and the index keeps about 9. The largest text that we've run and checked is 800 MB, which took 32 s. To time your own machine:
+The index keeps about 9 bytes for each byte of text. The slowest text that we've found is one repeated byte, which takes 9 s to index and 2 s for a report, where one thread does the search. To time your own machine:
 
+    stet build bench/load.stet -o tmp/load
+    tmp/load source_tree    # or logs, genomes or source_lines
     stet build bench/main.stet -o tmp/bench
     tmp/bench 100 --unchecked > /dev/null
 
 ## How it works
-engine/doubling.stet runs the rounds. Each sorts the groups of suffixes that are still tied by twice as many bytes, and drops those that are settled. Small groups are dealt to threads in batches (batches.stet), and all threads split an enormous one together (enormous.stet). Only the ranks that changed are written back (scatter.stet). Then neighbors.stet measures shared prefixes in linear time, and repeats.stet reads the repeats from those.
+The first round (engine/first_round.stet) has no ranks to go by, so it sorts every suffix by its first 31 bytes. doubling.stet runs the rest. Each sorts the groups of suffixes that are still tied by twice as many bytes, and drops those that are settled. Small groups are dealt to threads in batches (batches.stet), and all threads split an enormous one together (enormous.stet). Only the ranks that changed are written back (scatter.stet).
+
+A long repeat makes many groups that are one another shifted by a byte. They all split in the same way, so a round sorts up to 48 of them for the price of one (bundles.stet).
+
+The first round also finds the short shared lengths. neighbors.stet measures the long ones in linear time, and repeats.stet reads the repeats from those.
 
 ## What's proved, and what's tested
 **Proved,** for every input:
@@ -66,6 +72,6 @@ engine/doubling.stet runs the rounds. Each sorts the groups of suffixes that are
 
 **Only tested:** the order of the array, the shared lengths, and that the reports have the right repeats and places.
 - They're compared with slow, obvious versions on generated and repetitive documents, with the work cut so small that short texts have enormous groups too.
-- On nine shapes of text, an independent check confirms both arrays in full, and that a sample of the reported repeats are real and can't be lengthened. That runs at 1, 2, 3, 4 and 16 threads on 3 MB, where the reports must be identical, and again on 20 MB, where no shape may be far slower than words.
+- On thirteen shapes of text, an independent check confirms both arrays in full, and that a sample of the reported repeats are real and can't be lengthened. That runs at 1, 2, 3, 4 and 16 threads on 3 MB, where the reports must be identical, and again on 20 MB, where no shape may be far slower than words.
 
 **Checked at run time:** `passage` panics before it would return bytes from two documents. Indexes and arithmetic that aren't proved are guarded, so they panic instead of going out of range.
