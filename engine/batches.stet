@@ -28,6 +28,23 @@ pub inline fn Group.change(self, member: u32, old_rank: u32) -> Write {
   Write { position: member - (@width - 1), value: @rank -% old_rank, width: @width }
 }
 
+// Returns the change for every member. In a run of one byte they're side by side, and are joined.
+pub fn Group.changes(self, order: [u32], old_rank: u32) -> List<Write> {
+  var all = List<Write>(), last = @change(order[@span.start], old_rank)
+  for member in order[@span.start + 1..@span.end] {
+    next = @change(member, old_rank)
+    if next.position == Int(last.position) + last.width
+        and last.width.checked_add(@width) is some(width) {
+      last.width = width
+    } else {
+      all.push(replace(edit last, next))
+    }
+  }
+
+  all.push(last)
+  all
+}
+
 // Some groups, in order, with no other group between them. `size` counts their members.
 pub data Batch { groups: List<Group>, size: Size }
 

@@ -1,10 +1,6 @@
 // Sorts items into numbered bins. A thread may only write its own part of a list, so this is how it
 // hands items to the threads that own the other parts.
 
-// Items are handled this many at a time, with the loads first. Many virtual machines won't let a
-// load pass a store whose address isn't known yet, so otherwise each item would wait for the last.
-const stride = 8
-
 // `starts` has where each bin starts in `items`, and then where the last one ends.
 pub type Bins<Item: Plain> { items: List<Item>, starts: List<u32> }
 
@@ -29,19 +25,30 @@ pub inline fn sort<Item: Plain>(
   // Each bin's cursor is one place on, so it ends up as the start of the next bin.
   var starts = List.filled(bin_count + 1, u32(0)), total: u32 = 0
   edit cursors = starts[1..]
-  whole = items.size - items.size % stride
-  var next = [0; stride]
-  for first in 0..whole by stride {
-    for k in 0..stride { next[k] = bin_at(first + k) }
-    for k in 0..stride { cursors[next[k]] += 1 }
+
+  // Taking four items at a time, with the loads first, keeps each from waiting for the last's
+  // store.
+  whole = items.size - items.size % 4
+  for at in 0..items.size - 3 by 4 {
+    (a, b, c, d) = (bin_at(at), bin_at(at + 1), bin_at(at + 2), bin_at(at + 3))
+    cursors[a] += 1
+    cursors[b] += 1
+    cursors[c] += 1
+    cursors[d] += 1
   }
 
   for at in whole..items.size { cursors[bin_at(at)] += 1 }
   for edit cursor in cursors { total += replace(edit cursor, total) }
-  for first in 0..whole by stride {
-    for k in 0..stride { next[k] = bin_at(first + k) }
-    for k in 0..stride { next[k] = advance(edit cursors[next[k]]) }
-    for k in 0..stride { sorted[next[k]] = items[first + k] }
+  for at in 0..items.size - 3 by 4 {
+    (a, b, c, d) = (bin_at(at), bin_at(at + 1), bin_at(at + 2), bin_at(at + 3))
+    first = advance(edit cursors[a])
+    second = advance(edit cursors[b])
+    third = advance(edit cursors[c])
+    fourth = advance(edit cursors[d])
+    sorted[first] = items[at]
+    sorted[second] = items[at + 1]
+    sorted[third] = items[at + 2]
+    sorted[fourth] = items[at + 3]
   }
 
   for at in whole..items.size { sorted[advance(edit cursors[bin_at(at)])] = items[at] }

@@ -76,8 +76,7 @@ fn Sorter.split_enormous(edit self, group: Group, depth: Size) -> List<Batch> {
 
   order = @order[..]
   scatter.run(edit @ranks, changed, (part, table) => {
-    changes = order[part.span.start..part.span.end].map(member => part.change(member, group.rank))
-    Mail(changes, :add, table.size)
+    Mail(part.changes(order, group.rank), :add, table.size)
   })
 
   unsorted

@@ -27,6 +27,11 @@ fn shift_for(table_size: Size) -> Int { max((table_size / max_parts).bit_width()
 
 pub fn Mail.new(take writes: List<Write>, take action: Action, table_size: Size) -> Mail {
   shift = shift_for(table_size)
+  if action is not :store { split_between_parts(edit writes, action, shift) }
+  Mail { action, bins: Bins<Write>.of(writes, max_parts, write => Int(write.position) >> shift) }
+}
+
+fn split_between_parts(edit writes: List<Write>, action: Action, shift: Int) {
   var overhangs = List<Write>()
   for edit write in writes {
     room = (((Int(write.position) >> shift) + 1) << shift) - write.position
@@ -43,7 +48,6 @@ pub fn Mail.new(take writes: List<Write>, take action: Action, table_size: Size)
   }
 
   writes.append(overhangs)
-  Mail { action, bins: Bins<Write>.of(writes, max_parts, write => Int(write.position) >> shift) }
 }
 
 pub fn deliver(edit target: [u32], wave: [Mail]) {
@@ -63,17 +67,27 @@ pub fn deliver(edit target: [u32], wave: [Mail]) {
 
 // `part` begins at position `first`.
 simd fn apply(writes: [Write], action: Action, first: Size, edit part: [u32]) {
+  if action is :store {
+    for at, write in writes {
+      if writes.get(at + write_ahead) is some(ahead) { part.prefetch(ahead.position - first) }
+      part[write.position - first] = write.value
+    }
+
+    return
+  }
+
   for at, write in writes {
     if writes.get(at + write_ahead) is some(ahead) {
       part.prefetch(ahead.position - first)
-      if action is not :store { part.prefetch(ahead.position - first + ahead.width - 1) }
+      part.prefetch(ahead.position - first + ahead.width / 2)
+      part.prefetch(ahead.position - first + ahead.width - 1)
     }
 
     edit items = part[write.position - first..][..write.width]
-    match action {
-      :store => items[0] = write.value
-      :add => for edit item in items { item = item +% write.value }
-      :copy_from(values) => items.copy_from(values[write.value..][..items.size])
+    if action is :copy_from(values) {
+      items.copy_from(values[write.value..][..items.size])
+    } else {
+      for edit item in items { item = item +% write.value }
     }
   }
 }

@@ -70,12 +70,20 @@ pub inline fn Splitters.sort(
 fn sort_by_piece(edit items: [u32], pieces: [u16], piece_count: Size) -> List<u32> {
   require pieces.size == items.size
 
-  if pieces.first() is some(first) and pieces.all(piece => piece == first) {
+  if pieces.first() is some(first) and are_all(pieces, first) {
     return List.filled_by(piece_count + 1, piece => if piece > first { u32(items.size) } else { 0 })
   }
 
   unsorted = copy items
   bins.sort(unsorted, edit items, piece_count, at => pieces[at])
+}
+
+simd fn are_all(pieces: [u16], wanted: u16) -> Bool {
+  pieces.chunks(256).all(chunk => {
+    var differences: u16 = 0
+    for piece in chunk { differences |= piece ^ wanted }
+    differences == 0
+  })
 }
 
 // Finds each key's piece. The searches go down a level together and have no branch that depends on
