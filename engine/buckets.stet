@@ -12,6 +12,9 @@ const fetch_ahead = 24
 // How many prefixes are hashed before any is looked up.
 const hashes_at_once = 128
 
+// A lookup gives up after this many cells, so that text which is made to collide isn't slow.
+const max_probes = 32
+
 // A suffix's position, the Length of its prefix, and the byte before it. Until that byte has been
 // read, `before` is 0.
 pub data Suffix { position: u32, length: u16, before: u16 }
@@ -54,7 +57,8 @@ simd fn mark_first_members(kinds: [Prefix], sorted_kinds: [u32], starts: [u32], 
   }
 }
 
-// `kinds` has each different prefix, and `kind_of` says which of them each suffix has.
+// `kinds` has each different prefix, and `kind_of` says which of them each suffix has. A prefix
+// that found no room in the table gets a new kind each time.
 type Census { kinds: List<Prefix>, kind_of: List<u32> }
 
 // This also reads the byte before each suffix, while it's in the cache.
@@ -98,15 +102,16 @@ inline fn find_or_add(
   prefix: Prefix,
   home: Int,
 ) -> u32 {
-  var cell = home
-  while cells[cell] != 0 {
+  var cell = home, probes = 0
+  while cells[cell] != 0 and probes < max_probes {
     kind = cells[cell] - 1
     if prefixes.are_equal(kinds[kind], prefix) { return kind }
     cell = (cell + 1) & (cells.size - 1)
+    probes += 1
   }
 
   kinds.push(prefix)
-  cells[cell] = u32(kinds.size)
+  if probes < max_probes { cells[cell] = u32(kinds.size) }
   u32(kinds.size - 1)
 }
 
@@ -119,7 +124,7 @@ inline fn hash(prefix: Prefix) -> u64 {
   mixed
 }
 
-// Returns the numbers of some prefixes, which all differ, in the order of the prefixes.
+// Returns the numbers of some prefixes, in the order of the prefixes and then in their own.
 simd fn in_order(kinds: [Prefix]) -> List<u32> {
   // A key is a kind's number, below as many bits of its prefix as fit.
   number_bits = kinds.size.bit_width()
@@ -135,6 +140,7 @@ simd fn in_order(kinds: [Prefix]) -> List<u32> {
       for k in 0..4 { differences[k] |= first[k] ^ other[k] }
     }
 
+    if prefixes.are_equal(differences, [0; 4]) { continue }
     skipped = prefixes.shared_bits(differences, [0; 4])
     for edit key in part {
       kind = key & number_mask

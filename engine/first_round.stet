@@ -161,6 +161,9 @@ type Source { text: [u8], items: [u32], block: Size }
 // Sorts each pile on a thread of its own. `order` and `marks` begin at the first pile's slot. No
 // parallel loop edits uneven parts of two lists, so this halves the work instead.
 fn Source.finish(self, piles: [Pile], edit order: [u32], edit marks: [u8]) {
+  require not piles.is_empty()
+  decreases piles.size
+
   if piles is [pile] {
     size = pile.size()
     buckets.sort(@text, @gather(pile), edit order[..size], edit marks[..size])
