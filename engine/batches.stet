@@ -5,10 +5,9 @@ import ./scatter { Write }
 import ./slots { Span }
 import ./tuning { Tuning, prefetch_distance }
 
-// A span of two or more slots whose suffixes can't be told apart yet. Its members are in order of
-// position, and they share a rank, which is one of the group's slots. A suffix that's in no group
-// is settled, and its rank is its slot.
-// The group leads a bundle of `width` groups, counting itself.
+// A span of two or more slots whose suffixes can't be told apart yet. Its members share a rank,
+// which is one of the group's slots. A suffix that's in no group is settled, and its rank is its
+// slot. The group leads a bundle of `width` groups, counting itself.
 pub data Group { span: Span, rank: u32, width: u8 = 1 }
 
 // Returns some of a group's slots as a group of their own.

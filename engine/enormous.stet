@@ -19,30 +19,34 @@ pub fn split(group: Group, edit members: [u32], keys: [u32], tuning: Tuning) -> 
   splitters = Splitters.choose(members.size, tuning.block, at => keys[members[at]])
   block_size = max(members.size.ceil_div(max_blocks), tuning.batch())
   block_count = members.size.ceil_div(block_size)
-  var starts = List.filled(block_count, List<u32>()), scratch = List.filled(members.size, u32(0))
+  var starts = List.filled(block_count, List<u32>())
   parallel.each_index(block_count, block => {
-    from = members.chunk_up_to(block, block_size)
-    edit to = scratch.chunk_up_to(block, block_size)
-    to.copy_from(from)
+    edit part = members.chunk_up_to(block, block_size)
     starts[block] =
-      splitters.sort(edit to, (positions, edit found) => fetch(keys, positions, edit found))
+      splitters.sort(edit part, (positions, edit found) => fetch(keys, positions, edit found))
   })
 
-  // A piece is made of a run from each block in turn, so it's still in order of position.
-  bounds = bins.bounds(splitters.piece_count() * block_count, part => {
-    (number, block) = (part / block_count, part % block_count)
-    starts[block][number + 1] - starts[block][number]
+  bounds = bins.bounds(splitters.piece_count(), number => {
+    starts.sum(block_starts => Int(block_starts[number + 1] - block_starts[number]))
   })
 
-  parallel.parts(edit members, bounds, (part, edit run) => {
-    (number, block) = (part / block_count, part % block_count)
-    run.copy_from(scratch[block * block_size + starts[block][number]..][..run.size])
-  })
+  // Each block now has a run for each piece. In repetitive text one piece has nearly every member,
+  // so few of them have strayed outside their piece's slots.
+  var strays = List<Span>()
+  for number in 0..splitters.piece_count() {
+    for block, block_starts in starts {
+      start = block * block_size + block_starts[number]
+      end = block * block_size + block_starts[number + 1]
+      for (from, to) in [(start, min(end, bounds[number])), (max(start, bounds[number + 1]), end)] {
+        if from < to { strays.push(Span(from, to)) }
+      }
+    }
+  }
 
+  bring_home(edit members, strays)
   var pieces = List<Piece>()
   for number in 0..splitters.piece_count() {
-    first = group.span.start
-    span = Span(first + bounds[number * block_count], first + bounds[(number + 1) * block_count])
+    span = Span(group.span.start + bounds[number], group.span.start + bounds[number + 1])
     if span.size() == 0 { continue }
     pieces.push(Piece {
       group: group.piece(span),
@@ -51,6 +55,23 @@ pub fn split(group: Group, edit members: [u32], keys: [u32], tuning: Tuning) -> 
   }
 
   pieces
+}
+
+// `strays` is in order of piece. A piece's slots hold as many strays as it has lost, so it's enough
+// to deal them back into the same slots, from left to right.
+fn bring_home(edit members: [u32], strays: [Span]) {
+  taken = bins.bounds(strays.size, at => strays[at].size())
+  var moving = List.filled(taken[strays.size], u32(0))
+  parallel.parts(edit moving, taken, (at, edit run) => {
+    run.copy_from(members[strays[at].start..strays[at].end])
+  })
+
+  gaps = strays.sorted_by(span => span.start)
+  dealt = bins.bounds(gaps.size, at => gaps[at].size())
+  bounds = gaps.map(gap => Int(gap.start)) + [members.size]
+  parallel.parts(edit members, bounds, (at, edit part) => {
+    part[..gaps[at].size()].copy_from(moving[dealt[at]..dealt[at + 1]])
+  })
 }
 
 fn fetch(keys: [u32], positions: [u32], edit found: [u64]) {
