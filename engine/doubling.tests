@@ -13,3 +13,9 @@ test "it agrees with a plain sort on repetitive text" {
   expect sort(corpus_of(texts), tiny.tuning()).unpack(tiny.tuning()).order
     == plain.suffix_array(texts)
 }
+
+test "it agrees with a plain sort on near copies" (seed: u8, tiny: TinyTuning) {
+  texts = samples.near_copies(seed)
+  expect sort(corpus_of(texts), tiny.tuning()).unpack(tiny.tuning()).order
+    == plain.suffix_array(texts)
+}

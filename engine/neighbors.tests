@@ -16,3 +16,8 @@ test "it agrees with comparing bytes on repetitive text" {
   texts = each(samples.repetitive(300))
   expect lengths_for(texts, TinyTuning { block: each(1, 7, 40) }) == plain.common_lengths(texts)
 }
+
+test "it agrees with comparing bytes on near copies" (seed: u8, tiny: TinyTuning) {
+  texts = samples.near_copies(seed)
+  expect lengths_for(texts, tiny) == plain.common_lengths(texts)
+}

@@ -1,5 +1,6 @@
 // Inputs that several modules' tests share.
 
+import random
 import ./corpus { Corpus }
 import ./tuning { Tuning }
 
@@ -59,4 +60,19 @@ pub fn repetitive(size: Size) -> List<List<List<u8>>> {
     List.filled(size / 3, copy "aba".bytes),
     List.filled_by(size.isqrt(), length => copy run[..length]),
   ]
+}
+
+// Returns versions of one text, each a small edit away from an earlier one, so that long repeats
+// gain and lose occurrences all along their length.
+pub fn near_copies(seed: u8) -> List<List<u8>> {
+  var rng = random.new(seed)
+  var texts: List<List<u8>> = [List.filled_by(200, _ => u8(rng.below(3)))]
+  for _ in 0..rng.between(1, 5) {
+    var text = copy texts[rng.below(texts.size)]
+    at = rng.below(text.size)
+    text.replace_range(at, min(at + rng.below(3), text.size), rng.bytes(rng.below(2)))
+    texts.push(text)
+  }
+
+  texts
 }
