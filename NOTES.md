@@ -10,6 +10,10 @@
   comes before all of its occurrences, or the same byte comes after them all.
 - **Should a report thin out repeats that overlap each other?** We don't, since each meets the
   spec's rule. So one long run of spaces can fill a report with runs of 20, 21, 22 and so on.
+- **How literally must each round be prefix doubling?** The first round ranks every position on 31
+  bytes, read from the text. Each later one ranks every tied position on at least twice as many, but
+  groups that must split alike share one sort. We take that to be the spec's method, and take
+  doubling only a sample of the positions, or induced sorting, not to be.
 
 ## Rules that must always hold
 1. The array lists every position once, in true byte order.

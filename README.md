@@ -45,12 +45,12 @@ These are seconds on four cores of a shared 2.1 GHz Xeon with AVX-512, where tim
 
 | Text | Indexing | The whole job | Peak memory |
 |-|-:|-:|-:|
-| A source tree of 8,000 files | 3.9 | 4.6 | 1.13 GB |
-| Ten web server logs | 2.9 | 3.0 | 1.14 GB |
-| Twenty similar genomes | 2.2 | 2.3 | 1.06 GB |
-| 2.8 million lines of code, each a document | 3.2 | 4.4 | 1.14 GB |
+| A source tree of 8,000 files | 3.1 | 3.7 | 1.13 GB |
+| Ten web server logs | 2.2 | 2.3 | 1.13 GB |
+| Twenty similar genomes | 2.0 | 2.0 | 1.06 GB |
+| 2.8 million lines of code, each a document | 2.7 | 3.8 | 1.14 GB |
 
-The index keeps about 9 bytes for each byte of text. The slowest text that we've found is one repeated byte, which takes 9 s to index and 2 s for a report, where one thread does the search. To time your own machine:
+Those texts are generated, and the runs of spaces in the code have over 100 million places to list. The index keeps about 9 bytes for each byte of text. The slowest texts that we've found are a Fibonacci word and one repeated byte, which each take 5 s to index. A report on the repeated byte takes 2 s, since one thread does the search. To time your own machine:
 
     stet build bench/load.stet -o tmp/load
     tmp/load source_tree    # or logs, genomes or source_lines
