@@ -23,9 +23,11 @@ pub data Suffix { position: u32, length: u16, before: u16 }
 pub const no_byte: u16 = 256
 
 // Writes the positions to `order`, with equal prefixes in the order given, and writes their marks.
-// The first mark is left for the caller, who knows what's before it.
+// The suffixes are those of `text`, in order of position. The first mark is left for the caller,
+// who knows what's before it.
 pub fn sort(text: [u8], take suffixes: List<Suffix>, edit order: [u32], edit marks: [u8]) {
   require 0 < suffixes.size, order.size == suffixes.size, marks.size == suffixes.size
+  require suffixes[suffixes.size - 1].position < text.size
 
   Census { kinds, kind_of } = Census.of(text, edit suffixes)
   sorted_kinds = in_order(kinds)
