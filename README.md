@@ -29,7 +29,7 @@ That finds `to be` twice, and ` be` three times.
 | `Index(corpus)` | Sorts and measures. `index.order` is the suffix array, and `index.common` has the bytes that each suffix shares with the one before. |
 | `index.longest_repeats(limit, min_length)` | Lists the longest repeats. Ties go to the more repeated, and then to byte order. |
 | `index.most_repeated(limit, min_length)` | Lists the most repeated. Ties go to the longer, and then to byte order. Give a `min_length`, or you'll get single bytes. |
-| `index.passage(repeat)`, `index.places(repeat)` | Return a repeat's bytes, and where it occurs. |
+| `index.passage(repeat)`, `index.places(repeat)` | Return a repeat's bytes, and where it occurs. They panic if it came from an index of other documents, which `index.has(repeat)` tells you. |
 | `index.corpus.place(position)`, `index.corpus.suffix(position)` | Turn a position into a document and an offset, or into the bytes that follow it. |
 
 A *repeat* lies within one document, occurs at least twice, counting overlaps, and can't be lengthened at either end without losing an occurrence.

@@ -5,6 +5,7 @@ pub module
 import ./engine/corpus
 import ./engine/doubling
 import ./engine/edges { Edges }
+import ./engine/fingerprints
 import ./engine/left_breaks { LeftBreaks }
 import ./engine/neighbors
 import ./engine/places
@@ -17,8 +18,23 @@ pub type Corpus = corpus.Corpus
 pub type Place = corpus.Place
 pub type TooLarge = corpus.TooLarge
 
-// A passage of `length` bytes that occurs `count` times. Use it only with the Index that found it.
-pub type Repeat = ranking.Repeat
+// A passage of `length` bytes that occurs `count` times. The suffixes that begin with it are in a
+// row in the suffix array, from `first_slot` on. Only a report can make one.
+pub type Repeat {
+  pub readonly length: Size,
+  pub readonly count: Size,
+  pub readonly first_slot: Size,
+  // That of the documents which it was found in.
+  fingerprint: u64,
+}
+
+pub Repeat is Equal
+
+pub Repeat is Shown {
+  fn text(self) -> Text {
+    "Repeat \{ length: {@length}, count: {@count}, first_slot: {@first_slot} }"
+  }
+}
 
 // Returns the suffix array, which lists every position of `documents.text` in the byte order of
 // what follows it. A suffix ends with its document, and equal ones are in document order.
@@ -41,6 +57,7 @@ pub type Index {
   // How many bytes each suffix in `order` shares with the one before it. The first is 0.
   pub readonly common: List<u32>,
   left_breaks: LeftBreaks,
+  fingerprint: u64,
   tuning: Tuning,
 }
 
@@ -56,12 +73,13 @@ pub fn Index.new(take documents: Corpus) -> Index {
 }
 
 fn Index.with_tuning(take documents: Corpus, tuning: Tuning) -> Index {
+  fingerprint = fingerprints.of(documents)
   bundled = doubling.sort(documents, tuning)
   edges = Edges(documents, tuning)
   common = neighbors.common_lengths(edges, bundled, tuning)
   sorted = bundled.unpack(tuning)
   left_breaks = LeftBreaks(edges, sorted, tuning)
-  Index { corpus: documents, order: take sorted.order, common, left_breaks, tuning }
+  Index { corpus: documents, order: take sorted.order, common, left_breaks, fingerprint, tuning }
 }
 
 // Returns up to `limit` repeats of at least `min_length` bytes, longest first. A tie goes to the
@@ -81,15 +99,29 @@ pub fn Index.most_repeated(self, limit: Size, min_length: Size = 1) -> List<Repe
 
 fn Index.best(self, measure: Measure, limit: Size, min_length: Size) -> List<Repeat> {
   // The empty passage isn't a repeat.
-  repeats.best(@common, @left_breaks, Shortlist(measure, limit, max(min_length, 1)), @tuning)
+  rows = repeats.best(@common, @left_breaks, Shortlist(measure, limit, max(min_length, 1)), @tuning)
+  rows.map(row => Repeat {
+    length: row.length,
+    count: row.count,
+    first_slot: row.first_slot,
+    fingerprint: @fingerprint,
+  })
 }
+
+// Whether a repeat came from this index, or from another of the same documents. `passage` and
+// `places` panic on any other.
+pub fn Index.has(self, repeat: Repeat) -> Bool { repeat.fingerprint == @fingerprint }
 
 // Returns a repeat's bytes.
 pub fn Index.passage(self, repeat: Repeat) -> [u8] {
+  require @has(repeat), "the repeat is from an index of other documents"
+
   @corpus.suffix(@order[repeat.first_slot])[..repeat.length]
 }
 
 // Returns where a repeat's occurrences start, in order of document and offset.
 pub fn Index.places(self, repeat: Repeat) -> List<Place> {
+  require @has(repeat), "the repeat is from an index of other documents"
+
   places.in_order(@corpus, @order[repeat.first_slot..][..repeat.count], @tuning)
 }

@@ -1,4 +1,6 @@
 import random
+import sim
+import tasks
 import ./engine/plain { Found }
 import ./engine/samples { Letter, TinyTuning }
 
@@ -64,6 +66,23 @@ test "the most repeated passages come with their places" {
   expect index.places(found[0]).map(it => (it.document, it.offset)) == [(0, 2), (0, 15), (2, 6)]
   expect index.most_repeated(0).is_empty()
   expect index.most_repeated(2, min_length: 1 << 32).is_empty()
+}
+
+test "a repeat from other documents is refused, even if they have the same arrays or text" {
+  sim.allow_panics(2)
+  repeat = Index(Corpus.of("banana")).longest_repeats(1)[0]
+  other = Index(corpus_of(each("abcdefgh", "bazaza", "ban|ana", "|banana", "").split('|').list()))
+  expect not other.has(repeat)
+  expect tasks.isolated(() => other.passage(repeat).size) fails tasks.StopReport { .. }
+  expect tasks.isolated(() => other.places(repeat)) fails tasks.StopReport { .. }
+}
+
+test "a repeat can be used with any index of the same documents" {
+  repeat = Index(Corpus.of("banana")).longest_repeats(1)[0]
+  again = Index.with_tuning(Corpus.of("banana"), Tuning { block: 1 })
+  expect again.passage(repeat) == "ana".bytes
+  expect Set.of(again.longest_repeats(9)).has(repeat)
+  expect "{repeat}" == `Repeat { length: 3, count: 2, first_slot: 1 }`
 }
 
 fn Index.in_full(self, found: [Repeat]) -> List<Found> {

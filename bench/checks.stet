@@ -1,7 +1,7 @@
 // Checks answers that are too large for a plain sort. It takes linear time on one thread, and
 // shares no code with the package's sorting, measuring or searching.
 
-import suffixes { Corpus, Repeat }
+import suffixes { Corpus, Place }
 
 pub data Wrong { what: Text }
 
@@ -50,10 +50,7 @@ pub fn arrays(corpus: Corpus, order: [u32], common: [u32]) {
 }
 
 // Fails unless the repeat is at each of its places, and can't be lengthened.
-pub fn repeat(index: suffixes.Index, found: Repeat) {
-  corpus = index.corpus
-  passage = index.passage(found)
-  places = index.places(found)
+pub fn repeat(corpus: Corpus, passage: [u8], places: [Place]) {
   var before = Set<Int>(), after = Set<Int>()
   for place in places {
     document = corpus.text[corpus.start_of(place.document)..corpus.end_of(place.document)]

@@ -14,9 +14,11 @@ test "right arrays pass, and any other order or length is caught" {
   expect arrays(index.corpus, index.order, common) fails Wrong { what: "common length" }
 }
 
+fn at(offsets: [Size]) -> List<Place> { offsets.map(offset => Place { document: 0, offset }) }
+
 test "a repeat that can be lengthened is caught" {
-  index = suffixes.Index(Corpus.of("banana"))
-  expect repeat(index, Repeat { length: 3, count: 2, first_slot: 1 }) succeeds
-  expect repeat(index, Repeat { length: 2, count: 2, first_slot: 1 }) fails Wrong { .. }
-  expect repeat(index, Repeat { length: 2, count: 2, first_slot: 4 }) fails Wrong { .. }
+  corpus = Corpus.of("banana")
+  expect repeat(corpus, "ana", at([1, 3])) succeeds
+  expect repeat(corpus, "an", at([1, 3])) fails Wrong { .. }
+  expect repeat(corpus, "na", at([2, 4])) fails Wrong { .. }
 }

@@ -2,12 +2,12 @@
 
 // A passage of `length` bytes that occurs `count` times. The suffixes that begin with it are in a
 // row in the suffix array, from `first_slot` on.
-pub data Repeat { length: Size, count: Size, first_slot: Size }
+pub data Row { length: Size, count: Size, first_slot: Size }
 
 pub type Measure = longest | most_repeated
 
 // A tie goes to the other measure, and then to byte order.
-pub fn Measure.ranks_above(self, a: Repeat, b: Repeat) -> Bool {
+pub fn Measure.ranks_above(self, a: Row, b: Row) -> Bool {
   claim result == match self {
     :longest => (-a.length, -a.count, a.first_slot) < (-b.length, -b.count, b.first_slot)
     :most_repeated => (-a.count, -a.length, a.first_slot) < (-b.count, -b.length, b.first_slot)
@@ -20,7 +20,7 @@ pub fn Measure.ranks_above(self, a: Repeat, b: Repeat) -> Bool {
 }
 
 // The heap has the worst repeat on top.
-pub type Shortlist { measure: Measure, limit: Size, min_length: Size, kept: Heap<Repeat> = Heap() }
+pub type Shortlist { measure: Measure, limit: Size, min_length: Size, kept: Heap<Row> = Heap() }
 
 pub fn Shortlist.new(measure: Measure, limit: Size, min_length: Size) -> Shortlist {
   Shortlist { measure, limit, min_length }
@@ -34,7 +34,7 @@ pub inline fn Shortlist.count_to_reach(self) -> Size {
   if @measure is :longest or @kept.size < @limit { 0 } else { @kept.peek()?.count else 0 }
 }
 
-pub inline fn Shortlist.offer(edit self, repeat: Repeat) {
+pub inline fn Shortlist.offer(edit self, repeat: Row) {
   if repeat.length < @min_length { return }
   measure = @measure
   if @kept.size < @limit {
@@ -49,7 +49,7 @@ pub fn Shortlist.merge(edit self, other: Shortlist) {
   for repeat in other.kept.unordered() { @offer(repeat) }
 }
 
-pub fn Shortlist.best_first(take self) -> List<Repeat> {
+pub fn Shortlist.best_first(take self) -> List<Row> {
   measure = @measure
   var repeats = (take @kept).into_list()
   repeats.sort_with((a, b) => measure.ranks_above(a, b))

@@ -7,9 +7,9 @@ test "two merged lists keep what sorting everything would" (
   offers: List<(Small, Small, Bool)>,
 ) {
   var left = Shortlist(measure, limit, min_length), right = Shortlist(measure, limit, min_length)
-  var all = List<Repeat>()
+  var all = List<Row>()
   for first_slot, (length, count, goes_left) in offers {
-    repeat = Repeat { length, count, first_slot }
+    repeat = Row { length, count, first_slot }
     if goes_left { left.offer(repeat) } else { right.offer(repeat) }
     if length >= min_length { all.push(repeat) }
   }

@@ -7,7 +7,7 @@
 import masks
 import parallel
 import ./left_breaks { LeftBreaks }
-import ./ranking { Repeat, Shortlist }
+import ./ranking { Row, Shortlist }
 import ./tuning { Tuning }
 
 // A search is cut into this many parts, each with a shortlist of its own.
@@ -17,7 +17,7 @@ const search_parts = 64
 type OpenRow { length: u32, first_slot: u32, has_break: Bool }
 
 // Offers every repeat to a copy of `empty`, and returns the best.
-pub fn best(common: [u32], breaks: LeftBreaks, empty: Shortlist, tuning: Tuning) -> List<Repeat> {
+pub fn best(common: [u32], breaks: LeftBreaks, empty: Shortlist, tuning: Tuning) -> List<Row> {
   require empty.length_to_reach() > 0
 
   // No repeat that's long enough crosses a slot that shares less, so a search can start at one.
@@ -117,7 +117,7 @@ fn search(
     while inner.length > length {
       (first_slot, has_break) = (inner.first_slot, has_break or inner.has_break)
       if has_break {
-        found.offer(Repeat { length: inner.length, count: slot - first_slot, first_slot })
+        found.offer(Row { length: inner.length, count: slot - first_slot, first_slot })
       }
 
       inner = outer.pop() else panic("the widest row has length 0, and never ends")
