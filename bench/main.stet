@@ -33,11 +33,7 @@ fn main() -> u8 {
     )
 
     Console.print("{shape.name}: {longest} {most_repeated}")
-    if options.unchecked { continue }
-    checks.arrays(index.corpus, index.order, index.common)
-    for repeat in longest + most_repeated.first_items(1) {
-      checks.repeat(index.corpus, index.passage(repeat), index.places(repeat))
-    }
+    if not options.unchecked { checks.everything(index, longest + most_repeated) }
   }
 
   0

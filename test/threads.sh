@@ -1,7 +1,7 @@
 #!/bin/sh
 set -e
 # Tests run parallel loops on one thread, so this runs an optimized build on real ones. Every run
-# checks its arrays exactly, and they must all print the same reports.
+# checks its arrays and reports exactly, and they must all print the same reports.
 
 work=$(mktemp -d)
 trap 'rm -rf "$work"' EXIT
