@@ -2,8 +2,8 @@
 set -e
 # Runs the demo on two small files.
 
-work=$(mktemp -d)
-trap 'rm -rf "$work"' EXIT
+. test/support/setup.sh
+share_machine
 stet build demo/main.stet -o "$work/repeats"
 cd "$work"
 

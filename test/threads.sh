@@ -3,8 +3,8 @@ set -e
 # Tests run parallel loops on one thread, so this runs an optimized build on real ones. Every run
 # checks its arrays and reports exactly, and they must all print the same reports.
 
-work=$(mktemp -d)
-trap 'rm -rf "$work"' EXIT
+. test/support/setup.sh
+take_machine
 stet build bench/main.stet -o "$work/bench"
 
 for threads in 1 2 3 4 16; do
