@@ -9,8 +9,7 @@ set -e
 
 . test/support/setup.sh
 if [ "$(nproc 2> /dev/null || getconf _NPROCESSORS_ONLN)" -lt 4 ]; then
-  echo "it needs four cores" > "${SKIP_FILE:-/dev/stderr}"
-  exit 0
+  skip "it needs four cores"
 fi
 
 take_machine
