@@ -50,6 +50,38 @@ pub fn arrays(corpus: Corpus, order: [u32], common: [u32]) {
   }
 }
 
+// Like `arrays`, but it takes almost no memory, unless the text has many different long repeats.
+pub fn arrays_in_place(corpus: Corpus, order: [u32], common: [u32]) {
+  size = corpus.text.size
+  if order.size != size or common.size != size { fail Wrong { what: "size" } }
+  if order.any(position => position >= size) { fail Wrong { what: "position" } }
+  if size > 0 and common[0] != 0 { fail Wrong { what: "common length" } }
+
+  // If each suffix is above the last, then none is listed twice.
+  parallel.each_index(16, part => {
+    // How many bytes are known to match just before two positions.
+    var matched = Map<(Int, Int), Int>()
+    for slot in max(size * part / 16, 1)..size * (part + 1) / 16 {
+      (a, b, length) = (Int(order[slot - 1]), Int(order[slot]), Int(common[slot]))
+      (lower, higher) = (corpus.suffix(a), corpus.suffix(b))
+      var unchecked = length
+      if length > 64 {
+        edit known = matched.get_or_insert((a + length, b + length), 0)
+        unchecked = max(length - known, 0)
+        known += unchecked
+      }
+
+      if length > min(lower.size, higher.size)
+          or lower[..unchecked] != higher[..unchecked]
+          or (length < lower.size and lower.get(length) == higher.get(length)) {
+        fail Wrong { what: "common length" }
+      }
+
+      if (lower[length..], a) >= (higher[length..], b) { fail Wrong { what: "order" } }
+    }
+  })
+}
+
 // The suffixes that begin with a repeat.
 pub data Row { length: u32, count: u32, first_slot: u32 }
 
@@ -146,18 +178,25 @@ pub fn repeat(corpus: Corpus, passage: [u8], places: [Place]) {
 // are checked for each of `shown`.
 pub fn everything(index: Index, shown: [Repeat]) {
   _ = parallel.both_complete(
-    () => reports(index, shown),
+    () => {
+      reports(index, [(10, 1), (10, 12), (1000, 40)])
+      passages_and_places(index, shown)
+    },
     () => arrays(index.corpus, index.order, index.common),
   )
 }
 
-fn reports(index: Index, shown: [Repeat]) {
-  all = all_repeats(index.corpus, index.order, index.common)
-  for (limit, min_length) in [(10, 1), (10, 12), (1000, 40)] {
+// Checks both reports. Every repeat of `min_length` bytes has to be in the slots from `start` on.
+pub fn reports(index: Index, sizes: [(Size, Size)], start: Size = 0) {
+  var all = all_repeats(index.corpus, index.order[start..], index.common[start..])
+  for edit row in all { row.first_slot += u32(start) }
+  for (limit, min_length) in sizes {
     report(all, index.longest_repeats(limit, min_length).map(Row.of), limit, min_length, by_length)
     report(all, index.most_repeated(limit, min_length).map(Row.of), limit, min_length, by_count)
   }
+}
 
+pub fn passages_and_places(index: Index, shown: [Repeat]) {
   for found in shown {
     (passage, places) = (index.passage(found), index.places(found))
     if passage.size != found.length { fail Wrong { what: "passage" } }

@@ -14,6 +14,18 @@ test "right arrays pass, and any other order or length is caught" {
   expect arrays(index.corpus, index.order, common) fails Wrong { what: "common length" }
 }
 
+test "the check that takes no memory catches any other order or length too" {
+  index = Index(Corpus.of("ab".repeat(40)))
+  expect arrays_in_place(index.corpus, index.order, index.common) succeeds
+
+  var order = copy index.order, common = copy index.common
+  slot = each(1..order.size)
+  order.swap(slot - 1, slot)
+  expect arrays_in_place(index.corpus, order, index.common) fails Wrong { .. }
+  common[slot] = u32.wrap(Int(common[slot]) + each(-1, 1))
+  expect arrays_in_place(index.corpus, index.order, common) fails Wrong { .. }
+}
+
 fn at(offsets: [Size]) -> List<Place> { offsets.map(offset => Place { document: 0, offset }) }
 
 test "a repeat that can be lengthened is caught" {
