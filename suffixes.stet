@@ -11,6 +11,7 @@ import ./engine/neighbors
 import ./engine/places
 import ./engine/ranking { Measure, Shortlist }
 import ./engine/repeats
+import ./engine/rules
 import ./engine/tuning { Tuning }
 
 // The documents to be indexed. Start with `Corpus.new()` and `add` each, or use `Corpus.of(text)`.
@@ -39,11 +40,7 @@ pub Repeat is Shown {
 // Returns the suffix array, which lists every position of `documents.text` in the byte order of
 // what follows it. A suffix ends with its document, and equal ones are in document order.
 pub fn sort(documents: Corpus) -> List<u32> {
-  tested claim result.size == documents.text.size
-  tested claim every slot in 1..result.size {
-    (documents.suffix(result[slot - 1]), result[slot - 1])
-      < (documents.suffix(result[slot]), result[slot])
-  }
+  tested claim rules.is_suffix_array(documents, result)
 
   tuning = Tuning.for_size(documents.text.size)
   doubling.sort(documents, tuning).unpack(tuning).order
@@ -61,12 +58,25 @@ pub type Index {
   tuning: Tuning,
 }
 
+// The arrays are exactly what the documents call for.
+spec fn Index.is_right(self) -> Bool {
+  rules.is_suffix_array(@corpus, @order)
+    and @common.size == @order.size
+    and @left_breaks.words.size == @order.size.ceil_div(64)
+    and (@common.size == 0 or @common[0] == 0)
+    and every slot in 1..@order.size {
+      (a, b) = (@order[slot - 1], @order[slot])
+      @common[slot] == @corpus.suffix(a).common_prefix(@corpus.suffix(b)).size
+        and @left_breaks.has(slot) == not rules.follow_same_byte(@corpus, a, b)
+    }
+}
+
+spec fn Index.passages(self, found: [Repeat]) -> List<List<u8>> {
+  found.map(repeat => @passage(repeat))
+}
+
 pub fn Index.new(take documents: Corpus) -> Index {
-  tested claim every slot in 1..result.order.size {
-    result.common[slot]
-      == result.corpus.suffix(result.order[slot - 1])
-        .common_prefix(result.corpus.suffix(result.order[slot])).size
-  }
+  tested claim result.is_right()
 
   tuning = Tuning.for_size(documents.text.size)
   Index.with_tuning(documents, tuning)
@@ -88,12 +98,30 @@ fn Index.with_tuning(take documents: Corpus, tuning: Tuning) -> Index {
 // A repeat is a passage within one document that occurs twice or more, counting overlaps, and that
 // would lose an occurrence if it were lengthened at either end.
 pub fn Index.longest_repeats(self, limit: Size, min_length: Size = 1) -> List<Repeat> {
+  tested claim result.size <= limit and every repeat in result { @has(repeat) }
+  tested claim if @is_right() {
+    rules.lists_repeats(@corpus, :longest, min_length, @passages(result))
+  }
+
+  tested claim if @is_right() {
+    rules.misses_none(@corpus, :longest, limit, min_length, @passages(result))
+  }
+
   @best(:longest, limit, min_length)
 }
 
 // Returns up to `limit` repeats of at least `min_length` bytes, most repeated first. A tie goes to
 // the longer, and then to byte order.
 pub fn Index.most_repeated(self, limit: Size, min_length: Size = 1) -> List<Repeat> {
+  tested claim result.size <= limit and every repeat in result { @has(repeat) }
+  tested claim if @is_right() {
+    rules.lists_repeats(@corpus, :most_repeated, min_length, @passages(result))
+  }
+
+  tested claim if @is_right() {
+    rules.misses_none(@corpus, :most_repeated, limit, min_length, @passages(result))
+  }
+
   @best(:most_repeated, limit, min_length)
 }
 
