@@ -9,7 +9,7 @@ import ./engine/fingerprints
 import ./engine/left_breaks { LeftBreaks }
 import ./engine/neighbors
 import ./engine/places
-import ./engine/ranking { Measure, Shortlist }
+import ./engine/ranking { Measure, Query }
 import ./engine/repeats
 import ./engine/rules
 import ./engine/tuning { Tuning }
@@ -127,7 +127,8 @@ pub fn Index.most_repeated(self, limit: Size, min_length: Size = 1) -> List<Repe
 
 fn Index.best(self, measure: Measure, limit: Size, min_length: Size) -> List<Repeat> {
   // The empty passage isn't a repeat.
-  rows = repeats.best(@common, @left_breaks, Shortlist(measure, limit, max(min_length, 1)), @tuning)
+  query = Query { measure, limit, min_length: max(min_length, 1) }
+  rows = repeats.best(@common, @left_breaks, query, @tuning)
   rows.map(row => Repeat {
     length: row.length,
     count: row.count,

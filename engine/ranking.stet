@@ -19,39 +19,124 @@ pub fn Measure.ranks_above(self, a: Row, b: Row) -> Bool {
   a.first_slot < b.first_slot
 }
 
-// The heap has the worst repeat on top.
-pub type Shortlist { measure: Measure, limit: Size, min_length: Size, kept: Heap<Row> = Heap() }
+// What a report asks for.
+pub data Query { measure: Measure, limit: Size, min_length: Size }
 
-pub fn Shortlist.new(measure: Measure, limit: Size, min_length: Size) -> Shortlist {
-  Shortlist { measure, limit, min_length }
+// A list may only leave a row out if that's too short, or if the list is full of better ones.
+pub spec fn Query.accounts_for(self, listed: [Row], row: Row) -> Bool {
+  listed.has(row)
+    or row.length < @min_length
+    or (listed.size == @limit and every better in listed { @measure.ranks_above(better, row) })
 }
 
-// Nothing shorter than this can get on the list any more.
-pub inline fn Shortlist.length_to_reach(self) -> Size { @min_length }
+// The heap has the worst repeat on top.
+pub type Shortlist {
+  pub readonly query: Query,
+  // Nothing shorter than this can get on the list any more.
+  pub readonly length_to_reach: Size,
+  kept: Heap<Row> = Heap(),
+}
+  claim @kept.size <= @query.limit
+  claim is_heap(@kept.items(), (a, b) => @query.measure.ranks_above(b, a))
+  claim @kept.items().all_distinct(row => row)
+  claim every row in @kept.items() { row.length >= @length_to_reach }
+  claim @length_to_reach >= @query.min_length
+  claim @length_to_reach == @query.min_length
+    or (@query.measure is :longest and @kept.size == @query.limit)
 
-// Nor can anything that occurs less often than this.
+pub spec fn Shortlist.rows(self) -> [Row] { @kept.items() }
+
+pub spec fn Shortlist.accounts_for(self, row: Row) -> Bool { @query.accounts_for(@rows(), row) }
+
+pub fn Shortlist.new(query: Query) -> Shortlist {
+  claim result.query == query and result.rows().size == 0
+
+  Shortlist { query, length_to_reach: query.min_length }
+}
+
+pub proof fn short_rows_are_needless(list: Shortlist) {
+  claim every row: Row {
+    if row.length < list.length_to_reach { list.accounts_for(row) }
+  }
+}
+
+// Nothing that occurs less often than this can get on the list any more.
 pub inline fn Shortlist.count_to_reach(self) -> Size {
-  if @measure is :longest or @kept.size < @limit { 0 } else { @kept.peek()?.count else 0 }
+  claim every row: Row {
+    if row.count < result { @accounts_for(row) }
+  }
+
+  proof heap_root_is_minimum(@rows(), (a, b) => @query.measure.ranks_above(b, a))
+  if @query.measure is :longest or @kept.size < @query.limit {
+    0
+  } else {
+    @kept.peek()?.count else 0
+  }
 }
 
 pub inline fn Shortlist.offer(edit self, repeat: Row) {
-  if repeat.length < @min_length { return }
-  measure = @measure
-  if @kept.size < @limit {
+  proved require not @rows().has(repeat)
+  claim @query == old @query and @length_to_reach >= old @length_to_reach
+  claim every row in @rows() { row == repeat or (old self).rows().has(row) }
+  claim every row: Row {
+    if row == repeat or (old self).accounts_for(row) { @accounts_for(row) }
+  }
+
+  if repeat.length < @length_to_reach { return }
+  measure = @query.measure
+  proof heap_root_is_minimum(@rows(), (a, b) => measure.ranks_above(b, a))
+  if @kept.size < @query.limit {
     @kept.push(repeat, (a, b) => measure.ranks_above(b, a))
   } else if @kept.peek() is some(worst) and measure.ranks_above(repeat, worst) {
     @kept.replace_first(repeat, (a, b) => measure.ranks_above(b, a))
-    if measure is :longest and @kept.peek() is some(shortest) { @min_length = shortest.length }
+    proof heap_root_is_minimum(@rows(), (a, b) => measure.ranks_above(b, a))
+    if measure is :longest and @kept.peek() is some(shortest) { @length_to_reach = shortest.length }
   }
 }
 
 pub fn Shortlist.merge(edit self, other: Shortlist) {
-  for repeat in other.kept.unordered() { @offer(repeat) }
+  proved require other.query == @query and every row in other.rows() { not @rows().has(row) }
+  claim @query == old @query
+  claim every row in @rows() { other.rows().has(row) or (old self).rows().has(row) }
+  claim every row: Row {
+    if other.accounts_for(row) or (old self).accounts_for(row) { @accounts_for(row) }
+  }
+
+  for at, repeat in other.kept.unordered() {
+    invariant @query == old @query
+    invariant every row in @rows() { other.rows()[..at].has(row) or (old self).rows().has(row) }
+    invariant every row: Row {
+      if other.rows()[..at].has(row) or (old self).accounts_for(row) { @accounts_for(row) }
+    }
+
+    @offer(repeat)
+  }
+
+  prove every row: Row {
+    if other.accounts_for(row) { @accounts_for(row) }
+  } by {
+    accounting_is_transitive(self, other, row)
+  }
+}
+
+// If a list accounts for all of another's rows, it does for those that the other left out.
+proof fn accounting_is_transitive(list: Shortlist, other: Shortlist, row: Row) {
+  require list.query == other.query and other.accounts_for(row)
+  require every kept in other.rows() { list.accounts_for(kept) }
+  claim list.accounts_for(row)
+
+  if other.rows().all(kept => list.rows().has(kept)) {
+    pigeonhole(other.rows(), kept => kept, list.rows())
+  }
 }
 
 pub fn Shortlist.best_first(take self) -> List<Row> {
-  measure = @measure
+  claim is_permutation(result, (old self).rows())
+  claim every at in 1..result.size { (old @query).measure.ranks_above(result[at - 1], result[at]) }
+
+  measure = @query.measure
   var repeats = (take @kept).into_list()
   repeats.sort_with((a, b) => measure.ranks_above(a, b))
+  proof permutation_distinct(repeats, (old self).rows(), row => row)
   repeats
 }

@@ -6,7 +6,8 @@ test "two merged lists keep what sorting everything would" (
   min_length: Small,
   offers: List<(Small, Small, Bool)>,
 ) {
-  var left = Shortlist(measure, limit, min_length), right = Shortlist(measure, limit, min_length)
+  query = Query { measure, limit, min_length }
+  var left = Shortlist(query), right = Shortlist(query)
   var all = List<Row>()
   for first_slot, (length, count, goes_left) in offers {
     repeat = Row { length, count, first_slot }

@@ -7,7 +7,7 @@
 import masks
 import parallel
 import ./left_breaks { LeftBreaks }
-import ./ranking { Row, Shortlist }
+import ./ranking { Query, Row, Shortlist }
 import ./tuning { Tuning }
 
 // A search is cut into this many parts, each with a shortlist of its own.
@@ -16,17 +16,17 @@ const search_parts = 64
 // A row of suffixes that share `length` bytes, whose end hasn't been reached yet.
 type OpenRow { length: u32, first_slot: u32, has_break: Bool }
 
-// Offers every repeat to a copy of `empty`, and returns the best.
-pub fn best(common: [u32], breaks: LeftBreaks, empty: Shortlist, tuning: Tuning) -> List<Row> {
-  require empty.length_to_reach() > 0
+// Returns the best repeats, from the best down.
+pub fn best(common: [u32], breaks: LeftBreaks, query: Query, tuning: Tuning) -> List<Row> {
+  require query.min_length > 0
 
   // No repeat that's long enough crosses a slot that shares less, so a search can start at one.
   // Each block takes the stretches that start in it, however far they run.
-  min_length = u32.of(empty.length_to_reach()) else return []
+  min_length = u32.of(query.min_length) else return []
   shortlist = parallel.fold(
     common.size.ceil_div(tuning.block),
     search_parts,
-    empty,
+    Shortlist(query),
     (edit found, block) => {
       start = block * tuning.block
       end = min(start + tuning.block, common.size)
@@ -46,7 +46,7 @@ simd fn skim(common: [u32], start: Size, breaks: LeftBreaks, edit found: Shortli
   var outer = List<OpenRow>(), slot = start
   while slot < common.size {
     word = slot / 64
-    length = u32(found.length_to_reach())
+    length = u32(found.length_to_reach)
     var candidates = breaks.words[word] >> (slot % 64)
     if candidates != 0 { candidates &= reaching(common, word, length) >> (slot % 64) }
     if candidates == 0 {
@@ -105,7 +105,7 @@ fn search(
   var inner = OpenRow { length: 0, first_slot: u32(start), has_break: false }
   for slot in start + 1..common.size + 1 {
     // Treating a short match as none only disturbs rows that are too short for the list.
-    length = if slot < common.size and common[slot] >= found.length_to_reach() {
+    length = if slot < common.size and common[slot] >= found.length_to_reach {
       common[slot]
     } else {
       0
