@@ -19,7 +19,13 @@ pub fn LeftBreaks.new(edges: Edges, sorted: Sorted, tuning: Tuning) -> LeftBreak
   LeftBreaks { words }
 }
 
+pub spec fn LeftBreaks.is_set(self, slot: Int) -> Bool {
+  slot >= 0 and @words.get(slot / 64) is some(word) and has_bit(word, slot % 64)
+}
+
 pub inline fn LeftBreaks.has(self, slot: Size) -> Bool {
+  claim result == @is_set(slot)
+
   ((@words[slot / 64] >> (slot % 64)) & 1) == 1
 }
 

@@ -4,6 +4,8 @@
 // lengthened to the right if it's all that some two neighbors in that row share, nor to the left
 // if some two come after different bytes.
 
+part proofs/repeats
+
 import masks
 import parallel
 import ./left_breaks { LeftBreaks }
@@ -16,66 +18,142 @@ const search_parts = 64
 // A row of suffixes that share `length` bytes, whose end hasn't been reached yet.
 type OpenRow { length: u32, first_slot: u32, has_break: Bool }
 
-// Returns the best repeats, from the best down.
-pub fn best(common: [u32], breaks: LeftBreaks, query: Query, tuning: Tuning) -> List<Row> {
-  require query.min_length > 0
-
-  // No repeat that's long enough crosses a slot that shares less, so a search can start at one.
-  // Each block takes the stretches that start in it, however far they run.
-  min_length = u32.of(query.min_length) else return []
-  shortlist = parallel.fold(
-    common.size.ceil_div(tuning.block),
-    search_parts,
-    Shortlist(query),
-    (edit found, block) => {
-      start = block * tuning.block
-      end = min(start + tuning.block, common.size)
-      first = next_below(common[..end], start, min_length)
-      if first == end { return }
-      skim(common[..next_below(common, end, min_length)], first, breaks, edit found)
-    },
-    (edit found, take later) => found.merge(later),
-  )
-
-  shortlist.best_first()
+// Whether a row is that of a repeat, going by the arrays alone.
+pub spec fn is_row(common: [u32], breaks: LeftBreaks, row: Row) -> Bool {
+  (first, end) = (row.first_slot, row.first_slot + row.count)
+  first < end <= common.size
+    and common[first] < row.length
+    and (end == common.size or common[end] < row.length)
+    and (every slot in first + 1..end { common[slot] >= row.length })
+    and (any slot in first + 1..end { common[slot] == row.length })
+    and any slot in first + 1..end { breaks.is_set(slot) }
 }
 
-// Searches those stretches of `start..common.size` that could have a repeat for the list. Such a
-// stretch has enough slots, which all share enough bytes, and it has a left break.
-simd fn skim(common: [u32], start: Size, breaks: LeftBreaks, edit found: Shortlist) {
+// Returns the best repeats, from the best down.
+pub fn best(common: [u32], breaks: LeftBreaks, query: Query, tuning: Tuning) -> List<Row> {
+  require query.min_length > 0, common.is_empty() or common[0] == 0
+  claim result.size <= query.limit
+  claim every row in result {
+    is_row(common, breaks, row) and row.length >= query.min_length
+  }
+
+  claim every at in 1..result.size { query.measure.ranks_above(result[at - 1], result[at]) }
+  claim every row: Row {
+    if is_row(common, breaks, row) { query.accounts_for(result, row) }
+  }
+
+  part_size = max(common.size.ceil_div(search_parts), tuning.block)
+  parts = parallel.filled_by(common.size.ceil_div(part_size), part => {
+    best_in(common, breaks, query, part * part_size, min(part * part_size + part_size, common.size))
+  })
+
+  var found = Shortlist(query)
+  for part, later in parts {
+    invariant found.query == query
+    invariant has_best_of(common, breaks, 0, min(part * part_size, common.size), found)
+
+    found.merge(later)
+  }
+
+  found.best_first()
+}
+
+// No repeat that's long enough crosses a slot that shares less, so a search can start at one. This
+// takes the stretches that start in `start..end`, however far they run.
+fn best_in(common: [u32], breaks: LeftBreaks, query: Query, start: Size, end: Size) -> Shortlist {
+  require query.min_length > 0, start <= end <= common.size
+  claim result.query == query and has_best_of(common, breaks, start, end, result)
+
+  var found = Shortlist(query)
+  min_length = u32.of(query.min_length) else return found
+  first = next_below(common[..end], start, min_length)
+  if first < end {
+    skim(common, breaks, first, next_below(common, end, min_length), edit found)
+  }
+
+  found
+}
+
+// Searches those stretches of `start..end` that could have a repeat for the list. Such a stretch
+// has enough slots, which all share enough bytes, and it has a left break.
+simd fn skim(common: [u32], breaks: LeftBreaks, start: Size, end: Size, edit found: Shortlist) {
+  proved require are_cuts(common, start, end, found.length_to_reach)
+  proved require has_none_after(found, start)
+  claim has_searched(common, breaks, start, end, old found, found)
+
   var outer = List<OpenRow>(), slot = start
-  while slot < common.size {
-    word = slot / 64
+  spec var done = start
+  while slot < end {
+    invariant outer.is_empty() and start <= done <= slot
+    invariant are_cuts(common, done, end, found.length_to_reach)
+    invariant has_searched(common, breaks, start, done, old found, found)
+    invariant every skipped in done..min(slot, end) {
+      not (breaks.is_set(skipped) and common[skipped] >= found.length_to_reach)
+    }
+
     length = u32(found.length_to_reach)
-    var candidates = breaks.words[word] >> (slot % 64)
-    if candidates != 0 { candidates &= reaching(common, word, length) >> (slot % 64) }
+    candidates = candidates_from(common, breaks, slot, length)
     if candidates == 0 {
-      slot = 64 * word + 64
+      slot += 64 - slot % 64
       continue
     }
 
     candidate = slot + masks.first_set_bit(candidates)
+    if candidate >= end { break }
     first = last_below(common, candidate, length)
     slot = next_below(common, candidate, length)
+    proof nothing_to_find(common, breaks, found, done, first)
+    spec before = found
     if slot - first >= found.count_to_reach() {
-      search(common[..slot], first, breaks, edit outer, edit found)
+      search(common, breaks, first, slot, edit outer, edit found)
     }
+
+    prove has_searched(common, breaks, first, slot, before, found)
+    spec done = slot
   }
+
+  proof nothing_to_find(common, breaks, found, done, end)
+}
+
+// Returns a bit for each slot from `from` to the end of its word, which is set if the slot has a
+// left break and shares at least `length` bytes.
+inline fn candidates_from(common: [u32], breaks: LeftBreaks, from: Size, length: u32) -> u64 {
+  claim every slot in from..from + 64 {
+    has_bit(result, slot - from)
+      == (slot / 64 == from / 64 and breaks.is_set(slot) and reaches(common, slot, length))
+  }
+
+  bits = breaks.words[from / 64] >> (from % 64)
+  if bits == 0 { 0 } else { bits & (reaching(common, from / 64, length) >> (from % 64)) }
 }
 
 // Returns a bit for each of a word's 64 slots, which is set if it shares at least `length` bytes.
 inline fn reaching(common: [u32], word: Size, length: u32) -> u64 {
+  claim every k in 0..64 { has_bit(result, k) == reaches(common, 64 * word + k, length) }
+
   rest = common[64 * word..]
   if rest.size >= 64 { return masks.bitmask_x64(k => rest[k] >= length) }
   var bits: u64 = 0
-  for k, shared_length in rest { bits |= u64(shared_length >= length) << k }
+  for k, shared_length in rest {
+    invariant every j in 0..64 { has_bit(bits, j) == (j < k and rest[j] >= length) }
+
+    bits |= u64(shared_length >= length) << k
+  }
+
   bits
 }
 
 // Returns the first slot from `from` on that shares less than `length` bytes, or else the end.
 inline fn next_below(common: [u32], from: Size, length: u32) -> Size {
+  require from <= common.size
+  claim from <= result <= common.size and not reaches(common, result, length)
+  claim every slot in from..result { common[slot] >= length }
+
   var slot = from
   loop {
+    invariant from <= slot <= common.size
+    invariant every passed in from..slot { common[passed] >= length }
+
     below = ~reaching(common, slot / 64, length) >> (slot % 64)
     if below != 0 { return slot + masks.first_set_bit(below) }
     slot += 64 - slot % 64
@@ -84,45 +162,79 @@ inline fn next_below(common: [u32], from: Size, length: u32) -> Size {
 
 // Returns the last slot up to `from` that shares less than `length` bytes. Slot 0 shares none.
 inline fn last_below(common: [u32], from: Size, length: u32) -> Size {
+  require from < common.size
+  claim result <= from and common[result] < length
+  claim every slot in result + 1..from + 1 { common[slot] >= length }
+
   var slot = from
   loop {
+    invariant slot <= from
+    invariant every passed in slot + 1..from + 1 { common[passed] >= length }
+
     below = ~reaching(common, slot / 64, length) <<% (63 - slot % 64)
+    prove every passed in slot - slot % 64..slot + 1 {
+      has_bit(below, 63 - (slot - passed)) == (common[passed] < length)
+    }
+
+    proof highest_bit(below)
     if below != 0 { return slot - below.leading_zeros() }
     slot -= slot % 64 + 1
   }
 }
 
-// Offers each repeat whose slots are among `start..common.size`. `outer` is empty before and after,
-// and is passed in to save allocating it.
+// Offers each repeat whose slots are among `start..end`. `outer` is passed in to save allocating
+// it.
 fn search(
   common: [u32],
-  start: Size,
   breaks: LeftBreaks,
+  start: Size,
+  end: Size,
   edit outer: List<OpenRow>,
   edit found: Shortlist,
 ) {
+  require start < end <= common.size
+  proved require outer.is_empty() and are_cuts(common, start, end, found.length_to_reach)
+  proved require has_none_after(found, start)
+  claim outer.is_empty() and has_searched(common, breaks, start, end, old found, found)
+
   // The rows that hold the current slot are those of `outer`, from the widest on, and then `inner`.
   var inner = OpenRow { length: 0, first_slot: u32(start), has_break: false }
-  for slot in start + 1..common.size + 1 {
-    // Treating a short match as none only disturbs rows that are too short for the list.
-    length = if slot < common.size and common[slot] >= found.length_to_reach {
-      common[slot]
+  for slot in start + 1..end + 1 {
+    invariant has_searched(common, breaks, start, slot - 1, old found, found)
+    invariant if slot > end {
+      outer.is_empty()
     } else {
-      0
+      are_open(common, breaks, outer, inner, slot - 1, found.length_to_reach)
     }
 
-    if length == 0 and inner.length == 0 { continue }
+    spec before = found
+
+    // Treating a short match as none only disturbs rows that are too short for the list.
+    length = if slot < end and common[slot] >= found.length_to_reach { common[slot] } else { 0 }
+    if length == 0 and inner.length == 0 {
+      proof none_left(common, breaks, slot - 1, slot, before, found)
+      continue
+    }
 
     var first_slot = u32(slot - 1), has_break = false
     while inner.length > length {
-      (first_slot, has_break) = (inner.first_slot, has_break or inner.has_break)
-      if has_break {
-        found.offer(Row { length: inner.length, count: slot - first_slot, first_slot })
-      }
+      invariant first_slot < slot
+      invariant are_open(common, breaks, outer, inner, first_slot, before.length_to_reach)
+      invariant has_closed(common, breaks, first_slot, slot, before, found)
+      invariant has_break == has_break_in(breaks, first_slot, slot - 1)
+      invariant every passed in first_slot + 1..slot { common[passed] > max(inner.length, length) }
 
+      spec (last, so_far) = (first_slot, found)
+      (first_slot, has_break) = (inner.first_slot, has_break or inner.has_break)
+      row = Row { length: inner.length, count: slot - first_slot, first_slot }
+      prove has_break == has_break_in(breaks, first_slot, slot - 1)
+      proof closing(common, breaks, row, last, before.length_to_reach)
+      if has_break { found.offer(row) }
+      prove has_closed(common, breaks, first_slot, slot, before, found)
       inner = outer.pop() else panic("the widest row has length 0, and never ends")
     }
 
+    proof none_left(common, breaks, first_slot, slot, before, found)
     if length == 0 { continue }
     has_break = has_break or breaks.has(slot)
     if length > inner.length {
@@ -130,5 +242,9 @@ fn search(
     } else {
       inner.has_break = inner.has_break or has_break
     }
+
+    proof floor_may_rise(
+      common, breaks, outer, inner, slot, before.length_to_reach, found.length_to_reach,
+    )
   }
 }

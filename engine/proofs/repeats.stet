@@ -1,0 +1,198 @@
+// The terms and lemmas for the proof of the search.
+
+part of repeats
+
+spec fn reaches(common: [u32], slot: Int, length: Int) -> Bool {
+  0 <= slot < common.size and common[slot] >= length
+}
+
+// No row of `length` bytes or more crosses either end of `start..end`.
+spec fn are_cuts(common: [u32], start: Int, end: Int, length: Int) -> Bool {
+  0 <= start <= end <= common.size
+    and length > 0
+    and not reaches(common, start, length)
+    and not reaches(common, end, length)
+}
+
+spec fn ends_in(row: Row, start: Int, end: Int) -> Bool {
+  start < row.first_slot + row.count <= end
+}
+
+spec fn has_none_after(found: Shortlist, slot: Int) -> Bool {
+  every row in found.rows() { row.first_slot + row.count <= slot }
+}
+
+// `after` is what offering each row that ends in `start..end` makes of `before`.
+spec fn has_searched(
+  common: [u32],
+  breaks: LeftBreaks,
+  start: Int,
+  end: Int,
+  before: Shortlist,
+  after: Shortlist,
+) -> Bool {
+  after.query == before.query
+    and after.length_to_reach >= before.length_to_reach
+    and (every row in after.rows() {
+      before.rows().has(row) or (is_row(common, breaks, row) and ends_in(row, start, end))
+    })
+    and every row: Row {
+      if before.accounts_for(row) or (is_row(common, breaks, row) and ends_in(row, start, end)) {
+        after.accounts_for(row)
+      }
+    }
+}
+
+// A stretch that `skim` skips has nothing for the list.
+proof fn nothing_to_find(
+  common: [u32],
+  breaks: LeftBreaks,
+  found: Shortlist,
+  start: Int,
+  end: Int,
+) {
+  require are_cuts(common, start, end, found.length_to_reach)
+  require every slot in start..end {
+    not (breaks.is_set(slot) and common[slot] >= found.length_to_reach)
+  }
+
+  claim has_searched(common, breaks, start, end, found, found)
+
+  ranking.short_rows_are_needless(found)
+}
+
+proof fn highest_bit(word: u64) {
+  claim if word != 0 { has_bit(word, 63 - word.leading_zeros()) }
+  claim every k in 64 - word.leading_zeros()..64 { not has_bit(word, k) }
+}
+
+// The first slot from `from` on that shares less than `length` bytes, or else the end.
+spec fn cut_from(common: [u32], from: Int, length: Int) -> Int {
+  decreases common.size - from
+  claim from <= result <= max(from, common.size) and not reaches(common, result, length)
+  claim every slot in from..result { reaches(common, slot, length) }
+
+  if reaches(common, from, length) { cut_from(common, from + 1, length) } else { from }
+}
+
+// It has the best rows of the stretches that start in `start..end`.
+spec fn has_best_of(
+  common: [u32],
+  breaks: LeftBreaks,
+  start: Int,
+  end: Int,
+  found: Shortlist,
+) -> Bool {
+  from = cut_from(common, start, found.query.min_length)
+  to = cut_from(common, end, found.query.min_length)
+  (every row in found.rows() { is_row(common, breaks, row) and ends_in(row, from, to) })
+    and every row: Row {
+      if is_row(common, breaks, row) and ends_in(row, from, to) { found.accounts_for(row) }
+    }
+}
+
+spec fn has_break_in(breaks: LeftBreaks, first: Int, last: Int) -> Bool {
+  any slot in first + 1..last + 1 { breaks.is_set(slot) }
+}
+
+// These are the rows that hold slot `last` and the one before it. The widest has length 0, and
+// stands for any that are shorter than `floor`.
+spec fn are_open(
+  common: [u32],
+  breaks: LeftBreaks,
+  outer: [OpenRow],
+  inner: OpenRow,
+  last: Int,
+  floor: Int,
+) -> Bool {
+  if not (0 <= last < common.size) { return false }
+  around = outer.last() else return inner.length == 0 and common[last] < floor
+  inner.first_slot < last
+    and around.length < inner.length == common[last]
+    and common[inner.first_slot] < inner.length
+    and (every slot in inner.first_slot + 1..last + 1 { common[slot] >= inner.length })
+    and inner.has_break == has_break_in(breaks, inner.first_slot, last)
+    and are_open(common, breaks, outer[..outer.size - 1], around, inner.first_slot, floor)
+}
+
+proof fn floor_may_rise(
+  common: [u32],
+  breaks: LeftBreaks,
+  outer: [OpenRow],
+  inner: OpenRow,
+  last: Int,
+  floor: Int,
+  higher: Int,
+) {
+  require are_open(common, breaks, outer, inner, last, floor), floor <= higher
+  claim are_open(common, breaks, outer, inner, last, higher)
+
+  if outer.last() is some(around) {
+    floor_may_rise(common, breaks, outer[..outer.size - 1], around, inner.first_slot, floor, higher)
+  }
+}
+
+spec fn ends_at(row: Row, first: Int, end: Int) -> Bool {
+  first <= row.first_slot and row.first_slot + row.count == end
+}
+
+// `after` is what offering each row that starts from `first` on, and ends at `end`, makes of
+// `before`.
+spec fn has_closed(
+  common: [u32],
+  breaks: LeftBreaks,
+  first: Int,
+  end: Int,
+  before: Shortlist,
+  after: Shortlist,
+) -> Bool {
+  after.query == before.query
+    and after.length_to_reach >= before.length_to_reach
+    and (every row in after.rows() {
+      before.rows().has(row) or (is_row(common, breaks, row) and ends_at(row, first, end))
+    })
+    and every row: Row {
+      if before.accounts_for(row) or (is_row(common, breaks, row) and ends_at(row, first, end)) {
+        after.accounts_for(row)
+      }
+    }
+}
+
+// An open row that has ended is a repeat's if it has a break, and no other starts before `last`
+// and within it.
+proof fn closing(common: [u32], breaks: LeftBreaks, row: Row, last: Int, floor: Int) {
+  spec end = row.first_slot + row.count
+
+  require row.first_slot < last < end <= common.size
+  require common[row.first_slot] < row.length == common[last]
+  require every slot in row.first_slot + 1..end { common[slot] >= row.length }
+  require row.length < floor or not reaches(common, end, row.length)
+
+  claim if row.length >= floor and has_break_in(breaks, row.first_slot, end - 1) {
+    is_row(common, breaks, row)
+  }
+
+  claim every other: Row {
+    if is_row(common, breaks, other)
+        and ends_at(other, row.first_slot, end)
+        and other.first_slot < last {
+      other == row and has_break_in(breaks, row.first_slot, end - 1)
+    }
+  }
+}
+
+// No other row that ends at `end` is long enough, if slot `first` shares too little.
+proof fn none_left(
+  common: [u32],
+  breaks: LeftBreaks,
+  first: Int,
+  end: Int,
+  before: Shortlist,
+  after: Shortlist,
+) {
+  require 0 <= first < end <= common.size, has_closed(common, breaks, first, end, before, after)
+  require common[first] < before.length_to_reach or reaches(common, end, common[first])
+  claim has_searched(common, breaks, end - 1, end, before, after)
+
+  ranking.short_rows_are_needless(before)
+}
