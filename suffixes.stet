@@ -2,6 +2,8 @@
 
 pub module
 
+part proofs/reports
+
 import ./engine/corpus
 import ./engine/doubling
 import ./engine/edges { Edges }
@@ -9,7 +11,7 @@ import ./engine/fingerprints
 import ./engine/left_breaks { LeftBreaks }
 import ./engine/neighbors
 import ./engine/places
-import ./engine/ranking { Measure, Query }
+import ./engine/ranking { Measure, Query, Row }
 import ./engine/repeats
 import ./engine/rules
 import ./engine/tuning { Tuning }
@@ -58,21 +60,45 @@ pub type Index {
   tuning: Tuning,
 }
 
-// The arrays are exactly what the documents call for.
+// The arrays are exactly what the documents call for. Making them so is only tested, and what's
+// proved of the reports rests on it.
 spec fn Index.is_right(self) -> Bool {
   rules.is_suffix_array(@corpus, @order)
     and @common.size == @order.size
-    and @left_breaks.words.size == @order.size.ceil_div(64)
     and (@common.size == 0 or @common[0] == 0)
     and every slot in 1..@order.size {
       (a, b) = (@order[slot - 1], @order[slot])
-      @common[slot] == @corpus.suffix(a).common_prefix(@corpus.suffix(b)).size
-        and @left_breaks.has(slot) == not rules.follow_same_byte(@corpus, a, b)
+      rules.share(rules.suffix(@corpus, a), rules.suffix(@corpus, b), @common[slot])
+        and @left_breaks.is_set(slot) == not rules.follow_same_byte(@corpus, a, b)
     }
 }
 
-spec fn Index.passages(self, found: [Repeat]) -> List<List<u8>> {
-  found.map(repeat => @passage(repeat))
+spec fn Repeat.row(self) -> Row {
+  Row { length: @length, count: @count, first_slot: @first_slot }
+}
+
+spec fn Index.passage_of(self, row: Row) -> [u8] {
+  position = @order.get(row.first_slot) else return []
+  suffix = rules.suffix(@corpus, position)
+  suffix[..min(row.length, suffix.size)]
+}
+
+// Whether a report of this index could list a repeat.
+spec fn Index.could_report(self, repeat: Repeat) -> Bool {
+  repeat.fingerprint == @fingerprint and repeats.is_row(@common, @left_breaks, repeat.row())
+}
+
+// Rules 5 and 6 of NOTES.md.
+spec fn Index.is_report(
+  self,
+  measure: Measure,
+  limit: Int,
+  min_length: Int,
+  found: [Repeat],
+) -> Bool {
+  listed = found.map(repeat => @passage_of(repeat.row()))
+  rules.lists_repeats(@corpus, measure, min_length, listed)
+    and rules.misses_none(@corpus, measure, limit, min_length, listed)
 }
 
 pub fn Index.new(take documents: Corpus) -> Index {
@@ -83,6 +109,8 @@ pub fn Index.new(take documents: Corpus) -> Index {
 }
 
 fn Index.with_tuning(take documents: Corpus, tuning: Tuning) -> Index {
+  tested claim result.is_right()
+
   fingerprint = fingerprints.of(documents)
   bundled = doubling.sort(documents, tuning)
   edges = Edges(documents, tuning)
@@ -98,14 +126,8 @@ fn Index.with_tuning(take documents: Corpus, tuning: Tuning) -> Index {
 // A repeat is a passage within one document that occurs twice or more, counting overlaps, and that
 // would lose an occurrence if it were lengthened at either end.
 pub fn Index.longest_repeats(self, limit: Size, min_length: Size = 1) -> List<Repeat> {
-  tested claim result.size <= limit and every repeat in result { @has(repeat) }
-  tested claim if @is_right() {
-    rules.lists_repeats(@corpus, :longest, min_length, @passages(result))
-  }
-
-  tested claim if @is_right() {
-    rules.misses_none(@corpus, :longest, limit, min_length, @passages(result))
-  }
+  claim result.size <= limit and every repeat in result { @could_report(repeat) }
+  claim if @is_right() { @is_report(:longest, limit, min_length, result) }
 
   @best(:longest, limit, min_length)
 }
@@ -113,28 +135,34 @@ pub fn Index.longest_repeats(self, limit: Size, min_length: Size = 1) -> List<Re
 // Returns up to `limit` repeats of at least `min_length` bytes, most repeated first. A tie goes to
 // the longer, and then to byte order.
 pub fn Index.most_repeated(self, limit: Size, min_length: Size = 1) -> List<Repeat> {
-  tested claim result.size <= limit and every repeat in result { @has(repeat) }
-  tested claim if @is_right() {
-    rules.lists_repeats(@corpus, :most_repeated, min_length, @passages(result))
-  }
-
-  tested claim if @is_right() {
-    rules.misses_none(@corpus, :most_repeated, limit, min_length, @passages(result))
-  }
+  claim result.size <= limit and every repeat in result { @could_report(repeat) }
+  claim if @is_right() { @is_report(:most_repeated, limit, min_length, result) }
 
   @best(:most_repeated, limit, min_length)
 }
 
 fn Index.best(self, measure: Measure, limit: Size, min_length: Size) -> List<Repeat> {
+  claim result.size <= limit and every repeat in result { @could_report(repeat) }
+  claim if @is_right() { @is_report(measure, limit, min_length, result) }
+
   // The empty passage isn't a repeat.
   query = Query { measure, limit, min_length: max(min_length, 1) }
   rows = repeats.best(@common, @left_breaks, query, @tuning)
-  rows.map(row => Repeat {
+  found = rows.map(row => Repeat {
     length: row.length,
     count: row.count,
     first_slot: row.first_slot,
     fingerprint: @fingerprint,
   })
+
+  spec listed = found.map(repeat => @passage_of(repeat.row()))
+  prove every at, row in rows { found[at].row() == row }
+  prove if @is_right() { @is_report(measure, limit, min_length, found) } by {
+    best_rows_are_repeats(self, query, rows, listed)
+    best_rows_miss_none(self, query, rows, listed)
+  }
+
+  found
 }
 
 // Whether a repeat came from this index, or from another of the same documents. `passage` and
@@ -144,6 +172,13 @@ pub fn Index.has(self, repeat: Repeat) -> Bool { repeat.fingerprint == @fingerpr
 // Returns a repeat's bytes.
 pub fn Index.passage(self, repeat: Repeat) -> [u8] {
   require @has(repeat), "the repeat is from an index of other documents"
+  claim result == @passage_of(repeat.row()) and result.size == repeat.length
+  claim if @is_right() and @could_report(repeat) {
+    rules.occurrences(@corpus, result).size == repeat.count
+  } by {
+    row_has_a_passage(self, repeat.row())
+    rows_are_repeats(self, repeat.row(), @passage_of(repeat.row()))
+  }
 
   @corpus.suffix(@order[repeat.first_slot])[..repeat.length]
 }

@@ -3,51 +3,80 @@
 import ./corpus { Corpus }
 import ./ranking { Measure }
 
-// Every position is listed once, in true byte order. Equal suffixes are in document order.
+// The bytes from a position to the end of its document.
+pub spec fn suffix(documents: Corpus, position: Int) -> [u8] {
+  opaque
+
+  if 0 <= position < documents.text.size { documents.suffix(position) } else { [] }
+}
+
+// No byte comes before the start of a document.
+pub spec fn byte_before(documents: Corpus, position: Int) -> u8? {
+  opaque
+
+  if 0 < position < documents.text.size and documents.place(position).offset > 0 {
+    documents.text[position - 1]
+  } else {
+    none
+  }
+}
+
+pub spec fn follow_same_byte(documents: Corpus, a: Int, b: Int) -> Bool {
+  byte_before(documents, a) is some(byte) and byte_before(documents, b) == byte
+}
+
+// Equal suffixes go in document order.
+pub spec fn sorts_before(documents: Corpus, a: Int, b: Int) -> Bool {
+  (suffix(documents, a), a) < (suffix(documents, b), b)
+}
+
+// Every position is listed once, in true byte order.
 pub spec fn is_suffix_array(documents: Corpus, order: [u32]) -> Bool {
   order.size == documents.text.size
     and (every position in order { position < documents.text.size })
-    and every slot in 1..order.size {
-      (documents.suffix(order[slot - 1]), order[slot - 1])
-        < (documents.suffix(order[slot]), order[slot])
-    }
+    and every slot in 1..order.size { sorts_before(documents, order[slot - 1], order[slot]) }
+}
+
+// Whether two strings share exactly their first `length` bytes.
+pub spec fn share(a: [u8], b: [u8], length: Int) -> Bool {
+  0 <= length <= min(a.size, b.size)
+    and a[..length] == b[..length]
+    and (length == min(a.size, b.size) or a[length] != b[length])
+}
+
+pub spec fn begins_with(bytes: [u8], passage: [u8]) -> Bool {
+  passage.size <= bytes.size and every at in 0..passage.size { bytes[at] == passage[at] }
 }
 
 // An occurrence lies within one document.
 pub spec fn occurs_at(documents: Corpus, passage: [u8], position: Int) -> Bool {
-  0 <= position < documents.text.size and passage.is_prefix_of(documents.suffix(position))
+  0 <= position < documents.text.size and begins_with(suffix(documents, position), passage)
 }
 
 pub spec fn occurrences(documents: Corpus, passage: [u8]) -> List<Int> {
   range_list(0, documents.text.size).filter(position => occurs_at(documents, passage, position))
 }
 
-// No byte comes before the start of a document.
-pub spec fn follow_same_byte(documents: Corpus, a: Int, b: Int) -> Bool {
-  0 < a < documents.text.size
-    and 0 < b < documents.text.size
-    and documents.place(a).offset > 0
-    and documents.place(b).offset > 0
-    and documents.text[a - 1] == documents.text[b - 1]
+// Whether a passage would lose an occurrence if a byte were put before it.
+pub spec fn loses_left(documents: Corpus, passage: [u8], byte: u8) -> Bool {
+  any position in 0..documents.text.size {
+    occurs_at(documents, passage, position)
+      and not occurs_at(documents, [byte] + passage, position - 1)
+  }
 }
 
-// Whether two suffixes begin with the same `length` bytes.
-pub spec fn agree(documents: Corpus, a: Int, b: Int, length: Int) -> Bool {
-  0 <= a < documents.text.size
-    and 0 <= length <= documents.suffix(a).size
-    and occurs_at(documents, documents.suffix(a)[..length], b)
+pub spec fn loses_right(documents: Corpus, passage: [u8], byte: u8) -> Bool {
+  any position in 0..documents.text.size {
+    occurs_at(documents, passage, position) and not occurs_at(documents, passage + [byte], position)
+  }
 }
 
 // It occurs twice or more, and would lose an occurrence if it were lengthened at either end.
 pub spec fn is_repeat(documents: Corpus, passage: [u8]) -> Bool {
-  all = occurrences(documents, passage)
   passage.size > 0
-    and (any a in all {
-      any b in all { a != b and not follow_same_byte(documents, a, b) }
-    })
-    and (any a in all {
-      any b in all { a != b and not agree(documents, a, b, passage.size + 1) }
-    })
+    and occurrences(documents, passage).size >= 2
+    and (every byte: u8 { loses_right(documents, passage, byte) })
+    and every byte: u8 { loses_left(documents, passage, byte) }
 }
 
 pub spec fn ranks_above(documents: Corpus, measure: Measure, a: [u8], b: [u8]) -> Bool {
@@ -77,14 +106,10 @@ pub spec fn misses_none(
   min_length: Int,
   listed: [List<u8>],
 ) -> Bool {
-  every position in 0..documents.text.size {
-    suffix = documents.suffix(position)
-    every length in max(min_length, 1)..suffix.size + 1 {
-      passage = suffix[..length]
-      listed.has(passage)
-        or not is_repeat(documents, passage)
-        or (listed.size == limit
-          and every better in listed { ranks_above(documents, measure, better, passage) })
+  every passage: List<u8> {
+    if passage.size >= min_length and is_repeat(documents, passage) and not listed.has(passage) {
+      listed.size == limit
+        and every better in listed { ranks_above(documents, measure, better, passage) }
     }
   }
 }
