@@ -3,7 +3,7 @@
 import masks
 import parallel
 import sorted/numbers
-import ./bins { Bins }
+import ./bins { Bins, Shift }
 import ./corpus { Corpus, Place }
 import ./tuning { Tuning }
 
@@ -19,7 +19,7 @@ pub fn in_order(corpus: Corpus, positions: [u32], tuning: Tuning) -> List<Place>
   }
 
   // Each thread takes a stretch of the text.
-  shift = (corpus.text.size / max_stretches).bit_width()
+  shift: Shift = (corpus.text.size / max_stretches).bit_width()
   blocks = parallel.map(positions.chunks(block_size).list(), block => {
     Bins<u32>.of(block, max_stretches, position => Int(position) >> shift)
   })

@@ -4,7 +4,7 @@
 // each part of the table, and then each part collects its bins.
 
 import parallel
-import ./bins { Bins }
+import ./bins { Bins, Shift }
 
 const max_parts = 32
 const write_ahead = 32
@@ -23,7 +23,7 @@ pub type Action = store | add | copy_from(List<u32>)
 pub type Mail { action: Action, bins: Bins<Write> }
 
 // A part is larger than any write, which therefore touches at most two.
-fn shift_for(table_size: Size) -> Int { max((table_size / max_parts).bit_width(), 8) }
+fn shift_for(table_size: Size) -> Shift { max((table_size / max_parts).bit_width(), 8) }
 
 pub fn Mail.new(take writes: List<Write>, take action: Action, table_size: Size) -> Mail {
   shift = shift_for(table_size)
@@ -31,7 +31,7 @@ pub fn Mail.new(take writes: List<Write>, take action: Action, table_size: Size)
   Mail { action, bins: Bins<Write>.of(writes, max_parts, write => Int(write.position) >> shift) }
 }
 
-fn split_between_parts(edit writes: List<Write>, action: Action, shift: Int) {
+fn split_between_parts(edit writes: List<Write>, action: Action, shift: Shift) {
   var overhangs = List<Write>()
   for edit write in writes {
     room = (((Int(write.position) >> shift) + 1) << shift) - write.position
