@@ -186,6 +186,11 @@ pub fn Index.passage(self, repeat: Repeat) -> [u8] {
 // Returns where a repeat's occurrences start, in order of document and offset.
 pub fn Index.places(self, repeat: Repeat) -> List<Place> {
   require @has(repeat), "the repeat is from an index of other documents"
+  claim if @is_right() and @could_report(repeat) {
+    places.are_at(@corpus, result, rules.occurrences(@corpus, @passage_of(repeat.row())))
+  } by {
+    row_has_the_occurrences(self, repeat.row())
+  }
 
   places.in_order(@corpus, @order[repeat.first_slot..][..repeat.count], @tuning)
 }

@@ -394,3 +394,42 @@ proof fn best_rows_miss_none(index: Index, query: Query, rows: [Row], listed: [L
     }
   }
 }
+
+proof fn row_has_the_occurrences(index: Index, row: Row) {
+  require index.is_right(), repeats.is_row(index.common, index.left_breaks, row)
+
+  spec positions = index.order[row.first_slot..][..row.count]
+  spec passage = index.passage_of(row)
+  claim places.are_distinct_in(positions, 0, index.order.size)
+  claim places.among(positions, 0, index.order.size) == rules.occurrences(index.corpus, passage)
+
+  (first, end) = (row.first_slot, row.first_slot + row.count)
+  lists_each_position_once(index)
+  row_has_a_passage(index, row)
+  holds_the_occurrences(index, passage, first, end)
+  prove every slot in first..end { positions[slot - first] == index.order[slot] }
+  prove every position in 0..index.order.size {
+    places.lists(positions, position) == rules.occurs_at(index.corpus, passage, position)
+  }
+
+  among_the_occurrences(index.corpus, passage, positions, index.order.size)
+}
+
+proof fn among_the_occurrences(documents: Corpus, passage: [u8], positions: [u32], end: Int) {
+  require every position in 0..end {
+    places.lists(positions, position) == rules.occurs_at(documents, passage, position)
+  }
+
+  decreases end
+  claim places.among(positions, 0, end)
+    == range_list(0, end).filter(position => rules.occurs_at(documents, passage, position))
+
+  if end > 0 {
+    among_the_occurrences(documents, passage, positions, end - 1)
+    filter_join(
+      range_list(0, end - 1),
+      [end - 1],
+      position => rules.occurs_at(documents, passage, position),
+    )
+  }
+}
