@@ -44,6 +44,11 @@ pub spec fn share(a: [u8], b: [u8], length: Int) -> Bool {
     and (length == min(a.size, b.size) or a[length] != b[length])
 }
 
+// Whether two strings agree on their first `depth` bytes, and both go on past them.
+pub spec fn are_tied(a: [u8], b: [u8], depth: Int) -> Bool {
+  0 <= depth < min(a.size, b.size) and a[..depth] == b[..depth]
+}
+
 pub spec fn begins_with(bytes: [u8], passage: [u8]) -> Bool {
   passage.size <= bytes.size and every at in 0..passage.size { bytes[at] == passage[at] }
 }
