@@ -142,3 +142,8 @@ inline fn Outcome.split(edit self, group: Group, members: [u64], edit order: [u3
 inline fn entry(key: u32, position: u32) -> u64 { (u64(key) << 32) | u64(position) }
 inline fn key_of(packed: u64) -> u32 { u32(packed >> 32) }
 inline fn position_of(packed: u64) -> u32 { u32.wrap(packed) }
+
+pub proof fn entries_sort_by_key(key: u32, position: u32, other: u64) {
+  claim key_of(entry(key, position)) == key and position_of(entry(key, position)) == position
+  claim (entry(key, position) < other) == ((key, position) < (key_of(other), position_of(other)))
+}

@@ -7,9 +7,10 @@
 import parallel
 import ./bins
 import ./buckets { Suffix }
-import ./corpus { Corpus }
+import ./corpus { Corpus, max_size }
 import ./marks { left_break }
 import ./prefixes { Length }
+import ./rules
 import ./slots { Span }
 import ./splitters { Splitters, has_one_key }
 import ./tuning { Tuning, max_block, prefetch_distance }
@@ -17,7 +18,19 @@ import ./tuning { Tuning, max_block, prefetch_distance }
 // Every position in the order of their prefixes, and then in their own, with a mark for each slot.
 pub data Sorted { order: List<u32>, marks: List<u8> }
 
+spec fn Sorted.is_right_for(self, corpus: Corpus) -> Bool {
+  @order.size == @marks.size == corpus.text.size
+    and (every position in @order { position < corpus.text.size })
+    and every slot in 1..@order.size {
+      (a, b) = (@order[slot - 1], @order[slot])
+      marks.describes(@marks[slot], corpus, a, b)
+        and if marks.is_tied(@marks[slot]) { a < b } else { rules.sorts_before(corpus, a, b) }
+    }
+}
+
 pub fn sort(corpus: Corpus, tuning: Tuning) -> Sorted {
+  tested claim result.is_right_for(corpus)
+
   size = corpus.text.size
   var order = List.filled(size, u32(0)), marks = List.filled(size, u8(0))
   var items = List.filled(size, u32(0))
@@ -44,6 +57,9 @@ pub fn sort(corpus: Corpus, tuning: Tuning) -> Sorted {
 
 // An item is a Suffix in 32 bits, whose position is counted from the start of its block.
 inline fn item_of(offset: Size, length: Length, starts_document: Bool) -> u32 {
+  require offset < max_block
+  claim never panics
+
   u32((2 * length + Int(starts_document)) * max_block + offset)
 }
 
@@ -55,18 +71,49 @@ inline fn suffix_of(item: u32, block_start: Size) -> Suffix {
   }
 }
 
+pub proof fn items_read_back(
+  block_start: Size,
+  offset: Size,
+  length: Length,
+  starts_document: Bool,
+) {
+  require offset < max_block, block_start + offset < max_size
+
+  spec suffix = suffix_of(item_of(offset, length, starts_document), block_start)
+  claim suffix.position == block_start + offset and suffix.length == length
+  claim suffix.before == if starts_document { buckets.no_byte } else { 0 }
+}
+
+spec fn is_item(corpus: Corpus, block_start: Int, offset: Int, item: u32) -> Bool {
+  length = min(rules.suffix(corpus, block_start + offset).size, prefixes.goes_on)
+  0 <= offset < max_block
+    and item == item_of(offset, length, rules.byte_before(corpus, block_start + offset) is none)
+}
+
 simd fn write_items(corpus: Corpus, start: Size, edit block: [u32]) {
   require block.size <= max_block
+  claim every at, item in block { is_item(corpus, start, at, item) }
 
   var done = 0
   while done < block.size {
+    invariant 0 <= done
+      and every at in 0..min(done, block.size) { is_item(corpus, start, at, block[at]) }
+    invariant done == 0 or rules.byte_before(corpus, start + done) is none
+
     document = corpus.document_at(start + done)
     end = corpus.end_of(document) - start
+    proof rules.within_a_document(corpus, document)
     for at in done..min(end, block.size) {
+      invariant every earlier in 0..done { is_item(corpus, start, earlier, block[earlier]) }
+      invariant every earlier in done..at {
+        block[earlier] == item_of(earlier, min(end - earlier, prefixes.goes_on), false)
+      }
+
       block[at] = item_of(at, min(end - at, prefixes.goes_on), false)
     }
 
-    block[done] |= item_of(0, 0, corpus.start_of(document) == start + done)
+    starts_document = corpus.start_of(document) == start + done
+    block[done] = item_of(done, min(end - done, prefixes.goes_on), starts_document)
     done = end
   }
 }
@@ -202,9 +249,18 @@ simd fn Source.gather(self, pile: Pile) -> List<Suffix> {
 }
 
 fn mark_at(corpus: Corpus, order: [u32], slot: Size) -> u8 {
+  claim slot == 0 or marks.describes(result, corpus, order[slot - 1], order[slot])
+
   if slot == 0 { return left_break }
   (a, b) = (order[slot - 1], order[slot])
-  length = prefixes.shared_length(prefixes.of(corpus, a), prefixes.of(corpus, b))
+  (first, second) = (prefixes.of(corpus, a), prefixes.of(corpus, b))
+  proof prefixes.share_what_bytes_do(
+    first,
+    second,
+    rules.suffix(corpus, a),
+    rules.suffix(corpus, b),
+  )
+  length = prefixes.shared_length(first, second)
   at_start = corpus.place(a).offset == 0 or corpus.place(b).offset == 0
   if at_start or corpus.text[a - 1] != corpus.text[b - 1] { length | left_break } else { length }
 }

@@ -8,7 +8,9 @@
 
 import masks
 import parallel
+import ./corpus { Corpus }
 import ./prefixes
+import ./rules
 import ./slots { Span }
 
 pub const tied: u8 = prefixes.goes_on
@@ -30,12 +32,45 @@ pub inline fn width_of(leader: u8) -> u32 { code_of(leader) - tied + 1 }
 pub inline fn for_follower(distance: Int) -> u8 { u8(distance + tied + max_width) }
 pub inline fn distance_of(follower: u8) -> u32 { code_of(follower) - tied - max_width }
 
+// Whether this is the first round's mark for the suffix at `b`, if the one at `a` comes before it.
+pub spec fn describes(mark: u8, corpus: Corpus, a: Int, b: Int) -> Bool {
+  (first, second) = (rules.suffix(corpus, a), rules.suffix(corpus, b))
+  (mark >= left_break) == not rules.follow_same_byte(corpus, a, b)
+    and if rules.are_tied(first, second, prefixes.width) {
+      code_of(mark) == tied
+    } else {
+      code_of(mark) < tied and rules.share(first, second, code_of(mark))
+    }
+}
+
+// Every width and distance fits beside a left break, and neither is taken for the other.
+pub proof fn roles_read_back(width: Int, distance: Int, mixed: u8) {
+  require 1 <= width <= max_width, 0 < distance < max_width, mixed == 0 or mixed == left_break
+
+  spec leader = for_leader(width) | mixed
+  spec follower = for_follower(distance) | mixed
+  claim is_tied(leader) and is_leader(leader) and not is_follower(leader)
+  claim is_tied(follower) and is_follower(follower) and not is_leader(follower)
+  claim width_of(leader) == width and distance_of(follower) == distance
+  claim is_mixed(leader) == (mixed != 0) and is_mixed(follower) == (mixed != 0)
+}
+
 // Returns a bit for each of the 64 slots from `start` on, which is set if its mark passes the test.
 pub inline fn bits_where(marks: [u8], start: Size, passes: pure fn(u8) -> Bool) -> u64 {
+  claim start <= marks.size
+  claim every k in 0..64 {
+    has_bit(result, k) == (start + k < marks.size and passes(marks[start + k]))
+  }
+
   rest = marks[start..]
   if rest.size >= 64 { return masks.bitmask_x64(k => passes(rest[k])) }
   var bits: u64 = 0
-  for k, mark in rest { bits |= u64(passes(mark)) << k }
+  for k, mark in rest {
+    invariant every j in 0..64 { has_bit(bits, j) == (j < k and passes(rest[j])) }
+
+    bits |= u64(passes(mark)) << k
+  }
+
   bits
 }
 
@@ -57,8 +92,14 @@ pub simd fn groups_in(marks: [u8], block: Span, passes: pure fn(u8) -> Bool) -> 
 }
 
 inline fn first_failing(marks: [u8], from: Size, passes: pure fn(u8) -> Bool) -> Size {
+  claim from <= result <= marks.size and every slot in from..result { passes(marks[slot]) }
+  claim result == marks.size or not passes(marks[result])
+
   var slot = from
   loop {
+    invariant from <= slot
+      and every passed in from..slot { passed < marks.size and passes(marks[passed]) }
+
     run = (~bits_where(marks, slot, passes)).trailing_zeros()
     slot += run
     if run < 64 { return slot }
@@ -66,6 +107,11 @@ inline fn first_failing(marks: [u8], from: Size, passes: pure fn(u8) -> Bool) ->
 }
 
 pub inline fn has_mixed(marks: [u8], group: Span) -> Bool {
+  claim if group.end <= marks.size
+      and every slot in group.start + 1..group.end { is_tied(marks[slot]) } {
+    result == any slot in group.start + 1..group.end { is_mixed(marks[slot]) }
+  }
+
   first_failing(marks, group.start + 1, mark => is_tied(mark) & (mark < left_break)) < group.end
 }
 

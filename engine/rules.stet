@@ -21,6 +21,21 @@ pub spec fn byte_before(documents: Corpus, position: Int) -> u8? {
   }
 }
 
+pub proof fn within_a_document(documents: Corpus, document: Int) {
+  require 0 <= document < documents.document_count()
+
+  spec start = documents.start_of(document)
+  spec end = documents.end_of(document)
+  claim start <= end <= documents.text.size and byte_before(documents, end) is none
+  claim every position in start..end {
+    suffix(documents, position) == documents.text[position..end]
+  }
+
+  claim every position in start..end {
+    (byte_before(documents, position) is none) == (position == start)
+  }
+}
+
 pub spec fn follow_same_byte(documents: Corpus, a: Int, b: Int) -> Bool {
   byte_before(documents, a) is some(byte) and byte_before(documents, b) == byte
 }
