@@ -8,13 +8,67 @@
 import masks
 import parallel
 import ./batches { Agenda, Group }
+import ./corpus { Corpus }
 import ./first_round { Sorted }
 import ./marks { max_width }
+import ./rules
 import ./scatter { Mail, Write }
 import ./slots { Span }
 import ./tuning { Tuning }
 
 const groups_ahead = 24
+
+// Why a follower can take its order and its shared lengths from the next group of its bundle.
+pub proof fn followers_split_alike(corpus: Corpus, a: Int, b: Int, length: Int) {
+  require rules.follow_same_byte(corpus, a, b)
+  claim rules.sorts_before(corpus, a - 1, b - 1) == rules.sorts_before(corpus, a, b)
+  claim if rules.share(rules.suffix(corpus, a), rules.suffix(corpus, b), length) {
+    rules.share(rules.suffix(corpus, a - 1), rules.suffix(corpus, b - 1), length + 1)
+  }
+
+  rules.suffix_before(corpus, a)
+  rules.suffix_before(corpus, b)
+  (first, second) = (rules.suffix(corpus, a - 1), rules.suffix(corpus, b - 1))
+  prove first[1..] == rules.suffix(corpus, a) and second[1..] == rules.suffix(corpus, b)
+  less_past(first, second, 1)
+  less_past(second, first, 1)
+}
+
+// Whether each group is in exactly one bundle, and each follower is the whole of the next group
+// with one byte in front. Each rank has to be the first slot of its group.
+pub spec fn are_formed(corpus: Corpus, sorted: Sorted, ranks: [u32]) -> Bool {
+  (order, all_marks) = (sorted.order, sorted.marks)
+  every slot, mark in all_marks {
+    position = Int(order[slot])
+    if not marks.is_tied(mark) {
+      ranks[position] == slot
+    } else {
+      neighbor = Int(order[slot - 1])
+
+      // Where the same member of another group is.
+      member = slot - ranks[position]
+      ranks[position] == ranks[neighbor]
+        and if marks.is_leader(mark) {
+          every back in 1..Int(marks.width_of(mark)) {
+            marks.code_of(all_marks[ranks[position - back] + member]) == marks.for_follower(back)
+          }
+        } else {
+          distance = Int(marks.distance_of(mark))
+          (next, leader) = (ranks[position + 1] + member, ranks[position + distance] + member)
+          order[next] == position + 1
+            and order[next - 1] == neighbor + 1
+            and rules.follow_same_byte(corpus, neighbor + 1, position + 1)
+            and ends_group(all_marks, next) == ends_group(all_marks, slot)
+            and marks.is_leader(all_marks[leader])
+            and marks.width_of(all_marks[leader]) > distance
+        }
+    }
+  }
+}
+
+spec fn ends_group(all_marks: [u8], slot: Int) -> Bool {
+  not marks.is_tied(all_marks.get(slot + 1) else 0)
+}
 
 // Like Sorted, except that a follower's slots in `order` aren't filled in. Its first has the first
 // slot of its leader.
@@ -60,6 +114,11 @@ simd fn describe_groups(sorted: Sorted, block: Span) -> List<Write> {
 // group isn't mixed, then the positions just before its members are all in one group, and if the
 // sizes are equal, they're the whole of it. No bundle goes past the end of a row.
 simd fn followers_in(described: [u32]) -> u64 {
+  claim every k in 0..64 {
+    has_bit(result, k)
+      == (k + 1 < min(described.size, max_width) and described[k + 1] == (described[k] | 1))
+  }
+
   if described.size > 64 {
     bits = masks.bitmask_x64(k => described[k + 1] == (described[k] | 1))
     return bits & ((1 << (max_width - 1)) - 1)
@@ -67,10 +126,27 @@ simd fn followers_in(described: [u32]) -> u64 {
 
   var bits: u64 = 0
   for k in 0..min(described.size, max_width) - 1 {
+    invariant every j in 0..64 {
+      has_bit(bits, j)
+        == (j < k and j + 1 < described.size and described[j + 1] == (described[j] | 1))
+    }
+
     bits |= u64(described[k + 1] == (described[k] | 1)) << k
   }
 
   bits
+}
+
+// Returns how far a column's group is from its leader, and how wide its bundle is up to it.
+inline fn role_in(row: u64, column: Size) -> (Int, Int) {
+  require column < max_width
+  claim every k in 0..64 { not (column <= k < column + result.0) or has_bit(row, k) } by bits
+  claim every k in 0..64 { not (column - result.1 < k < column) or has_bit(row, k) } by bits
+  claim not has_bit(row, column + result.0) and not has_bit(row, column - result.1) by bits
+  claim 0 <= result.0 and 1 <= result.1 <= column + 1 by bits
+  claim if row < 1 << (max_width - 1) { column + result.0 < max_width } by bits
+
+  ((~(row >> column)).trailing_zeros(), 1 + (~((row <<% (63 - column)) <<% 1)).leading_zeros())
 }
 
 // `part` has the marks from slot `first` on.
@@ -83,9 +159,7 @@ simd fn assign_roles(edit part: [u8], first: Size, order: [u32], follows: [u64])
     }
 
     position = Int(order[first + group.start])
-    (row, column) = (follows[position / max_width], position % max_width)
-    distance = (~(row >> column)).trailing_zeros()
-    width = 1 + (~((row <<% (63 - column)) <<% 1)).leading_zeros()
+    (distance, width) = role_in(follows[position / max_width], position % max_width)
     if distance == 0 {
       span = Span(first + group.start, first + group.end)
       leaders.push(Group { span, rank: span.start, width: u8(width) })

@@ -21,6 +21,10 @@ import ./tuning { Tuning }
 
 // Returns every position in the order of their suffixes, once the result is unpacked.
 pub fn sort(corpus: Corpus, tuning: Tuning) -> Bundled {
+  tested claim before Bundled.new(formed, first_ranks, _) {
+    bundles.are_formed(corpus, formed, first_ranks)
+  }
+
   var sorted = first_round.sort(corpus, tuning)
   if parallel.find_where(sorted.marks, marks.is_tied) is none {
     return Bundled { order: take sorted.order, marks: take sorted.marks }

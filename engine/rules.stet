@@ -36,6 +36,15 @@ pub proof fn within_a_document(documents: Corpus, document: Int) {
   }
 }
 
+pub proof fn suffix_before(documents: Corpus, position: Int) {
+  require 0 < position < documents.text.size
+  claim if byte_before(documents, position) is some(byte) {
+    suffix(documents, position - 1) == [byte] + suffix(documents, position)
+  } else {
+    suffix(documents, position - 1).size == 1
+  }
+}
+
 pub spec fn follow_same_byte(documents: Corpus, a: Int, b: Int) -> Bool {
   byte_before(documents, a) is some(byte) and byte_before(documents, b) == byte
 }

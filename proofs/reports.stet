@@ -167,18 +167,9 @@ proof fn lengthened_left(documents: Corpus, passage: [u8], byte: u8, position: I
     == (rules.byte_before(documents, position) == byte)
 
   if position > 0 {
-    suffix_before(documents, position)
+    rules.suffix_before(documents, position)
     longer = [byte] + passage
     prove longer[0] == byte
-  }
-}
-
-proof fn suffix_before(documents: Corpus, position: Int) {
-  require 0 < position < documents.text.size
-  claim if rules.byte_before(documents, position) is some(byte) {
-    rules.suffix(documents, position - 1) == [byte] + rules.suffix(documents, position)
-  } else {
-    rules.suffix(documents, position - 1).size == 1
   }
 }
 
