@@ -24,6 +24,9 @@ pub fn Group.cut(self, size: Int) -> List<Group> {
 
 // Returns what to add to the ranks of a member and its followers, if it had `old_rank` before.
 pub inline fn Group.change(self, member: u32, old_rank: u32) -> Write {
+  claim result.position + result.width == member + 1 and result.width == @width
+  claim old_rank +% result.value == @rank
+
   Write { position: member - (@width - 1), value: @rank -% old_rank, width: @width }
 }
 

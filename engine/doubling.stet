@@ -5,7 +5,10 @@
 // twice as many bytes, and never looks past the end of a document.
 //
 // A round publishes new ranks as it goes, which only makes its later keys sharper. That's safe as
-// long as all the ranks that one split changes are published before any of them is read.
+// long as all the ranks that one split changes are published before any of them is read, so that
+// the ranks are sound at every read.
+
+part proofs/doubling
 
 import parallel
 import ./batches { Agenda, Batch, Group }
@@ -16,11 +19,58 @@ import ./first_round
 import ./marks
 import ./prefixes
 import ./ranks
+import ./rules
 import ./scatter { Mail }
 import ./tuning { Tuning }
 
+// Ranks never go against the true order, and only suffixes that are tied share one.
+spec fn are_sound(corpus: Corpus, true_order: [u32], by_position: [u32], depth: Int) -> Bool {
+  by_position.size == true_order.size
+    and (every position in true_order { position < by_position.size })
+    and every slot in 1..true_order.size {
+      (a, b) = (true_order[slot - 1], true_order[slot])
+      by_position[a] < by_position[b]
+        or (by_position[a] == by_position[b] and are_tied(corpus, a, b, depth))
+    }
+}
+
+spec fn are_tied(corpus: Corpus, a: Int, b: Int, depth: Int) -> Bool {
+  rules.are_tied(rules.suffix(corpus, a), rules.suffix(corpus, b), depth)
+}
+
+// Sorting a group by sound ranks never puts two members out of order, and doubles their depth.
+pub proof fn keys_double_the_depth(
+  corpus: Corpus,
+  true_order: [u32],
+  by_position: [u32],
+  depth: Int,
+  a: Int,
+  b: Int,
+) {
+  require rules.is_suffix_array(corpus, true_order),
+    are_sound(corpus, true_order, by_position, depth)
+  require a != b, are_tied(corpus, a, b, depth)
+  claim 0 <= a + depth < by_position.size and 0 <= b + depth < by_position.size
+  claim if by_position[a + depth] < by_position[b + depth] { rules.sorts_before(corpus, a, b) }
+  claim if by_position[a + depth] == by_position[b + depth] { are_tied(corpus, a, b, 2 * depth) }
+
+  the_rest_decides(corpus, a, b, depth)
+  any_two_are_ranked(corpus, true_order, by_position, depth, a + depth, b + depth)
+}
+
 // Returns every position in the order of their suffixes, once the result is unpacked.
 pub fn sort(corpus: Corpus, tuning: Tuning) -> Bundled {
+  spec true_order = range_list(0, corpus.text.size)
+    .map(position => u32(position))
+    .sorted_by(position => corpus.suffix(position))
+  tested claim before Sorter.refine(state, _, reached) {
+    are_sound(corpus, true_order, state.ranks, reached)
+  }
+
+  tested claim before Sorter.split_enormous(state, _, reached) {
+    are_sound(corpus, true_order, state.ranks, reached)
+  }
+
   tested claim before Bundled.new(formed, first_ranks, _) {
     bundles.are_formed(corpus, formed, first_ranks)
   }

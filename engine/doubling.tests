@@ -8,6 +8,7 @@ test "it agrees with a plain sort" (sample: Sample, tiny: TinyTuning) {
 }
 
 test "it agrees with a plain sort on repetitive text" {
+  set_max_claim_steps(20_000_000)
   texts = each(samples.repetitive(300))
   tiny = TinyTuning { block: each(1, 7, 40) }
   expect sort(corpus_of(texts), tiny.tuning()).unpack(tiny.tuning()).order

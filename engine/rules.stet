@@ -61,6 +61,30 @@ pub spec fn is_suffix_array(documents: Corpus, order: [u32]) -> Bool {
     and every slot in 1..order.size { sorts_before(documents, order[slot - 1], order[slot]) }
 }
 
+pub proof fn in_order(documents: Corpus, order: [u32], low: Int, high: Int) {
+  require is_suffix_array(documents, order), 0 <= low < high < order.size
+  decreases high - low
+  claim sorts_before(documents, order[low], order[high])
+
+  if low + 1 < high { in_order(documents, order, low, high - 1) }
+}
+
+pub proof fn lists_each_position_once(documents: Corpus, order: [u32]) {
+  require is_suffix_array(documents, order)
+  claim order.all_distinct(position => Int(position))
+  claim every position in 0..order.size {
+    any slot in 0..order.size { order[slot] == position }
+  }
+
+  prove every high in 0..order.size {
+    every low in 0..high { order[low] != order[high] }
+  } by {
+    in_order(documents, order, low, high)
+  }
+
+  pigeonhole_in_range(order, position => Int(position), 0, order.size)
+}
+
 // Whether two strings share exactly their first `length` bytes.
 pub spec fn share(a: [u8], b: [u8], length: Int) -> Bool {
   0 <= length <= min(a.size, b.size)

@@ -18,30 +18,6 @@ spec fn Index.holds(self, passage: [u8], first: Int, end: Int) -> Bool {
     and every slot in 0..@order.size { @begins(slot, passage) == (first <= slot < end) }
 }
 
-proof fn in_order(index: Index, low: Int, high: Int) {
-  require rules.is_suffix_array(index.corpus, index.order), 0 <= low < high < index.order.size
-  decreases high - low
-  claim rules.sorts_before(index.corpus, index.order[low], index.order[high])
-
-  if low + 1 < high { in_order(index, low, high - 1) }
-}
-
-proof fn lists_each_position_once(index: Index) {
-  require rules.is_suffix_array(index.corpus, index.order)
-  claim index.order.all_distinct(position => Int(position))
-  claim every position in 0..index.order.size {
-    any slot in 0..index.order.size { index.order[slot] == position }
-  }
-
-  prove every high in 0..index.order.size {
-    every low in 0..high { index.order[low] != index.order[high] }
-  } by {
-    in_order(index, low, high)
-  }
-
-  pigeonhole_in_range(index.order, position => Int(position), 0, index.order.size)
-}
-
 proof fn between_two_that_begin(low: [u8], middle: [u8], high: [u8], passage: [u8]) {
   require low <= middle <= high, rules.begins_with(low, passage), rules.begins_with(high, passage)
   decreases passage.size
@@ -63,8 +39,8 @@ proof fn are_in_a_row(index: Index, passage: [u8], low: Int, middle: Int, high: 
   }
 
   if index.begins(low, passage) and index.begins(high, passage) and low < middle < high {
-    in_order(index, low, middle)
-    in_order(index, middle, high)
+    rules.in_order(index.corpus, index.order, low, middle)
+    rules.in_order(index.corpus, index.order, middle, high)
     between_two_that_begin(
       index.suffix_at(low),
       index.suffix_at(middle),
@@ -141,7 +117,7 @@ proof fn holds_the_occurrences(index: Index, passage: [u8], first: Int, end: Int
     }
   }
 
-  lists_each_position_once(index)
+  rules.lists_each_position_once(index.corpus, index.order)
   prove every slot in 0..index.order.size {
     rules.occurs_at(index.corpus, passage, index.order[slot]) == index.begins(slot, passage)
   }
@@ -153,7 +129,7 @@ proof fn counts_the_occurrences(index: Index, passage: [u8], first: Int, end: In
 
   all = rules.occurrences(index.corpus, passage)
   held = index.order[first..end].map(position => Int(position))
-  lists_each_position_once(index)
+  rules.lists_each_position_once(index.corpus, index.order)
   holds_the_occurrences(index, passage, first, end)
   prove every slot in first..end { held[slot - first] == index.order[slot] }
   prove every position in held { range_list(0, index.order.size)[position] == position }
@@ -291,7 +267,7 @@ proof fn repeat_has_a_row(index: Index, passage: [u8]) {
   require index.is_right(), rules.is_repeat(index.corpus, passage)
   claim any row: Row { index.stands_for(row, passage) }
 
-  lists_each_position_once(index)
+  rules.lists_each_position_once(index.corpus, index.order)
   prove rules.loses_right(index.corpus, passage, u8(0))
   prove any slot in 0..index.order.size { index.begins(slot, passage) }
   prove every slot in 0..index.order.size {
@@ -314,7 +290,7 @@ proof fn ranked_alike(index: Index, measure: Measure, a: Row, b: Row) {
   if a.length == b.length and a.count == b.count {
     prove index.begins(a.first_slot, first) and not index.begins(a.first_slot, second)
     prove index.begins(b.first_slot, second)
-    in_order(index, a.first_slot, b.first_slot)
+    rules.in_order(index.corpus, index.order, a.first_slot, b.first_slot)
     less_before(index.suffix_at(a.first_slot), index.suffix_at(b.first_slot), a.length)
   }
 }
@@ -395,7 +371,7 @@ proof fn row_has_the_occurrences(index: Index, row: Row) {
   claim places.among(positions, 0, index.order.size) == rules.occurrences(index.corpus, passage)
 
   (first, end) = (row.first_slot, row.first_slot + row.count)
-  lists_each_position_once(index)
+  rules.lists_each_position_once(index.corpus, index.order)
   row_has_a_passage(index, row)
   holds_the_occurrences(index, passage, first, end)
   prove every slot in first..end { positions[slot - first] == index.order[slot] }
