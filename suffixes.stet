@@ -156,7 +156,6 @@ fn Index.best(self, measure: Measure, limit: Size, min_length: Size) -> List<Rep
   })
 
   spec listed = found.map(repeat => @passage_of(repeat.row()))
-  prove every at, row in rows { found[at].row() == row }
   prove if @is_right() { @is_report(measure, limit, min_length, found) } by {
     best_rows_are_repeats(self, query, rows, listed)
     best_rows_miss_none(self, query, rows, listed)

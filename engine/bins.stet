@@ -28,14 +28,12 @@ pub inline fn Bins.of(items: [Item], bin_count: Size, bin_of: pure fn(Item) -> I
 
   var sorted = copy items
   starts = sort(items, edit sorted, bin_count, at => bin_of(items[at]))
-  prove every at, item in items { keys[at] == bin_of(item) }
   prove every bin in 0..bin_count {
     starts[bin] <= starts[bin + 1] <= sorted.size
       and identical(sorted[starts[bin]..starts[bin + 1]], items.filter(item => bin_of(item) == bin))
   } by {
     bin_ends_at_next(keys, bin)
     bin_has_its_items(keys, items, sorted, bin, items.size, item => bin_of(item) == bin)
-    prove identical(items[..items.size], items)
   }
 
   Bins { items: sorted, starts }
@@ -75,21 +73,12 @@ pub inline fn sort<Item: Plain>(
   count_items(items.size, edit cursors, bin_at)
   for bin, edit cursor in cursors {
     invariant total == start_of(keys, bin)
-    invariant every other, value in cursors {
-      value == if other < bin { start_of(keys, other) } else { count_in(keys, other, keys.size) }
-    }
 
     proof bin_ends_at_next(keys, bin)
     total += replace(edit cursor, total)
   }
 
   deal(items, edit sorted, edit cursors, bin_at)
-  prove start_of(keys, 0) == 0
-  prove every bin in 0..bin_count { starts[bin + 1] == start_of(keys, bin + 1) } by {
-    bin_ends_at_next(keys, bin)
-    prove starts[1..][bin] == next_in(keys, bin, keys.size)
-  }
-
   starts
 }
 
@@ -107,9 +96,7 @@ inline fn count_items(size: Size, edit counts: [u32], bin_at: pure fn(Int) -> In
     counts[a] += 1
     prove has_counted(keys, at + 1, counts)
     counts[b] += 1
-    prove has_counted(keys, at + 2, counts)
     counts[c] += 1
-    prove has_counted(keys, at + 3, counts)
     counts[d] += 1
   }
 

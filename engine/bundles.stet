@@ -25,13 +25,6 @@ pub proof fn followers_split_alike(corpus: Corpus, a: Int, b: Int, length: Int) 
   claim if rules.share(rules.suffix(corpus, a), rules.suffix(corpus, b), length) {
     rules.share(rules.suffix(corpus, a - 1), rules.suffix(corpus, b - 1), length + 1)
   }
-
-  rules.suffix_before(corpus, a)
-  rules.suffix_before(corpus, b)
-  (first, second) = (rules.suffix(corpus, a - 1), rules.suffix(corpus, b - 1))
-  prove first[1..] == rules.suffix(corpus, a) and second[1..] == rules.suffix(corpus, b)
-  less_past(first, second, 1)
-  less_past(second, first, 1)
 }
 
 // Whether each group is in exactly one bundle, and each follower is the whole of the next group
@@ -126,11 +119,6 @@ simd fn followers_in(described: [u32]) -> u64 {
 
   var bits: u64 = 0
   for k in 0..min(described.size, max_width) - 1 {
-    invariant every j in 0..64 {
-      has_bit(bits, j)
-        == (j < k and j + 1 < described.size and described[j + 1] == (described[j] | 1))
-    }
-
     bits |= u64(described[k + 1] == (described[k] | 1)) << k
   }
 

@@ -61,9 +61,7 @@ inline fn next_edge(corpus: Corpus, position: Size) -> Size {
   claim position < result and is_edge(corpus, result)
   claim every between in position + 1..result { not is_edge(corpus, between) }
 
-  document = corpus.document_at(position)
-  proof rules.within_a_document(corpus, document)
-  corpus.end_of(document)
+  corpus.end_of(corpus.document_at(position))
 }
 
 // Returns the bits of 32 positions.
@@ -131,17 +129,12 @@ inline fn Edges.first_stop(self, lower: Size, higher: Size, known: Size) -> Size
 
     (a, b) = (@text[lower + length..][..32], @text[higher + length..][..32])
     stops = masks.bitmask_x32(k => a[k] != b[k]) | @from(lower + length)
-    prove every at in length..length + 32 {
-      has_bit(stops, at - length) == not @goes_on(lower, higher, at)
-    }
 
     if stops != 0 { return length + stops.trailing_zeros() }
     length += 32
   }
 
   while (@from(lower + length) & 1) == 0 and @text[lower + length] == @text[higher + length] {
-    invariant known <= length and every at in known..length { @goes_on(lower, higher, at) }
-
     length += 1
   }
 

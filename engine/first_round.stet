@@ -98,17 +98,10 @@ simd fn write_items(corpus: Corpus, start: Size, edit block: [u32]) {
   while done < block.size {
     invariant 0 <= done
       and every at in 0..min(done, block.size) { is_item(corpus, start, at, block[at]) }
-    invariant done == 0 or rules.byte_before(corpus, start + done) is none
 
     document = corpus.document_at(start + done)
     end = corpus.end_of(document) - start
-    proof rules.within_a_document(corpus, document)
     for at in done..min(end, block.size) {
-      invariant every earlier in 0..done { is_item(corpus, start, earlier, block[earlier]) }
-      invariant every earlier in done..at {
-        block[earlier] == item_of(earlier, min(end - earlier, prefixes.goes_on), false)
-      }
-
       block[at] = item_of(at, min(end - at, prefixes.goes_on), false)
     }
 

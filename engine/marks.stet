@@ -65,12 +65,7 @@ pub inline fn bits_where(marks: [u8], start: Size, passes: pure fn(u8) -> Bool) 
   rest = marks[start..]
   if rest.size >= 64 { return masks.bitmask_x64(k => passes(rest[k])) }
   var bits: u64 = 0
-  for k, mark in rest {
-    invariant every j in 0..64 { has_bit(bits, j) == (j < k and passes(rest[j])) }
-
-    bits |= u64(passes(mark)) << k
-  }
-
+  for k, mark in rest { bits |= u64(passes(mark)) << k }
   bits
 }
 

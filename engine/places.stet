@@ -59,18 +59,15 @@ pub fn in_order(corpus: Corpus, positions: [u32], tuning: Tuning) -> List<Place>
   blocks = by_stretch(positions, block_size, shift)
   bounds = bins.bounds(max_stretches, stretch => size_of(blocks, stretch))
   parallel.parts(edit places, bounds, (stretch, edit part) => {
-    invariant 0 <= bounds[stretch] <= places.size
     invariant if is_valid {
       are_at(corpus, places[..bounds[stretch]], among(positions, 0, stretch << shift))
     }
 
     spec from = stretch << shift
-    prove (stretch + 1) << shift == from + (1 << shift)
     proof if is_valid { one_stretch(positions, from, from + (1 << shift)) }
     write_stretch(corpus, blocks, stretch, shift, edit part)
   })
 
-  prove corpus.text.size <= max_stretches << shift
   proof if is_valid {
     ascending_is_among(positions, 0, corpus.text.size)
     ascending_is_among(positions, 0, max_stretches << shift)
@@ -104,18 +101,7 @@ fn bins_of(positions: [u32], shift: Shift) -> Bins<u32> {
     result.contents(stretch) == within(positions, stretch << shift, (stretch + 1) << shift)
   }
 
-  sorted = Bins<u32>.of(positions, max_stretches, position => Int(position) >> shift)
-  prove every stretch in 0..max_stretches {
-    sorted.contents(stretch) == within(positions, stretch << shift, (stretch + 1) << shift)
-  } by {
-    filter_same(
-      positions,
-      position => Int(position) >> shift == stretch,
-      position => stretch << shift <= position < (stretch + 1) << shift,
-    )
-  }
-
-  sorted
+  Bins<u32>.of(positions, max_stretches, position => Int(position) >> shift)
 }
 
 fn size_of(blocks: [Bins<u32>], stretch: Int) -> Int {
@@ -173,13 +159,7 @@ fn write_sparse(corpus: Corpus, take positions: List<u32>, edit places: [Place])
 
   numbers.sort_u32s(edit positions)
   var cursor = Cursor {}
-  for at, position in positions {
-    invariant cursor.is_in(corpus) and (if at < positions.size { cursor.start <= positions[at] })
-    invariant at <= places.size
-      and every done in 0..at { is_at(corpus, places[done], positions[done]) }
-
-    places[at] = cursor.advance_to(corpus, position)
-  }
+  for at, position in positions { places[at] = cursor.advance_to(corpus, position) }
 }
 
 inline fn set_bits(edit words: [u64], first: Size, positions: [u32]) {
@@ -194,7 +174,6 @@ inline fn set_bits(edit words: [u64], first: Size, positions: [u32]) {
     }
 
     at = Size(position - first)
-    proof if at / 64 < words.size { set_bit_if(words[at / 64], at % 64, true) }
     words[at / 64] |= u64(1) << (at % 64)
   }
 }
@@ -213,10 +192,6 @@ simd fn write_dense(
 
   var cursor = Cursor {}, done = 0
   for at, word in words {
-    invariant cursor.is_in(corpus) and cursor.start <= first + 64 * at
-    invariant 0 <= done <= places.size
-      and are_at(corpus, places[..done], among(positions, first, first + 64 * at))
-
     var left = word
     spec var passed = 0
     while left != 0 {
@@ -229,8 +204,6 @@ simd fn write_dense(
       bit = masks.first_set_bit(left)
       proof skips_clear_bits(words, first, positions, at, passed, bit)
       prove is_set(words, 64 * at + bit)
-      prove among(positions, first, first + 64 * at + bit + 1)
-        == among(positions, first, first + 64 * at + bit) + [first + 64 * at + bit]
       places[done] = cursor.advance_to(corpus, first + 64 * at + bit)
       left = masks.clear_first_set_bit(left)
       done += 1

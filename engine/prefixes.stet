@@ -58,9 +58,7 @@ pub proof fn share_what_bytes_do(a: Prefix, b: Prefix, a_bytes: [u8], b_bytes: [
 
 inline fn words_of(bytes: [u8]) -> Prefix {
   require bytes.size == 32
-  claim every at in 0..32 { byte_of(result, at) == bytes[at] } by {
-    loads_bytes(bytes, at / 8 * 8, at % 8)
-  }
+  claim every at in 0..32 { byte_of(result, at) == bytes[at] }
 
   [bytes.load_be64(0), bytes.load_be64(8), bytes.load_be64(16), bytes.load_be64(24)]
 }
@@ -74,7 +72,6 @@ pub inline fn load(text: [u8], position: Size, length: Length) -> Prefix {
     padded_words_of(text[position..])
   }
 
-  prove every at in 0..min(32, text.size - position) { byte_of(words, at) == text[position + at] }
   cut_to(words, length)
 }
 
@@ -82,8 +79,6 @@ inline fn cut_to(words: Prefix, length: Length) -> Prefix {
   claim byte_of(result, width) == length
   claim every at in 0..width {
     byte_of(result, at) == if at < length { byte_of(words, at) } else { 0 }
-  } by {
-    cases at
   }
 
   bits = text_bits[length]

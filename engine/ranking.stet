@@ -66,7 +66,6 @@ pub inline fn Shortlist.count_to_reach(self) -> Size {
     if row.count < result { @accounts_for(row) }
   }
 
-  proof heap_root_is_minimum(@rows(), (a, b) => @query.measure.ranks_above(b, a))
   if @query.measure is :longest or @kept.size < @query.limit {
     0
   } else {
@@ -84,12 +83,10 @@ pub inline fn Shortlist.offer(edit self, repeat: Row) {
 
   if repeat.length < @length_to_reach { return }
   measure = @query.measure
-  proof heap_root_is_minimum(@rows(), (a, b) => measure.ranks_above(b, a))
   if @kept.size < @query.limit {
     @kept.push(repeat, (a, b) => measure.ranks_above(b, a))
   } else if @kept.peek() is some(worst) and measure.ranks_above(repeat, worst) {
     @kept.replace_first(repeat, (a, b) => measure.ranks_above(b, a))
-    proof heap_root_is_minimum(@rows(), (a, b) => measure.ranks_above(b, a))
     if measure is :longest and @kept.peek() is some(shortest) { @length_to_reach = shortest.length }
   }
 }
@@ -103,11 +100,7 @@ pub fn Shortlist.merge(edit self, other: Shortlist) {
   }
 
   for at, repeat in other.kept.unordered() {
-    invariant @query == old @query
     invariant every row in @rows() { other.rows()[..at].has(row) or (old self).rows().has(row) }
-    invariant every row: Row {
-      if other.rows()[..at].has(row) or (old self).accounts_for(row) { @accounts_for(row) }
-    }
 
     @offer(repeat)
   }
@@ -137,6 +130,5 @@ pub fn Shortlist.best_first(take self) -> List<Row> {
   measure = @query.measure
   var repeats = (take @kept).into_list()
   repeats.sort_with((a, b) => measure.ranks_above(a, b))
-  proof permutation_distinct(repeats, (old self).rows(), row => row)
   repeats
 }

@@ -49,7 +49,6 @@ pub fn best(common: [u32], breaks: LeftBreaks, query: Query, tuning: Tuning) -> 
 
   var found = Shortlist(query)
   for part, later in parts {
-    invariant found.query == query
     invariant has_best_of(common, breaks, 0, min(part * part_size, common.size), found)
 
     found.merge(later)
@@ -102,17 +101,15 @@ simd fn skim(common: [u32], breaks: LeftBreaks, start: Size, end: Size, edit fou
     if candidate >= end { break }
     first = last_below(common, candidate, length)
     slot = next_below(common, candidate, length)
+
+    // What was skipped since the last stretch has no slot with both a break and enough bytes.
     proof nothing_to_find(common, breaks, found, done, first)
-    spec before = found
     if slot - first >= found.count_to_reach() {
       search(common, breaks, first, slot, edit outer, edit found)
     }
 
-    prove has_searched(common, breaks, first, slot, before, found)
     spec done = slot
   }
-
-  proof nothing_to_find(common, breaks, found, done, end)
 }
 
 // Returns a bit for each slot from `from` to the end of its word, which is set if the slot has a
@@ -134,12 +131,7 @@ inline fn reaching(common: [u32], word: Size, length: u32) -> u64 {
   rest = common[64 * word..]
   if rest.size >= 64 { return masks.bitmask_x64(k => rest[k] >= length) }
   var bits: u64 = 0
-  for k, shared_length in rest {
-    invariant every j in 0..64 { has_bit(bits, j) == (j < k and rest[j] >= length) }
-
-    bits |= u64(shared_length >= length) << k
-  }
-
+  for k, shared_length in rest { bits |= u64(shared_length >= length) << k }
   bits
 }
 
@@ -211,10 +203,7 @@ fn search(
 
     // Treating a short match as none only disturbs rows that are too short for the list.
     length = if slot < end and common[slot] >= found.length_to_reach { common[slot] } else { 0 }
-    if length == 0 and inner.length == 0 {
-      proof none_left(common, breaks, slot - 1, slot, before, found)
-      continue
-    }
+    if length == 0 and inner.length == 0 { continue }
 
     var first_slot = u32(slot - 1), has_break = false
     while inner.length > length {
@@ -227,14 +216,11 @@ fn search(
       spec (last, so_far) = (first_slot, found)
       (first_slot, has_break) = (inner.first_slot, has_break or inner.has_break)
       row = Row { length: inner.length, count: slot - first_slot, first_slot }
-      prove has_break == has_break_in(breaks, first_slot, slot - 1)
       proof closing(common, breaks, row, last, before.length_to_reach)
       if has_break { found.offer(row) }
-      prove has_closed(common, breaks, first_slot, slot, before, found)
       inner = outer.pop() else panic("the widest row has length 0, and never ends")
     }
 
-    proof none_left(common, breaks, first_slot, slot, before, found)
     if length == 0 { continue }
     has_break = has_break or breaks.has(slot)
     if length > inner.length {

@@ -76,6 +76,8 @@ pub proof fn lists_each_position_once(documents: Corpus, order: [u32]) {
     any slot in 0..order.size { order[slot] == position }
   }
 
+  // Each entry sorts before all later ones, so no two are equal, and there are as many as
+  // positions.
   prove every high in 0..order.size {
     every low in 0..high { order[low] != order[high] }
   } by {

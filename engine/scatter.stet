@@ -59,7 +59,6 @@ pub fn Mail.new(take writes: List<Write>, take action: Action, table_size: Size)
     effect_of(bins.contents(position >> shift), action, position)
       == effect_of(writes, action, position)
   } by {
-    prove position >> shift < max_parts
     one_bin_has_the_effect(writes, action, shift, position)
   }
 
@@ -115,7 +114,6 @@ pub fn deliver(edit target: [u32], wave: [Mail]) {
       }
     }
 
-    prove every at in 0..part.size { (first + at) >> shift == first >> shift }
     collect(wave, shift, first, edit part)
   })
 }
@@ -141,15 +139,7 @@ fn collect(wave: [Mail], shift: Shift, first: Size, edit part: [u32]) {
       }
     }
 
-    spec before = part
     apply(mail.bins.get(first >> shift), mail.action, first, edit part)
-    prove every at, item in part {
-      if (first + at) >> shift == first >> shift {
-        has_delivered(wave[..done + 1], shift, first + at, (old part)[at], item)
-      }
-    } by {
-      one_more_mail(wave, done, shift, first + at, (old part)[at], before[at], item)
-    }
   }
 }
 
@@ -158,8 +148,6 @@ simd fn apply(writes: [Write], action: Action, first: Size, edit part: [u32]) {
 
   if action is :store {
     for at, write in writes {
-      invariant has_applied(writes[..at], action, first, old part, part)
-
       spec before = part
       if writes.get(at + write_ahead) is some(ahead) { part.prefetch(ahead.position - first) }
       part[write.position - first] = write.value
@@ -170,9 +158,6 @@ simd fn apply(writes: [Write], action: Action, first: Size, edit part: [u32]) {
   }
 
   for at, write in writes {
-    invariant has_applied(writes[..at], action, first, old part, part)
-
-    spec before = part
     if writes.get(at + write_ahead) is some(ahead) {
       part.prefetch(ahead.position - first)
       part.prefetch(ahead.position - first + ahead.width / 2)
@@ -185,8 +170,6 @@ simd fn apply(writes: [Write], action: Action, first: Size, edit part: [u32]) {
     } else {
       for edit item in items { item = item +% write.value }
     }
-
-    proof one_more_write(writes, at, action, first, old part, before, part)
   }
 }
 

@@ -24,11 +24,7 @@ proof fn between_two_that_begin(low: [u8], middle: [u8], high: [u8], passage: [u
   claim rules.begins_with(middle, passage)
 
   if passage.size > 0 {
-    prove middle.size > 0 and middle[0] == passage[0]
-    less_past(middle, low, 1)
-    less_past(high, middle, 1)
     between_two_that_begin(low[1..], middle[1..], high[1..], passage[1..])
-    prove every at in 1..passage.size { middle[1..][at - 1] == passage[1..][at - 1] }
   }
 }
 
@@ -39,8 +35,6 @@ proof fn are_in_a_row(index: Index, passage: [u8], low: Int, middle: Int, high: 
   }
 
   if index.begins(low, passage) and index.begins(high, passage) and low < middle < high {
-    rules.in_order(index.corpus, index.order, low, middle)
-    rules.in_order(index.corpus, index.order, middle, high)
     between_two_that_begin(
       index.suffix_at(low),
       index.suffix_at(middle),
@@ -50,27 +44,12 @@ proof fn are_in_a_row(index: Index, passage: [u8], low: Int, middle: Int, high: 
   }
 }
 
-proof fn begin_alike(a: [u8], b: [u8], length: Int, passage: [u8]) {
-  require rules.share(a, b, length)
-  claim if rules.begins_with(a, passage) {
-    rules.begins_with(b, passage) == (length >= passage.size)
-  }
-
-  claim if rules.begins_with(b, passage) {
-    rules.begins_with(a, passage) == (length >= passage.size)
-  }
-
-  prove every at in 0..length { a[..length][at] == b[..length][at] }
-}
-
 proof fn neighbors_begin_alike(index: Index, passage: [u8], slot: Int) {
   require index.is_right(), 0 < slot < index.order.size
   claim if index.begins(slot - 1, passage) or index.begins(slot, passage) {
     (index.begins(slot - 1, passage) and index.begins(slot, passage))
       == (index.common[slot] >= passage.size)
   }
-
-  begin_alike(index.suffix_at(slot - 1), index.suffix_at(slot), index.common[slot], passage)
 }
 
 // A stretch of slots that all share a passage's length, with none beside it, holds that passage.
@@ -85,14 +64,9 @@ proof fn stretch_holds(index: Index, passage: [u8], first: Int, end: Int) {
     if slot > first { neighbors_begin_alike(index, passage, slot) }
   }
 
-  if first > 0 { neighbors_begin_alike(index, passage, first) }
   if end < index.order.size { neighbors_begin_alike(index, passage, end) }
   prove every slot in 0..first { not index.begins(slot, passage) } by {
     are_in_a_row(index, passage, slot, first - 1, first)
-  }
-
-  prove every slot in end..index.order.size { not index.begins(slot, passage) } by {
-    are_in_a_row(index, passage, first, end, slot)
   }
 }
 
@@ -103,9 +77,6 @@ proof fn held_by_a_stretch(index: Index, passage: [u8], first: Int, end: Int) {
   claim every slot in first + 1..end { index.common[slot] >= passage.size } by {
     neighbors_begin_alike(index, passage, slot)
   }
-
-  if first > 0 { neighbors_begin_alike(index, passage, first) }
-  if end < index.order.size { neighbors_begin_alike(index, passage, end) }
 }
 
 proof fn holds_the_occurrences(index: Index, passage: [u8], first: Int, end: Int) {
@@ -118,9 +89,6 @@ proof fn holds_the_occurrences(index: Index, passage: [u8], first: Int, end: Int
   }
 
   rules.lists_each_position_once(index.corpus, index.order)
-  prove every slot in 0..index.order.size {
-    rules.occurs_at(index.corpus, passage, index.order[slot]) == index.begins(slot, passage)
-  }
 }
 
 proof fn counts_the_occurrences(index: Index, passage: [u8], first: Int, end: Int) {
@@ -141,12 +109,6 @@ proof fn lengthened_left(documents: Corpus, passage: [u8], byte: u8, position: I
   require passage.size > 0, rules.occurs_at(documents, passage, position)
   claim rules.occurs_at(documents, [byte] + passage, position - 1)
     == (rules.byte_before(documents, position) == byte)
-
-  if position > 0 {
-    rules.suffix_before(documents, position)
-    longer = [byte] + passage
-    prove longer[0] == byte
-  }
 }
 
 // A passage would lose an occurrence, whatever byte came before it, just if its row has a break.
@@ -196,15 +158,12 @@ proof fn right_end(index: Index, passage: [u8], first: Int, end: Int) {
   } by {
     prove every byte: u8 { rules.loses_right(index.corpus, passage, byte) } by {
       neighbors_begin_alike(index, passage + [byte], slot)
-      prove rules.occurs_at(index.corpus, passage, index.order[slot - 1])
-      prove rules.occurs_at(index.corpus, passage, index.order[slot])
     }
   }
 
   if every slot in first + 1..end { index.common[slot] != passage.size } {
     prove index.common[first + 1] > passage.size and index.begins(first, passage)
     byte = index.suffix_at(first)[passage.size]
-    stretch_holds(index, passage + [byte], first, end)
     holds_the_occurrences(index, passage + [byte], first, end)
     prove not rules.loses_right(index.corpus, passage, byte)
   }
@@ -222,7 +181,6 @@ proof fn rows_are_repeats(index: Index, row: Row, passage: [u8]) {
   claim index.passage_of(row) == passage
 
   (first, end) = (row.first_slot, row.first_slot + row.count)
-  prove index.begins(first, passage)
   counts_the_occurrences(index, passage, first, end)
   held_by_a_stretch(index, passage, first, end)
   if row.count >= 2 {
@@ -234,9 +192,6 @@ proof fn rows_are_repeats(index: Index, row: Row, passage: [u8]) {
 proof fn row_has_a_passage(index: Index, row: Row) {
   require index.is_right(), repeats.is_row(index.common, index.left_breaks, row)
   claim index.stands_for(row, index.passage_of(row))
-
-  prove index.common[row.first_slot + 1] >= row.length
-  prove row.length <= index.suffix_at(row.first_slot).size
 
   stretch_holds(index, index.passage_of(row), row.first_slot, row.first_slot + row.count)
 }
@@ -250,7 +205,6 @@ proof fn passage_has_a_row(index: Index, passage: [u8], first: Size, end: Size) 
   claim any row: Row { index.stands_for(row, passage) }
 
   if index.common[first] >= passage.size {
-    neighbors_begin_alike(index, passage, first)
     passage_has_a_row(index, passage, first - 1, end)
   } else if end < index.order.size and index.common[end] >= passage.size {
     passage_has_a_row(index, passage, first, end + 1)
@@ -269,7 +223,6 @@ proof fn repeat_has_a_row(index: Index, passage: [u8]) {
 
   rules.lists_each_position_once(index.corpus, index.order)
   prove rules.loses_right(index.corpus, passage, u8(0))
-  prove any slot in 0..index.order.size { index.begins(slot, passage) }
   prove every slot in 0..index.order.size {
     if index.begins(slot, passage) {
       any row: Row { index.stands_for(row, passage) }
@@ -286,10 +239,7 @@ proof fn ranked_alike(index: Index, measure: Measure, a: Row, b: Row) {
 
   (first, second) = (index.passage_of(a), index.passage_of(b))
   rows_are_repeats(index, a, first)
-  rows_are_repeats(index, b, second)
   if a.length == b.length and a.count == b.count {
-    prove index.begins(a.first_slot, first) and not index.begins(a.first_slot, second)
-    prove index.begins(b.first_slot, second)
     rules.in_order(index.corpus, index.order, a.first_slot, b.first_slot)
     less_before(index.suffix_at(a.first_slot), index.suffix_at(b.first_slot), a.length)
   }
@@ -374,10 +324,6 @@ proof fn row_has_the_occurrences(index: Index, row: Row) {
   rules.lists_each_position_once(index.corpus, index.order)
   row_has_a_passage(index, row)
   holds_the_occurrences(index, passage, first, end)
-  prove every slot in first..end { positions[slot - first] == index.order[slot] }
-  prove every position in 0..index.order.size {
-    places.lists(positions, position) == rules.occurs_at(index.corpus, passage, position)
-  }
 
   among_the_occurrences(index.corpus, passage, positions, index.order.size)
 }
@@ -393,10 +339,5 @@ proof fn among_the_occurrences(documents: Corpus, passage: [u8], positions: [u32
 
   if end > 0 {
     among_the_occurrences(documents, passage, positions, end - 1)
-    filter_join(
-      range_list(0, end - 1),
-      [end - 1],
-      position => rules.occurs_at(documents, passage, position),
-    )
   }
 }

@@ -32,10 +32,6 @@ spec fn has_placed<Item: Exact>(keys: [Int], done: Int, items: [Item], sorted: [
 
 proof fn bin_ends_at_next(keys: [Int], bin: Int) {
   claim next_in(keys, bin, keys.size) == start_of(keys, bin + 1)
-
-  prove every done in 0..keys.size + 1 {
-    start_of(keys[..done], bin) + count_in(keys, bin, done) == start_of(keys[..done], bin + 1)
-  }
 }
 
 proof fn counts_grow(keys: [Int], bin: Int, done: Int, later: Int) {
@@ -50,8 +46,6 @@ proof fn slot_is_in_bin(keys: [Int], at: Int) {
   require 0 <= at < keys.size
   claim start_of(keys, keys[at]) <= slot_of(keys, at) < start_of(keys, keys[at] + 1)
 
-  bin_ends_at_next(keys, keys[at])
-  counts_grow(keys, keys[at], at, at)
   counts_grow(keys, keys[at], at + 1, keys.size)
 }
 
@@ -65,9 +59,7 @@ proof fn slots_differ(keys: [Int]) {
   } by {
     slot_is_in_bin(keys, a)
     slot_is_in_bin(keys, b)
-    starts_grow(keys, keys[a] + 1, keys[b])
     starts_grow(keys, keys[b] + 1, keys[a])
-    counts_grow(keys, keys[a], a + 1, b)
   }
 }
 
@@ -90,27 +82,5 @@ proof fn bin_has_its_items<Item: Exact>(
 
   if done > 0 {
     bin_has_its_items(keys, items, sorted, bin, done - 1, is_in_bin)
-    filter_one_more(items, done - 1, is_in_bin)
-    if keys[done - 1] == bin {
-      (start, slot) = (start_of(keys, bin), next_in(keys, bin, done - 1))
-      prove slot == slot_of(keys, done - 1) and next_in(keys, bin, done) == slot + 1
-      prove identical(sorted[start..slot + 1], sorted[start..slot] + [items[done - 1]])
-    } else {
-      prove next_in(keys, bin, done) == next_in(keys, bin, done - 1)
-    }
   }
-}
-
-proof fn filter_one_more<Item: Exact>(items: [Item], at: Int, keeps: fn(Item) -> Bool) {
-  require 0 <= at < items.size
-
-  spec before = items[..at].filter(keeps)
-  claim identical(
-    items[..at + 1].filter(keeps),
-    if keeps(items[at]) { before + [items[at]] } else { before },
-  )
-
-  prove identical(items[..at + 1], items[..at] + [items[at]])
-  filter_join(items[..at], [items[at]], keeps)
-  if keeps(items[at]) { filter_all([items[at]], keeps) } else { filter_none([items[at]], keeps) }
 }

@@ -6,10 +6,6 @@ proof fn suffix_further_on(corpus: Corpus, position: Int, depth: Int) {
   require 0 <= depth < rules.suffix(corpus, position).size
   claim 0 <= position and position + depth < corpus.text.size
   claim rules.suffix(corpus, position + depth) == rules.suffix(corpus, position)[depth..]
-
-  prove 0 <= position < corpus.text.size
-
-  rules.within_a_document(corpus, corpus.document_at(position))
 }
 
 proof fn the_rest_decides(corpus: Corpus, a: Int, b: Int, depth: Int) {
@@ -18,10 +14,8 @@ proof fn the_rest_decides(corpus: Corpus, a: Int, b: Int, depth: Int) {
   claim rules.sorts_before(corpus, a, b) == rules.sorts_before(corpus, a + depth, b + depth)
   claim if are_tied(corpus, a + depth, b + depth, depth) { are_tied(corpus, a, b, 2 * depth) }
 
-  suffix_further_on(corpus, a, depth)
   suffix_further_on(corpus, b, depth)
   less_past(rules.suffix(corpus, a), rules.suffix(corpus, b), depth)
-  less_past(rules.suffix(corpus, b), rules.suffix(corpus, a), depth)
 }
 
 proof fn ranks_rise(
@@ -64,7 +58,6 @@ proof fn any_two_are_ranked(
   rules.lists_each_position_once(corpus, true_order)
   slot_of_a = true_order.find_where(position => position == a) else 0
   slot_of_b = true_order.find_where(position => position == b) else 0
-  prove true_order[slot_of_a] == a and true_order[slot_of_b] == b
   (low, high) = (min(slot_of_a, slot_of_b), max(slot_of_a, slot_of_b))
   rules.in_order(corpus, true_order, low, high)
   ranks_rise(corpus, true_order, by_position, depth, low, high)

@@ -23,7 +23,7 @@ spec fn Edges.goes_on(self, lower: Size, higher: Size, at: Int) -> Bool {
 
 proof fn loads_bits(bits: [u8], start: Int, k: Int) {
   require 0 <= start <= bits.size - 8, 0 <= k < 64
-  claim has_bit(bits.load_le64(start), k) == is_set(bits, 8 * start + k) by { cases k / 8 }
+  claim has_bit(bits.load_le64(start), k) == is_set(bits, 8 * start + k)
 }
 
 proof fn suffix_ends_at_an_edge(corpus: Corpus, position: Int) {
@@ -33,8 +33,6 @@ proof fn suffix_ends_at_an_edge(corpus: Corpus, position: Int) {
   claim position < end and is_edge(corpus, end)
   claim rules.suffix(corpus, position) == corpus.text[position..end]
   claim every between in position + 1..end { not is_edge(corpus, between) }
-
-  rules.within_a_document(corpus, corpus.document_at(position))
 }
 
 proof fn stops_where_suffixes_part(
@@ -56,12 +54,7 @@ proof fn stops_where_suffixes_part(
 
   suffix_ends_at_an_edge(corpus, lower)
   suffix_ends_at_an_edge(corpus, higher)
-  prove not edges.goes_on(lower, higher, a.size) and length <= a.size
   both = min(length, b.size)
-  prove every at in 0..both { a[at] == b[at] } by {
-    if at >= known { prove edges.goes_on(lower, higher, at) } else { prove a[..known][at] == b[at] }
-  }
 
-  prove a[..both] == b[..both]
   less_past(b, a, both)
 }

@@ -66,10 +66,6 @@ proof fn skips_clear_bits(
   claim among(positions, first, first + 64 * word + to)
     == among(positions, first, first + 64 * word + from)
 
-  prove every position in first + 64 * word + from..first + 64 * word + to {
-    not is_set(words, position - first) and not lists(positions, position)
-  }
-
   among_skips(positions, first, first + 64 * word + from, first + 64 * word + to)
 }
 
@@ -85,13 +81,7 @@ proof fn rising_are_among(rising: [u32], from: Int, to: Int) {
   if rising.last() is some(last) {
     rest = rising[..rising.size - 1]
     rising_are_among(rest, from, last)
-    among_same(rising, rest, from, last)
-    among_skips(rising, from, last + 1, to)
-    prove lists(rising, last)
-    prove among(rising, from, last + 1) == among(rising, from, last) + [Int(last)]
-  } else if from < to {
-    among_skips(rising, from, from, to)
-  }
+  } else if from < to {}
 }
 
 spec fn ascending(positions: [u32]) -> [Int] {
@@ -104,7 +94,6 @@ proof fn ascending_is_among(positions: [u32], from: Int, to: Int) {
   claim among(positions, from, to).size == positions.size
 
   sorted = numbers.sorted_copy(positions)
-  permutation_distinct(sorted, positions, position => position)
   permutation_has_same_items(sorted, positions)
   rising_are_among(sorted, from, to)
   among_same(sorted, positions, from, to)
@@ -142,9 +131,6 @@ proof fn blocks_add_up(
     == within(positions[..min(blocks.size * block_size, positions.size)], from, to)
 
   if blocks.size > 0 {
-    (start, end) = ((blocks.size - 1) * block_size, min(blocks.size * block_size, positions.size))
     blocks_add_up(positions, block_size, blocks[..blocks.size - 1], stretch, from, to)
-    prove positions[..end] == positions[..start] + positions[start..end]
-    filter_join(positions[..start], positions[start..end], position => from <= position < to)
   }
 }

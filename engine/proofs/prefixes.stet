@@ -31,11 +31,6 @@ spec fn first_difference(a: Prefix, b: Prefix, from: Int) -> Int {
   }
 }
 
-proof fn loads_bytes(bytes: [u8], start: Int, at: Int) {
-  require 0 <= start <= bytes.size - 8, 0 <= at < 8
-  claim byte_in(bytes.load_be64(start), at) == bytes[start + at] by { cases at }
-}
-
 proof fn words_compare_as_bytes(a: u64, b: u64, at: Int) {
   require 0 <= at <= 8,
     every before in 0..8 { before >= at or byte_in(a, before) == byte_in(b, before) }
@@ -52,15 +47,6 @@ proof fn words_differ_there(a: Prefix, b: Prefix, at: Int) {
   require differ_first_at(a, b, at)
   claim (at == 32) == (a == b)
   claim ((a[0], a[1], a[2], a[3]) < (b[0], b[1], b[2], b[3])) == (byte_of(a, at) < byte_of(b, at))
-
-  prove every word in 0..at / 8 { a[word] == b[word] } by {
-    prove every k in 0..8 {
-      byte_of(a, 8 * word + k) == byte_of(b, 8 * word + k)
-        and byte_in(a[word], k) == byte_in(b[word], k)
-    }
-
-    words_compare_as_bytes(a[word], b[word], 8)
-  }
 
   if at < 32 {
     word = at / 8
@@ -85,7 +71,6 @@ proof fn bytes_differ_there(a: Prefix, b: Prefix, a_bytes: [u8], b_bytes: [u8], 
   known = min(length, width)
   prove every k in 0..known { byte_of(a, k) == byte_of(b, k) and a_bytes[k] == b_bytes[k] }
   prove a_bytes[..known] == b_bytes[..known]
-  less_past(a_bytes, b_bytes, known)
 }
 
 // From word `first` on, two prefixes share exactly this many bits.

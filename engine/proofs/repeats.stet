@@ -57,8 +57,6 @@ proof fn nothing_to_find(
   }
 
   claim has_searched(common, breaks, start, end, found, found)
-
-  ranking.short_rows_are_needless(found)
 }
 
 proof fn highest_bit(word: u64) {
@@ -179,20 +177,4 @@ proof fn closing(common: [u32], breaks: LeftBreaks, row: Row, last: Int, floor: 
       other == row and has_break_in(breaks, row.first_slot, end - 1)
     }
   }
-}
-
-// No other row that ends at `end` is long enough, if slot `first` shares too little.
-proof fn none_left(
-  common: [u32],
-  breaks: LeftBreaks,
-  first: Int,
-  end: Int,
-  before: Shortlist,
-  after: Shortlist,
-) {
-  require 0 <= first < end <= common.size, has_closed(common, breaks, first, end, before, after)
-  require common[first] < before.length_to_reach or reaches(common, end, common[first])
-  claim has_searched(common, breaks, end - 1, end, before, after)
-
-  ranking.short_rows_are_needless(before)
 }

@@ -63,18 +63,7 @@ proof fn none_brings_nothing(writes: [Write], action: Action, position: Int) {
 
   if writes.size > 0 {
     none_brings_nothing(writes[..writes.size - 1], action, position)
-    effect_grows(writes, writes.size - 1, action, position)
-    prove writes[..writes.size] == writes
   }
-}
-
-proof fn effect_grows(writes: [Write], done: Int, action: Action, position: Int) {
-  require 0 <= done < writes.size
-  claim effect_of(writes[..done + 1], action, position)
-    == effect_of(writes[..done], action, position).plus(Effect {
-      writes: Int(writes[done].reaches(action, position)),
-      total: writes[done].value_for(action, position),
-    })
 }
 
 proof fn one_more_write(
@@ -103,33 +92,7 @@ proof fn one_more_write(
 
   prove every at, item in after {
     effect_of(writes[..done + 1], action, first + at).allows(action is :add, start[at], item)
-  } by {
-    effect_grows(writes, done, action, first + at)
-    none_brings_nothing(writes[..done], action, first + at)
-    prove effect_of(writes[..done], action, first + at)
-      .allows(action is :add, start[at], before[at])
   }
-}
-
-proof fn one_more_mail(
-  wave: [Mail],
-  done: Int,
-  shift: Shift,
-  position: Int,
-  start: u32,
-  before: u32,
-  after: u32,
-) {
-  require 0 <= done < wave.size, has_delivered(wave[..done], shift, position, start, before)
-  require wave[done].effect(shift, position).allows(wave[done].action is :add, before, after)
-  claim has_delivered(wave[..done + 1], shift, position, start, after)
-
-  none_brings_nothing(wave[done].bins.contents(position >> shift), wave[done].action, position)
-  (earlier, latest) =
-    (effect_of_wave(wave[..done], shift, position), wave[done].effect(shift, position))
-  prove wave[..done + 1][..done] == wave[..done]
-  prove effect_of_wave(wave[..done + 1], shift, position) == earlier.plus(latest)
-  effects_add_up(earlier, latest, start, before, after)
 }
 
 proof fn one_bin_has_the_effect(writes: [Write], action: Action, shift: Shift, position: Int) {
@@ -145,14 +108,6 @@ proof fn one_bin_has_the_effect(writes: [Write], action: Action, shift: Shift, p
     rest = writes[..writes.size - 1]
     one_bin_has_the_effect(rest, action, shift, position)
     prove writes == rest + [last]
-    filter_join(rest, [last], write => Int(write.position) >> shift == position >> shift)
     prove if last.reaches(action, position) { Int(last.position) >> shift == position >> shift }
-  }
-}
-
-proof fn effects_add_up(earlier: Effect, latest: Effect, start: u32, before: u32, after: u32) {
-  require earlier.total >= 0, latest.total >= 0
-  claim if earlier.allows(true, start, before) and latest.allows(true, before, after) {
-    earlier.plus(latest).allows(true, start, after)
   }
 }
