@@ -126,3 +126,11 @@ test "the reports agree with counting every passage of long random text" (
   texts = List.filled_by(8, _ => List.filled_by(rng.below(60), _ => u8(rng.below(2))))
   expect_plain_reports(texts, tiny)
 }
+
+// The tested claim on `with_tuning` checks all that the proofs of the reports rest on.
+test "the arrays are right where repeats are long" (seed: u8, tiny: TinyTuning) {
+  for texts in [samples.near_copies(seed), samples.relay(seed)] {
+    expect Index.with_tuning(samples.corpus_of(texts), tiny.tuning()).common
+      == plain.common_lengths(texts)
+  }
+}

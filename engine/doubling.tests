@@ -20,3 +20,12 @@ test "it agrees with a plain sort on near copies" (seed: u8, tiny: TinyTuning) {
   expect sort(corpus_of(texts), tiny.tuning()).unpack(tiny.tuning()).order
     == plain.suffix_array(texts)
 }
+
+test "it agrees with a plain sort where occurrences relieve each other" (
+  seed: u8,
+  tiny: TinyTuning,
+) {
+  texts = samples.relay(seed)
+  expect sort(corpus_of(texts), tiny.tuning()).unpack(tiny.tuning()).order
+    == plain.suffix_array(texts)
+}

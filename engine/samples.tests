@@ -2,6 +2,7 @@
 
 import random
 import ./corpus { Corpus }
+import ./prefixes
 import ./tuning { Tuning }
 
 // With so few bytes, generated documents repeat a lot. The extremes catch a byte that's mistaken
@@ -74,5 +75,22 @@ pub fn near_copies(seed: u8) -> List<List<u8>> {
     texts.push(text)
   }
 
+  texts
+}
+
+// Returns a text, and pieces of it that each start just as the last one's ties end. So a long
+// repeat keeps its number of occurrences while they change.
+pub fn relay(seed: u8) -> List<List<u8>> {
+  var rng = random.new(seed), start = 0
+  whole = rng.bytes(150)
+  var texts: List<List<u8>> = [whole]
+  while start + prefixes.width < whole.size {
+    end = min(start + prefixes.width + rng.between(1, 40), whole.size)
+    texts.push(copy whole[start..end])
+    start = end - prefixes.width
+  }
+
+  if rng.chance(0.5) { texts.push(whole) }
+  rng.shuffle(edit texts)
   texts
 }
