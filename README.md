@@ -65,13 +65,35 @@ A long repeat makes many groups that are one another shifted by a byte. They all
 The first round also finds the short shared lengths. neighbors.stet measures the long ones in linear time, and repeats.stet reads the repeats from those.
 
 ## What's proved, and what's tested
+In short, building the index is tested, and reading the reports from it is proved. engine/rules.stet states the rules, and the longer proofs are in proofs/ and engine/proofs/. A proof covers the calls that return, and takes it that a parallel loop gives a plain loop's result.
+
 **Proved,** for every input:
 - A corpus holds exactly the bytes that were added. A document is refused only if the total would reach 4 GiB, and that changes nothing.
 - `place` gives the document and offset that a position is at, and `suffix` stops exactly at the end of that document.
-- The comparison of two repeats follows the order in the table above. Picking the best ones with it is only tested.
 
-**Only tested:** the order of the array, the shared lengths, and that the reports have the right repeats and places.
-- They're compared with slow, obvious versions on generated and repetitive documents, with the work cut so small that short texts have enormous groups too.
-- On thirteen shapes of text, an independent check confirms both arrays in full, and that a sample of the reported repeats are real and can't be lengthened. That runs at 1, 2, 3, 4 and 16 threads on 3 MB, where the reports must be identical, and again on 20 MB, where no shape may be far slower than words.
+**Proved, if the index is right.** That means its order, its shared lengths, and its record of which neighbors come after the same byte. That it is right is only tested.
+- A report lists only passages of at least `min_length` bytes that occur twice or more, each time within one document, and that would lose an occurrence if any byte were added at either end.
+- It has at most `limit` of them, once each, in the order that the table above gives.
+- It leaves out such a passage only if it's full, and all that it lists rank higher.
+- For a repeat that the index reported, `count` is how often its passage occurs, and `places` lists just those occurrences, once each and in order.
 
-**Checked at run time:** `passage` panics before it would return bytes from two documents. Indexes and arithmetic that aren't proved are guarded, so they panic instead of going out of range.
+**Proved of parts of the building.** These don't add up to a proof of the whole, since the code between them is only tested.
+
+| Part | What's proved | Where the proof stops |
+|-|-|-|
+| Prefixes | They hold a suffix's first 31 bytes, compare as those do, and give the exact length that two share, if they aren't tied. | Sorting them, in buckets.stet, splitters.stet and first_round.stet |
+| Items, marks and entries | Each reads back as it was packed, at any position and block size. Every position gets the right item. | Writing the marks, and finding the groups in them |
+| A round | If the ranks are sound, sorting a group by them keeps the true order and doubles the depth. Sound ranks never go against the true order, and only tied suffixes share one. | That the ranks are sound, and sorting and splitting the groups |
+| Bundles | Suffixes that come after the same byte keep their order with that byte in front, and share one byte more. Widths and distances are read correctly from a row of bits. | Forming the bundles, and filling in the followers |
+| Edges | The bitmap has just the edges of documents. Given two suffixes in order and a length that they do share, a comparison returns exactly what they share. | Choosing what to compare, and where to start |
+| Bins | The counting sort puts each item in its bin, and keeps their order. | Choosing the bins |
+| The scatter | A wave that only adds, or that replaces an item at most once, does to it what its writes say. Other items are left alone. | Making the writes, and cutting the jobs into waves |
+
+**Only tested:**
+- **The index.** It's compared with slow, obvious versions on generated and repetitive documents, with the work cut so small that short texts have enormous groups too. So are whole reports. Tested claims also check the first round's order and marks, the shape of the bundles, and that the ranks are sound whenever a round reads them.
+- **Real threads and large text.** On thirteen shapes of text, an independent check confirms both arrays in full, whole reports of up to 1,000 repeats, and the places of twenty. That runs on 20 MB, and on 3 MB at 1, 2, 3, 4 and 16 threads, where the reports must be identical.
+- **The limits.** test/limits.sh sorts in blocks of the largest size, and runs single stages on positions around 2^31 and at the end of a 4 GiB corpus. It's skipped with less than 20 GB free. slow/huge.sh indexes and checks 2.2 GB, needs 24 GB, and is run by hand. Nothing indexes a whole 4 GiB.
+- **Speed.** On 20 MB, no shape may take more than 2.5 times as long as prose on one thread, or 5 times on four. Four threads have to index at least twice as fast as one, which is skipped with fewer cores.
+- **That calls return,** and that a repeat works with another index of the same documents.
+
+**Checked at run time:** `passage` and `places` panic on a repeat from other documents, which they tell by a 64-bit hash. Indexes and arithmetic that aren't proved are guarded, so they panic instead of going out of range.
