@@ -10,7 +10,7 @@ import ./shapes { Shape }
 // Times indexing and searching on each shape of text.
 data Options {
   megabytes: Megabytes,
-  shapes: List<Shape>,  // the shapes to try, or all of them if none is named
+  shapes: List<Shape>,  // the shapes to try, or all but the worst cases if none is named
   unchecked: Bool,      // skip the checks, which take longer than the work does
 }
 
@@ -20,7 +20,8 @@ Options is cli.Cli { megabytes as "MEGABYTES", shapes as "--shape" }
 
 fn main() -> u8 {
   options = cli.read<Options>("bench") catch e { return cli.report(e) }
-  for shape in if options.shapes.is_empty() { Shape.all[..] } else { options.shapes[..] } {
+  usual = Shape.all.filter(shape => not shape.is_worst_case())
+  for shape in if options.shapes.is_empty() { usual[..] } else { options.shapes[..] } {
     corpus = shape.corpus(options.megabytes * 1_000_000)
     started = Clock.monotonic()
     index = suffixes.Index(corpus)

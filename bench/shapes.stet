@@ -2,6 +2,7 @@
 
 import random
 import suffixes { Corpus }
+import ./crafted
 import ./lifelike
 
 pub type Shape =
@@ -18,6 +19,10 @@ pub type Shape =
   | logs
   | genomes
   | source_lines
+  | crafted
+
+// These are only tried if they're named, as test/worst_cases.sh does.
+pub fn Shape.is_worst_case(self) -> Bool { self is :crafted }
 
 pub fn Shape.corpus(self, size: Size) -> Corpus {
   var rng = random.new(1), corpus = Corpus.new()
@@ -47,6 +52,7 @@ pub fn Shape.corpus(self, size: Size) -> Corpus {
     :logs => return lifelike.logs(edit rng, size)
     :genomes => return lifelike.genomes(edit rng, size)
     :source_lines => return lifelike.source_lines(edit rng, size)
+    :crafted => corpus.add(crafted.text(size))
   }
 
   corpus

@@ -43,6 +43,17 @@ test "no piece is much larger than a block, even if the keys have a period" {
   expect pieces.all(piece => piece.group.span.size() <= 4 * 40)
 }
 
+test "threads share a group whose sampled members have the lowest keys" {
+  var keys = List.filled_by(4000, at => u32(1 + at))
+  _ = Splitters.choose(keys.size, 40, at => {
+    keys[at] = 0
+    0
+  })
+
+  (_, pieces) = split_keys(keys, 100, TinyTuning { block: 40 })
+  expect pieces.all(piece => piece.is_sorted or piece.group.span.size() <= 4 * 40)
+}
+
 test "a group can end at the last slot of the largest corpus, and have the highest key" {
   top = u32.max_value()
   keys: List<u32> = [top, 0, top, top - 1, top, top, top, top]
