@@ -15,6 +15,9 @@ pub data Piece { group: Group, is_sorted: Bool }
 // Moves each of `members`, which are the positions in `group`, to the piece for its key.
 pub fn split(group: Group, edit members: [u32], keys: [u32], tuning: Tuning) -> List<Piece> {
   require 0 < members.size == group.span.size()
+  tested claim every piece in result {
+    piece.is_sorted or tuning.is_cut_down(piece.group.span.size(), members.size)
+  }
 
   splitters = Splitters.choose(members.size, tuning.block, at => keys[members[at]])
   block_size = max(members.size.ceil_div(max_blocks), tuning.batch())

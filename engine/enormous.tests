@@ -13,8 +13,7 @@ fn split_keys(
   (members, pieces)
 }
 
-test "sorting the unsorted pieces sorts the group" (keys: List<u32>, tiny: TinyTuning) {
-  if keys.is_empty() { return }
+fn expect_pieces_in_order(keys: [u32], tiny: TinyTuning) {
   (members, pieces) = split_keys(keys, 100, tiny)
   var positions = members.map(member => Int(member))
   for piece in pieces {
@@ -26,6 +25,18 @@ test "sorting the unsorted pieces sorts the group" (keys: List<u32>, tiny: TinyT
   }
 
   expect positions == keys.sorted_indexes((a, b) => a < b)
+}
+
+test "sorting the unsorted pieces sorts the group" (keys: List<u32>, tiny: TinyTuning) {
+  if not keys.is_empty() { expect_pieces_in_order(keys, tiny) }
+}
+
+// The tested claim on `split` checks the sizes of the pieces.
+test "a group is split well, however misleading its sample is" (seed: u8, tiny: TinyTuning) {
+  expect_pieces_in_order(
+    samples.misleading(seed, 12 * tiny.block, tiny.block).map(byte => u32(byte)),
+    tiny,
+  )
 }
 
 test "members that share a common key need no sorting, and keep their rank" {

@@ -124,6 +124,11 @@ inline fn Pile.key_of(self, text: [u8], item: u32, block_start: Size) -> u64 {
 
 // Returns the piles that are still enormous, and then the others in order.
 fn Pile.split(self, text: [u8], edit items: [u32], tuning: Tuning) -> (List<Pile>, List<Pile>) {
+  // So no text makes a suffix wait for more than one split for each word.
+  tested claim every pile in result.0 {
+    pile.word > @word or tuning.is_cut_down(pile.size(), @size())
+  }
+
   bounds = bins.bounds(@runs.size, block => @runs[block].size())
   splitters = Splitters.choose(@size(), tuning.batch(), at => {
     block = bounds.partition_point(bound => bound <= at) - 1

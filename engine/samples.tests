@@ -3,6 +3,7 @@
 import random
 import ./corpus { Corpus }
 import ./prefixes
+import ./splitters { Splitters }
 import ./tuning { Tuning }
 
 // With so few bytes, generated documents repeat a lot. The extremes catch a byte that's mistaken
@@ -93,4 +94,17 @@ pub fn relay(seed: u8) -> List<List<u8>> {
   if rng.chance(0.5) { texts.push(whole) }
   rng.shuffle(edit texts)
   texts
+}
+
+// Returns random bytes, of which those that a split would sample are all close together.
+pub fn misleading(seed: u8, size: Size, piece_size: Size) -> List<u8> {
+  var rng = random.new(seed)
+  var bytes = rng.bytes(size + rng.below(100))
+  (lowest, spread) = (rng.choice([0, 128, 252]) else 0, rng.between(1, 4))
+  _ = Splitters.choose(bytes.size, piece_size, at => {
+    bytes[at] = u8(lowest + rng.below(spread))
+    0
+  })
+
+  bytes
 }

@@ -19,6 +19,12 @@ pub fn Tuning.batch(self) -> Portion { @block.ceil_div(32) }
 // Whether all threads share a group of this size.
 pub fn Tuning.is_enormous(self, group_size: Size) -> Bool { group_size > 4 * @block }
 
+// Whether a split has done enough for a piece whose keys differ. Only in a test can a thousandth of
+// the whole be enormous.
+pub spec fn Tuning.is_cut_down(self, piece_size: Size, whole_size: Size) -> Bool {
+  not @is_enormous(piece_size) or piece_size <= whole_size / 1000
+}
+
 pub fn Tuning.for_size(size: Size) -> Tuning {
   Tuning { block: (size / 256).clamp(1 << 15, max_block) }
 }
