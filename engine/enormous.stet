@@ -4,7 +4,7 @@ import parallel
 import ./batches { Group }
 import ./bins
 import ./slots { Span }
-import ./splitters { Splitters, has_one_key }
+import ./splitters { Pieces, has_one_key }
 import ./tuning { Tuning, prefetch_distance }
 
 const max_blocks = 256
@@ -19,24 +19,21 @@ pub fn split(group: Group, edit members: [u32], keys: [u32], tuning: Tuning) -> 
     piece.is_sorted or tuning.is_cut_down(piece.group.span.size(), members.size)
   }
 
-  splitters = Splitters.choose(members.size, tuning.block, at => keys[members[at]])
   block_size = max(members.size.ceil_div(max_blocks), tuning.batch())
-  block_count = members.size.ceil_div(block_size)
-  var starts = List.filled(block_count, List<u32>())
-  parallel.each_index(block_count, block => {
-    edit part = members.chunk_up_to(block, block_size)
-    starts[block] =
-      splitters.sort(edit part, (positions, edit found) => fetch(keys, positions, edit found))
-  })
-
-  bounds = bins.bounds(splitters.piece_count(), number => {
-    starts.sum(block_starts => Int(block_starts[number + 1] - block_starts[number]))
-  })
+  runs = Span(0, members.size).cut(block_size)
+  Pieces { starts, bounds } = splitters.split(
+    edit members,
+    runs,
+    block_size,
+    tuning.block,
+    tuning,
+    (_, positions, edit found) => fetch(keys, positions, edit found),
+  )
 
   // Each block now has a run for each piece. In repetitive text one piece has nearly every member,
   // so few of them have strayed outside their piece's slots.
   var strays = List<Span>()
-  for number in 0..splitters.piece_count() {
+  for number in 0..bounds.size - 1 {
     for block, block_starts in starts {
       start = block * block_size + block_starts[number]
       end = block * block_size + block_starts[number + 1]
@@ -48,7 +45,7 @@ pub fn split(group: Group, edit members: [u32], keys: [u32], tuning: Tuning) -> 
 
   bring_home(edit members, strays)
   var pieces = List<Piece>()
-  for number in 0..splitters.piece_count() {
+  for number in 0..bounds.size - 1 {
     span = Span(group.span.start + bounds[number], group.span.start + bounds[number + 1])
     if span.size() == 0 { continue }
     pieces.push(Piece {

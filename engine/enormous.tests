@@ -1,4 +1,5 @@
 import ./samples { TinyTuning }
+import ./splitters { Splitters }
 
 // Splits a group that has a member for each key.
 fn split_keys(

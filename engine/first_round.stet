@@ -5,14 +5,13 @@
 // of a run from each block.
 
 import parallel
-import ./bins
 import ./buckets { Suffix }
 import ./corpus { Corpus, max_size }
 import ./marks { left_break }
 import ./prefixes { Length }
 import ./rules
 import ./slots { Span }
-import ./splitters { Splitters, has_one_key }
+import ./splitters { has_one_key }
 import ./tuning { Tuning, max_block, prefetch_distance }
 
 // Every position in the order of their prefixes, and then in their own, with a mark for each slot.
@@ -117,37 +116,26 @@ type Pile { first_slot: Size, word: Size, runs: List<Span> }
 
 fn Pile.size(self) -> Size { @runs.sum(run => run.size()) }
 
-inline fn Pile.key_of(self, text: [u8], item: u32, block_start: Size) -> u64 {
-  suffix = suffix_of(item, block_start)
-  prefixes.load_word(text, suffix.position, suffix.length, @word)
-}
-
 // Returns the piles that are still enormous, and then the others in order.
 fn Pile.split(self, text: [u8], edit items: [u32], tuning: Tuning) -> (List<Pile>, List<Pile>) {
   // So no text makes a suffix wait for more than one split for each word.
-  tested claim every pile in result.0 {
+  tested claim every pile in result.0 + result.1 {
     pile.word > @word or tuning.is_cut_down(pile.size(), @size())
   }
 
-  bounds = bins.bounds(@runs.size, block => @runs[block].size())
-  splitters = Splitters.choose(@size(), tuning.batch(), at => {
-    block = bounds.partition_point(bound => bound <= at) - 1
-    @key_of(text, items[@runs[block].start + at - bounds[block]], block * tuning.block)
-  })
+  found = splitters.split(
+    edit items,
+    @runs,
+    tuning.block,
+    tuning.batch(),
+    tuning,
+    (start, rest, edit keys) => @fetch_keys(text, rest, start, edit keys),
+  )
 
-  var starts = List.filled(@runs.size, List<u32>())
-  parallel.each_index(@runs.size, block => {
-    (run, start) = (@runs[block], block * tuning.block)
-    edit all = items.chunk_up_to(block, tuning.block)
-    edit part = all[run.start - start..run.end - start]
-    starts[block] =
-      splitters.sort(edit part, (rest, edit keys) => @fetch_keys(text, rest, start, edit keys))
-  })
-
-  pieces = parallel.filled_by(splitters.piece_count(), piece => {
+  pieces = parallel.filled_by(found.count(), piece => {
     List.filled_by(@runs.size, block => {
-      first = @runs[block].start
-      Span(first + starts[block][piece], first + starts[block][piece + 1])
+      (first, starts) = (@runs[block].start, found.starts[block][..])
+      Span(first + starts[piece], first + starts[piece + 1])
     })
   })
 

@@ -31,6 +31,5 @@ test "a pile is split well, however misleading its sample is" (seed: u8) {
 }
 
 test "it agrees with a plain sort by prefix if the sample is misleading" {
-  set_max_claim_steps(100_000_000)
   expect_plain_order(misleading_corpus(u8(each(0..4))), sparsely_sampled)
 }

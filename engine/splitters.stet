@@ -3,13 +3,69 @@
 // repetitive text, is almost sure to be chosen, so those need no sorting.
 
 import masks
+import parallel
 import sorted/numbers
 import ./bins
+import ./slots { Span }
+import ./tuning { Tuning }
 
 const fan_out = 16
 const max_splitters = fan_out * fan_out * fan_out - 1
 const samples_per_splitter = 8
 const keys_at_once = 512
+
+// `starts` has where each piece starts in each run, and `bounds` where it would if the runs were
+// merged. Each list then has where the last piece ends.
+pub data Pieces { starts: List<List<u32>>, bounds: List<Int> }
+
+pub fn Pieces.count(self) -> Size { @bounds.size - 1 }
+
+fn Pieces.are_lopsided(self, tuning: Tuning) -> Bool {
+  for piece in 0..@count() {
+    if not has_one_key(piece) and tuning.is_enormous(@bounds[piece + 1] - @bounds[piece]) {
+      return true
+    }
+  }
+
+  false
+}
+
+// Puts each run in order of piece, on all cores. Items with equal keys keep their order. Run `n` is
+// in block `n` of the items, and `fetch_keys` is also told where that block starts.
+pub inline fn split(
+  edit items: [u32],
+  runs: [Span],
+  block_size: Size,
+  piece_size: Size,
+  tuning: Tuning,
+  fetch_keys: pure fn(Size, [u32], edit [u64]),
+) -> Pieces {
+  run_bounds = bins.bounds(runs.size, block => runs[block].size())
+  count = run_bounds[runs.size]
+  sampled = Splitters.choose(count, piece_size, at => {
+    block = run_bounds.partition_point(bound => bound <= at) - 1
+    item = items[runs[block].start + at - run_bounds[block]]
+    var key = [u64(0)]
+    fetch_keys(block * block_size, [item], edit key)
+    key[0]
+  })
+
+  pieces = sampled.sort_runs(edit items, runs, block_size, fetch_keys)
+  if not pieces.are_lopsided(tuning) { return pieces }
+
+  // A text can be made to mislead any sample that's known beforehand, so this one reads every key.
+  // Between two of its keys, each run hides fewer than `step` items, or under a block in all.
+  step = tuning.block.ceil_div(runs.size)
+  survey = parallel.filled_by(runs.size, block => {
+    var keys = List.filled(runs[block].size(), u64(0))
+    fetch_keys(block * block_size, items[runs[block].start..runs[block].end], edit keys)
+    numbers.sort_u64s(edit keys)
+    keys.chunks(step).map(chunk => chunk[0])
+  })
+
+  surveyed = Splitters.among(survey.flatten(), wanted_for(count, piece_size))
+  surveyed.sort_runs(edit items, runs, block_size, fetch_keys)
+}
 
 // Piece `2 * n` is for what's between keys `n - 1` and `n`, and piece `2 * n + 1` is for key `n`.
 // The three lists are the levels of a search tree, where each has the last key of every row of the
@@ -20,15 +76,24 @@ pub type Splitters { count: Size, top: List<u64>, middle: List<u64>, keys: List<
 pub fn Splitters.choose(count: Size, piece_size: Size, key_at: fn(Int) -> u64) -> Splitters {
   require count > 0, piece_size > 0
 
-  wanted = min(count.ceil_div(piece_size), max_splitters)
-  var sample = List.filled_by(wanted * samples_per_splitter, number => {
+  wanted = wanted_for(count, piece_size)
+  sample = List.filled_by(wanted * samples_per_splitter, number => {
     // Steps of the golden ratio spread evenly, and don't fall in with a period of the text.
     fraction = u64(number + 1) *% 0x9e37_79b9_7f4a_7c15
     key_at(Int(fraction.mul_high(u64(count))))
   })
 
+  Splitters.among(sample, wanted)
+}
+
+fn wanted_for(count: Size, piece_size: Size) -> Size {
+  min(count.ceil_div(piece_size), max_splitters)
+}
+
+// Picks up to `wanted` keys, which are evenly spaced among those of the sample.
+fn Splitters.among(take sample: List<u64>, wanted: Size) -> Splitters {
   numbers.sort_u64s(edit sample)
-  var keys = sample.chunks(samples_per_splitter).map(chunk => chunk[samples_per_splitter / 2])
+  var keys = sample.chunks(sample.size.ceil_div(wanted)).map(chunk => chunk[chunk.size / 2])
   keys.dedup()
   keys.push(u64.max_value())
   chosen = keys.size
@@ -43,15 +108,38 @@ fn level_above(edit level: List<u64>) -> List<u64> {
   level.chunks(fan_out).map(row => row[fan_out - 1])
 }
 
-pub fn Splitters.piece_count(self) -> Size { 2 * @count }
+fn Splitters.piece_count(self) -> Size { 2 * @count }
 
 // Whether all the items of a piece have the same key.
 pub fn has_one_key(piece: Size) -> Bool { piece % 2 == 1 }
 
+inline fn Splitters.sort_runs(
+  self,
+  edit items: [u32],
+  runs: [Span],
+  block_size: Size,
+  fetch_keys: pure fn(Size, [u32], edit [u64]),
+) -> Pieces {
+  var starts = List.filled(runs.size, List<u32>())
+  parallel.each_index(runs.size, block => {
+    (run, start) = (runs[block], block * block_size)
+    edit all = items.chunk_up_to(block, block_size)
+    edit part = all[run.start - start..run.end - start]
+    starts[block] = @sort(edit part, (rest, edit keys) => fetch_keys(start, rest, edit keys))
+  })
+
+  var bounds = List.filled(@piece_count() + 1, 0)
+  for run_starts in starts {
+    for piece, start in run_starts { bounds[piece] += start }
+  }
+
+  Pieces { starts, bounds }
+}
+
 // Puts the items in order of piece, keeping their order within each. Returns where each piece
 // starts, and then where the last one ends. `fetch_keys` fills in the keys of the first few items
 // that it's given.
-pub inline fn Splitters.sort(
+inline fn Splitters.sort(
   self,
   edit items: [u32],
   fetch_keys: pure fn([u32], edit [u64]),
