@@ -77,6 +77,13 @@ test "a repeat from other documents is refused, even if they have the same array
   expect tasks.isolated(() => other.places(repeat)) fails tasks.StopReport { .. }
 }
 
+// These two texts have the same XXH64.
+test "a repeat is refused by documents that were made to pass for its own" {
+  repeat = Index(Corpus.of("abcdefghabcdefgh")).longest_repeats(1)[0]
+  forged = Index(Corpus.of(concat(["12345678", [196, 127, 97, 51, 48, 79, 178, 156]])))
+  expect not forged.has(repeat)
+}
+
 test "a repeat can be used with any index of the same documents" {
   repeat = Index(Corpus.of("banana")).longest_repeats(1)[0]
   again = Index.with_tuning(Corpus.of("banana"), Tuning { block: 1 })
