@@ -28,4 +28,4 @@
 - An empty document is allowed. It has a number like any other, and no positions.
 - The empty passage is never a repeat, so a `min_length` of 0 is the same as 1.
 - Only a report can make a `Repeat`. It works with any index of the same documents, which are told
-  from others by a 64-bit hash.
+  from others by SHA-256.

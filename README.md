@@ -96,4 +96,4 @@ In short, building the index is tested, and reading the reports from it is prove
 - **Speed.** On 20 MB, no shape may take more than 2.5 times as long as prose on one thread, or 5 times on four. Four threads have to index at least twice as fast as one, which is skipped with fewer cores.
 - **That calls return,** and that a repeat works with another index of the same documents.
 
-**Checked at run time:** `passage` and `places` panic on a repeat from other documents, which they tell by a 64-bit hash. Indexes and arithmetic that aren't proved are guarded, so they panic instead of going out of range.
+**Checked at run time:** `passage` and `places` panic on a repeat from other documents, which they tell by SHA-256. Indexes and arithmetic that aren't proved are guarded, so they panic instead of going out of range.

@@ -7,7 +7,7 @@ part proofs/reports
 import ./engine/corpus
 import ./engine/doubling
 import ./engine/edges { Edges }
-import ./engine/fingerprints
+import ./engine/fingerprints { Fingerprint }
 import ./engine/left_breaks { LeftBreaks }
 import ./engine/neighbors
 import ./engine/places
@@ -28,7 +28,7 @@ pub type Repeat {
   pub readonly count: Size,
   pub readonly first_slot: Size,
   // That of the documents which it was found in.
-  fingerprint: u64,
+  fingerprint: Fingerprint,
 }
 
 pub Repeat is Equal
@@ -56,7 +56,7 @@ pub type Index {
   // How many bytes each suffix in `order` shares with the one before it. The first is 0.
   pub readonly common: List<u32>,
   left_breaks: LeftBreaks,
-  fingerprint: u64,
+  fingerprint: Fingerprint,
   tuning: Tuning,
 }
 
