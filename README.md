@@ -69,6 +69,7 @@ In short, building the index is tested, and reading the reports from it is prove
 
 **Proved,** for every input:
 - A corpus holds exactly the bytes that were added. A document is refused only if the total would reach 4 GiB, and that changes nothing.
+- An index holds the very corpus that it was given.
 - `place` gives the document and offset that a position is at, and `suffix` stops exactly at the end of that document.
 
 **Proved, if the index is right.** That means its order, its shared lengths, and its record of which neighbors come after the same byte. That it is right is only tested.

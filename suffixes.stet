@@ -102,6 +102,7 @@ spec fn Index.is_report(
 }
 
 pub fn Index.new(take documents: Corpus) -> Index {
+  claim identical(result.corpus, old documents)
   tested claim result.is_right()
 
   tuning = Tuning.for_size(documents.text.size)
@@ -109,6 +110,7 @@ pub fn Index.new(take documents: Corpus) -> Index {
 }
 
 fn Index.with_tuning(take documents: Corpus, tuning: Tuning) -> Index {
+  claim identical(result.corpus, old documents)
   tested claim result.is_right()
 
   fingerprint = fingerprints.of(documents)

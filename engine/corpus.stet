@@ -41,7 +41,7 @@ pub fn Corpus.new() -> Corpus {
 
 // Returns a corpus of one document.
 pub fn Corpus.of(document: [u8]) -> Corpus fails TooLarge {
-  claim fails == (document.size > max_size)
+  claim fails == (document.size >= 1 << 32)
   claim if succeeds { result.document_count() == 1 and result.text == document }
 
   var corpus = Corpus.new()
@@ -51,7 +51,7 @@ pub fn Corpus.of(document: [u8]) -> Corpus fails TooLarge {
 
 // Copies in another document.
 pub fn Corpus.add(edit self, document: [u8]) fails TooLarge {
-  claim fails == (old @text.size + document.size > max_size)
+  claim fails == (old @text.size + document.size >= 1 << 32)
   claim if fails { identical(self, old self) }
   claim if succeeds {
     @text == old @text + document and @ends == old @ends + [@text.size]
