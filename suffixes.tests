@@ -122,6 +122,7 @@ test "the reports agree with counting every passage" (texts: ShortTexts, tiny: T
 }
 
 test "the reports agree with counting every passage of repetitive text" {
+  set_max_claim_steps(20_000_000)
   expect_plain_reports(each(samples.repetitive(100)), TinyTuning { block: each(1, 40) })
 }
 
@@ -134,10 +135,20 @@ test "the reports agree with counting every passage of long random text" (
   expect_plain_reports(texts, tiny)
 }
 
-// The tested claim on `with_tuning` checks all that the proofs of the reports rest on.
-test "the arrays are right where repeats are long" (seed: u8, tiny: TinyTuning) {
+fn expect_right_arrays(seed: u8, tiny: TinyTuning) {
   for texts in [samples.near_copies(seed), samples.relay(seed)] {
     expect Index.with_tuning(samples.corpus_of(texts), tiny.tuning()).common
       == plain.common_lengths(texts)
   }
+}
+
+test "the arrays are right where repeats are long" (seed: u8, tiny: TinyTuning) {
+  expect_right_arrays(seed, tiny)
+}
+
+// The tested claim on `with_tuning` checks all that the proofs of the reports rest on. A test with
+// parameters can't give it enough steps for texts this long.
+test "the tested claims hold where repeats are long" {
+  set_max_claim_steps(50_000_000)
+  expect_right_arrays(u8(each(0..8)), TinyTuning { block: each(1, 40) })
 }
