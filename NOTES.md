@@ -1,6 +1,12 @@
 # Notes
 
 ## Open questions about the spec
+- **How quick is quick on highly repetitive input?** Prefix doubling takes a round for each doubling
+  of the longest repeat. Bundles hide that cost for most text, but not where the long repeats are
+  made of short ones, which takes 5 or 6 times as long as prose. We accept that. Forming bundles
+  again in later rounds might help, but only induced sorting would take the same time on any text.
+- **How much memory may it use?** We set no limit. It takes about 11 bytes for each byte of ordinary
+  text, and up to 20 for some repetitive text.
 - **Where does a suffix end when there are several documents?** We end it with its document, so
   what's in the next document never affects its order. Equal suffixes go in document order.
 - **How large is a large text?** Positions take 32 bits, which halves the memory that sorting needs,
@@ -23,6 +29,7 @@
 5. A repeat is reported only if it can't be lengthened without losing an occurrence.
 6. A report never leaves out a repeat that ranks above one that it lists.
 7. Highly repetitive text doesn't make me wait much longer than ordinary text does.
+8. Nobody can write a document that makes the time grow with the square of its size.
 
 ## Other rules
 - An empty document is allowed. It has a number like any other, and no positions.

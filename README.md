@@ -50,7 +50,9 @@ These are seconds on four cores of a shared 2.1 GHz Xeon with AVX-512, where tim
 | Twenty similar genomes | 2.0 | 2.0 | 1.06 GB |
 | 2.8 million lines of code, each a document | 2.7 | 3.8 | 1.14 GB |
 
-Those texts are generated, and the runs of spaces in the code have over 100 million places to list. The index keeps about 9 bytes for each byte of text. The slowest texts that we've found are a Fibonacci word and one repeated byte, which each take 5 s to index. A report on the repeated byte takes 2 s, since one thread does the search. To time your own machine:
+Those texts are generated, and the runs of spaces in the code have over 100 million places to list. The index keeps about 9 bytes for each byte of text, and building and searching it takes up to 20 on some repetitive text.
+
+A Fibonacci word and one repeated byte each take 5 s to index. A report on the repeated byte takes 2 s, since one thread does the search, and each passage in it can have 100 million places. The slowest texts that we've found have very long repeats that are themselves made of short ones. A Fibonacci word with 100 typos takes about 5 times as long as prose, and two copies of a text of short runs take 6 times as long. To time your own machine:
 
     stet build bench/load.stet -o tmp/load
     tmp/load source_tree    # or logs, genomes or source_lines
@@ -58,7 +60,7 @@ Those texts are generated, and the runs of spaces in the code have over 100 mill
     tmp/bench 100 --unchecked > /dev/null
 
 ## How it works
-The first round (engine/first_round.stet) has no ranks to go by, so it sorts every suffix by its first 31 bytes. doubling.stet runs the rest. Each sorts the groups of suffixes that are still tied by twice as many bytes, and drops those that are settled. Small groups are dealt to threads in batches (batches.stet), and all threads split an enormous one together (enormous.stet). Only the ranks that changed are written back (scatter.stet).
+The first round (engine/first_round.stet) has no ranks to go by, so it sorts every suffix by its first 31 bytes. It splits them by a sample of their keys, or by all of the keys if the sample misleads it (splitters.stet). doubling.stet runs the rest. Each sorts the groups of suffixes that are still tied by twice as many bytes, and drops those that are settled. Small groups are dealt to threads in batches (batches.stet), and all threads split an enormous one together (enormous.stet). Only the ranks that changed are written back (scatter.stet).
 
 A long repeat makes many groups that are one another shifted by a byte. They all split in the same way, so a round sorts up to 48 of them for the price of one (bundles.stet).
 
@@ -91,10 +93,10 @@ In short, building the index is tested, and reading the reports from it is prove
 | The scatter | A wave that only adds, or that replaces an item at most once, does to it what its writes say. Other items are left alone. | Making the writes, and cutting the jobs into waves |
 
 **Only tested:**
-- **The index.** It's compared with slow, obvious versions on generated and repetitive documents, with the work cut so small that short texts have enormous groups too. So are whole reports. Tested claims also check the first round's order and marks, the shape of the bundles, and that the ranks are sound whenever a round reads them.
+- **The index.** It's compared with slow, obvious versions on generated and repetitive documents, with the work cut so small that short texts have enormous groups too. So are whole reports. Tested claims also check the first round's order and marks, the shape of the bundles, that the ranks are sound whenever a round reads them, and that a split leaves no enormous piece of differing keys.
 - **Real threads and large text.** On thirteen shapes of text, an independent check confirms both arrays in full, whole reports of up to 1,000 repeats, and the places of twenty. That runs on 20 MB, and on 3 MB at 1, 2, 3, 4 and 16 threads, where the reports must be identical.
 - **The limits.** test/limits.sh sorts in blocks of the largest size, and runs single stages on positions around 2^31 and at the end of a 4 GiB corpus. It's skipped with less than 20 GB free. slow/huge.sh indexes and checks 2.2 GB, needs 24 GB, and is run by hand. Nothing indexes a whole 4 GiB.
-- **Speed.** On 20 MB, no shape may take more than 2.5 times as long as prose on one thread, or 5 times on four. Four threads have to index at least twice as fast as one, which is skipped with fewer cores.
+- **Speed.** On 20 MB, none of those thirteen shapes may take more than 2.5 times as long as prose on one thread, or 5 times on four. Three worst cases are checked and timed on four threads. A text made against the sample may take 3 times as long, and the two slowest texts 8 and 9 times. Four threads have to index at least twice as fast as one, which is skipped with fewer cores.
 - **That calls return,** and that a repeat works with another index of the same documents.
 
 **Checked at run time:** `passage` and `places` panic on a repeat from other documents, which they tell by SHA-256. Indexes and arithmetic that aren't proved are guarded, so they panic instead of going out of range.

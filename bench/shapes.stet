@@ -20,9 +20,11 @@ pub type Shape =
   | genomes
   | source_lines
   | crafted
+  | typos
+  | twin_runs
 
 // These are only tried if they're named, as test/worst_cases.sh does.
-pub fn Shape.is_worst_case(self) -> Bool { self is :crafted }
+pub fn Shape.is_worst_case(self) -> Bool { self is :crafted | :typos | :twin_runs }
 
 pub fn Shape.corpus(self, size: Size) -> Corpus {
   var rng = random.new(1), corpus = Corpus.new()
@@ -53,6 +55,23 @@ pub fn Shape.corpus(self, size: Size) -> Corpus {
     :genomes => return lifelike.genomes(edit rng, size)
     :source_lines => return lifelike.source_lines(edit rng, size)
     :crafted => corpus.add(crafted.text(size))
+
+    // In these two, nearly every group is mixed after the first round, so bundles don't help.
+    :typos => {
+      var text = fibonacci(size)
+      for _ in 0..100 { text[rng.below(text.size)] = u8(rng.below(256)) }
+      corpus.add(text)
+    }
+    :twin_runs => {
+      var text = List<u8>()
+      while text.size < size / 2 {
+        text.grow_by(rng.below(100), 'a')
+        text.push('b')
+      }
+
+      corpus.add(text)
+      corpus.add(text)
+    }
   }
 
   corpus

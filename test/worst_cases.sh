@@ -29,3 +29,7 @@ is_within() {
 }
 
 is_within crafted 3
+
+# These take about 5 and 6 times as long. See the first question in NOTES.md.
+is_within typos 8
+is_within twin_runs 9
