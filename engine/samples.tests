@@ -29,7 +29,7 @@ pub fn Sample.texts(self) -> List<List<u8>> {
     @documents[pick].flat_map(phrase => phrase.letters.map(each => each.byte).repeat(phrase.times))
   })
 
-  // This makes the prefix keys as short as they can be.
+  // This adds the bytes that no letter has.
   if @uses_all_bytes { texts.push(List.filled_by(256, byte => u8(byte))) }
   texts
 }
