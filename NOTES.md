@@ -1,12 +1,16 @@
 # Notes
 
 ## Open questions about the spec
+None.
+
+## Decisions
+The owner has settled these.
 - **How quick is quick on highly repetitive input?** Prefix doubling takes a round for each doubling
   of the longest repeat. Bundles hide that cost for most text, but not where the long repeats are
   made of short ones, which takes 5 or 6 times as long as prose. We accept that. Forming bundles
   again in later rounds might help, but only induced sorting would take the same time on any text.
-- **How much memory may it use?** We set no limit. It takes about 11 bytes for each byte of ordinary
-  text, and up to 20 for some repetitive text.
+- **How much memory may it use?** It takes about 11 bytes for each byte of ordinary text, and up
+  to 20 for some repetitive text. We accept that.
 - **Where does a suffix end when there are several documents?** We end it with its document, so
   what's in the next document never affects its order. Equal suffixes go in document order.
 - **How large is a large text?** Positions take 32 bits, which halves the memory that sorting needs,
@@ -14,12 +18,13 @@
 - **May a repeat's occurrences overlap?** We count them all, so "aa" occurs three times in "aaaa".
 - **Does "lengthened" mean at either end?** We take it so. A passage isn't reported if the same byte
   comes before all of its occurrences, or the same byte comes after them all.
-- **Should a report thin out repeats that overlap each other?** We don't, since each meets the
-  spec's rule. So one long run of spaces can fill a report with runs of 20, 21, 22 and so on.
+- **Should a report thin out repeats that overlap each other?** Only if it's asked to be distinct.
+  Otherwise one long run of spaces can fill a report with runs of 20, 21, 22 and so on.
 - **How literally must each round be prefix doubling?** The first round ranks every position on 31
   bytes, read from the text. Each later one ranks every tied position on at least twice as many, but
   groups that must split alike share one sort. We take that to be the spec's method, and take
   doubling only a sample of the positions, or induced sorting, not to be.
+- **Should each call check the finished arrays?** No. They stay tested, with no checking pass.
 
 ## Rules that must always hold
 1. The array lists every position once, in true byte order.
@@ -27,12 +32,22 @@
 3. What two neighboring suffixes are said to have in common is exactly what they do.
 4. A reported repeat never spans two documents, and it's at just the places that are reported.
 5. A repeat is reported only if it can't be lengthened without losing an occurrence.
-6. A report never leaves out a repeat that ranks above one that it lists.
-7. Highly repetitive text doesn't make me wait much longer than ordinary text does.
+6. A repeat that has the least length and the least number of documents is left out only if the
+   report is full of higher ones, or it's distinct and lists a higher one that overlaps it.
+7. Highly repetitive text doesn't make me wait much longer than ordinary text does, for the index or
+   for any report, at any limit.
 8. Nobody can write a document that makes the time grow with the square of its size.
+9. No byte of the text belongs to two repeats of one distinct report.
+10. A repeat's counts of occurrences and of documents are exact.
 
 ## Other rules
 - An empty document is allowed. It has a number like any other, and no positions.
 - The empty passage is never a repeat, so a `min_length` of 0 is the same as 1.
 - Only a report can make a `Repeat`. It works with any index of the same documents, which are told
   from others by SHA-256.
+- A document counts once, however often it holds a passage, and equal documents count separately.
+- A `min_documents` of 0 is the same as 1.
+- A distinct report never trims a repeat, or lists it with fewer places. Occurrences that only touch
+  don't overlap, and a repeat that's left out keeps no other out.
+- On 100 MB of source, logs or genomes, a report of 1,000 repeats of 40 bytes or more takes no
+  longer than indexing did.
