@@ -14,6 +14,7 @@ import ./engine/places
 import ./engine/ranking { Measure, Query, Row }
 import ./engine/repeats
 import ./engine/rules
+import ./engine/tally
 import ./engine/tuning { Tuning }
 
 // The documents to be indexed. Start with `Corpus.new()` and `add` each, or use `Corpus.of(text)`.
@@ -166,8 +167,8 @@ fn Index.best(self, measure: Measure, limit: Size, min_length: Size) -> List<Rep
   found
 }
 
-// Whether a repeat came from this index, or from another of the same documents. `passage` and
-// `places` panic on any other.
+// Whether a repeat came from this index, or from another of the same documents. `passage`,
+// `places` and `document_count` panic on any other.
 pub fn Index.has(self, repeat: Repeat) -> Bool { repeat.fingerprint == @fingerprint }
 
 // Returns a repeat's bytes.
@@ -194,4 +195,14 @@ pub fn Index.places(self, repeat: Repeat) -> List<Place> {
   }
 
   places.in_order(@corpus, @order[repeat.first_slot..][..repeat.count], @tuning)
+}
+
+// Returns how many documents a repeat occurs in. Like `places`, it reads all of its occurrences.
+pub fn Index.document_count(self, repeat: Repeat) -> Size {
+  require @has(repeat), "the repeat is from an index of other documents"
+  claim if @is_right() and @could_report(repeat) {
+    result == rules.document_count(@corpus, @passage_of(repeat.row()))
+  }
+
+  tally.count(@corpus, @order[repeat.first_slot..][..repeat.count])
 }

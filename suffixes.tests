@@ -68,13 +68,21 @@ test "the most repeated passages come with their places" {
   expect index.most_repeated(2, min_length: 1 << 32).is_empty()
 }
 
+test "a document counts once, and equal documents count separately" {
+  index = Index(corpus_of(["xy1xy2xy3xy", "", "pq", "pq"]))
+  found = index.most_repeated(10, min_length: 2)
+  expect index.described(found) == ["xy x4", "pq x2"]
+  expect found.map(repeat => index.document_count(repeat)) == [1, 2]
+}
+
 test "a repeat from other documents is refused, even if they have the same arrays or text" {
-  sim.allow_panics(2)
+  sim.allow_panics(3)
   repeat = Index(Corpus.of("banana")).longest_repeats(1)[0]
   other = Index(corpus_of(each("abcdefgh", "bazaza", "ban|ana", "|banana", "").split('|').list()))
   expect not other.has(repeat)
   expect tasks.isolated(() => other.passage(repeat).size) fails tasks.StopReport { .. }
   expect tasks.isolated(() => other.places(repeat)) fails tasks.StopReport { .. }
+  expect tasks.isolated(() => other.document_count(repeat)) fails tasks.StopReport { .. }
 }
 
 // These two texts have the same XXH64.
@@ -95,7 +103,9 @@ test "a repeat can be used with any index of the same documents" {
 fn Index.in_full(self, found: [Repeat]) -> List<Found> {
   found.map(repeat => {
     places = @places(repeat).map(place => (Int(place.document), Int(place.offset)))
-    Found { passage: copy @passage(repeat), places }
+    in_full = Found { passage: copy @passage(repeat), places }
+    expect @document_count(repeat) == in_full.document_count()
+    in_full
   })
 }
 

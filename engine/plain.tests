@@ -25,6 +25,8 @@ pub fn common_lengths(texts: [List<u8>]) -> List<u32> {
 // A passage, and the document and offset of each of its occurrences.
 pub data Found { passage: List<u8>, places: List<(Int, Int)> }
 
+pub fn Found.document_count(self) -> Size { Set.of(@places.map(place => place.0)).size }
+
 // Returns each passage that occurs twice or more, and would lose an occurrence if it were a byte
 // longer at either end. They're in byte order.
 pub fn repeats(texts: [List<u8>]) -> List<Found> {

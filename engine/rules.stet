@@ -112,6 +112,19 @@ pub spec fn occurrences(documents: Corpus, passage: [u8]) -> List<Int> {
   range_list(0, documents.text.size).filter(position => occurs_at(documents, passage, position))
 }
 
+pub spec fn occurs_in(documents: Corpus, passage: [u8], document: Int) -> Bool {
+  0 <= document < documents.document_count()
+    and any position in documents.start_of(document)..documents.end_of(document) {
+      occurs_at(documents, passage, position)
+    }
+}
+
+// How many documents a passage occurs in.
+pub spec fn document_count(documents: Corpus, passage: [u8]) -> Int {
+  range_list(0, documents.document_count())
+    .count(document => occurs_in(documents, passage, document))
+}
+
 // Whether a passage would lose an occurrence if a byte were put before it.
 pub spec fn loses_left(documents: Corpus, passage: [u8], byte: u8) -> Bool {
   any position in 0..documents.text.size {
