@@ -14,7 +14,8 @@ import ./engine/places
 import ./engine/ranking { Measure, Query, Row }
 import ./engine/repeats
 import ./engine/rules
-import ./engine/tally
+import ./engine/sieve { Sieve }
+import ./engine/tally { Tally }
 import ./engine/tuning { Tuning }
 
 // The documents to be indexed. Start with `Corpus.new()` and `add` each, or use `Corpus.of(text)`.
@@ -31,6 +32,7 @@ pub type Repeat {
   // That of the documents which it was found in.
   fingerprint: Fingerprint,
 }
+  claim max(@length, max(@count, @first_slot)) <= corpus.max_size
 
 pub Repeat is Equal
 
@@ -75,7 +77,7 @@ spec fn Index.is_right(self) -> Bool {
 }
 
 spec fn Repeat.row(self) -> Row {
-  Row { length: @length, count: @count, first_slot: @first_slot }
+  Row { length: u32(@length), count: u32(@count), first_slot: u32(@first_slot) }
 }
 
 spec fn Index.passage_of(self, row: Row) -> [u8] {
@@ -90,16 +92,9 @@ spec fn Index.could_report(self, repeat: Repeat) -> Bool {
 }
 
 // Rules 5 and 6 of NOTES.md.
-spec fn Index.is_report(
-  self,
-  measure: Measure,
-  limit: Int,
-  min_length: Int,
-  found: [Repeat],
-) -> Bool {
+spec fn Index.is_report(self, query: Query, found: [Repeat]) -> Bool {
   listed = found.map(repeat => @passage_of(repeat.row()))
-  rules.lists_repeats(@corpus, measure, min_length, listed)
-    and rules.misses_none(@corpus, measure, limit, min_length, listed)
+  rules.lists_repeats(@corpus, query, listed) and rules.misses_none(@corpus, query, listed)
 }
 
 pub fn Index.new(take documents: Corpus) -> Index {
@@ -123,34 +118,68 @@ fn Index.with_tuning(take documents: Corpus, tuning: Tuning) -> Index {
   Index { corpus: documents, order: take sorted.order, common, left_breaks, fingerprint, tuning }
 }
 
-// Returns up to `limit` repeats of at least `min_length` bytes, longest first. A tie goes to the
-// more repeated, and then to byte order.
+// Returns up to `limit` repeats, longest first. A tie goes to the more repeated, and then to byte
+// order. It only considers those of at least `min_length` bytes that are in at least
+// `min_documents` documents.
 //
 // A repeat is a passage within one document that occurs twice or more, counting overlaps, and that
 // would lose an occurrence if it were lengthened at either end.
-pub fn Index.longest_repeats(self, limit: Size, min_length: Size = 1) -> List<Repeat> {
+pub fn Index.longest_repeats(
+  self,
+  limit: Size,
+  min_length: Size = 1,
+  min_documents: Size = 1,
+) -> List<Repeat> {
+  spec query = Query { measure: :longest, limit, min_length, min_documents }
   claim result.size <= limit and every repeat in result { @could_report(repeat) }
-  claim if @is_right() { @is_report(:longest, limit, min_length, result) }
+  claim if @is_right() { @is_report(query, result) }
 
-  @best(:longest, limit, min_length)
+  @best(Query { measure: :longest, limit, min_length, min_documents })
 }
 
-// Returns up to `limit` repeats of at least `min_length` bytes, most repeated first. A tie goes to
-// the longer, and then to byte order.
-pub fn Index.most_repeated(self, limit: Size, min_length: Size = 1) -> List<Repeat> {
+// Like `longest_repeats`, but the most repeated come first. A tie goes to the longer, and then to
+// byte order.
+pub fn Index.most_repeated(
+  self,
+  limit: Size,
+  min_length: Size = 1,
+  min_documents: Size = 1,
+) -> List<Repeat> {
+  spec query = Query { measure: :most_repeated, limit, min_length, min_documents }
   claim result.size <= limit and every repeat in result { @could_report(repeat) }
-  claim if @is_right() { @is_report(:most_repeated, limit, min_length, result) }
+  claim if @is_right() { @is_report(query, result) }
 
-  @best(:most_repeated, limit, min_length)
+  @best(Query { measure: :most_repeated, limit, min_length, min_documents })
 }
 
-fn Index.best(self, measure: Measure, limit: Size, min_length: Size) -> List<Repeat> {
+// Like `longest_repeats`, but those in the most documents come first. A tie goes to the more
+// repeated, then to the longer, and then to byte order.
+pub fn Index.most_widespread(
+  self,
+  limit: Size,
+  min_length: Size = 1,
+  min_documents: Size = 1,
+) -> List<Repeat> {
+  spec query = Query { measure: :most_widespread, limit, min_length, min_documents }
   claim result.size <= limit and every repeat in result { @could_report(repeat) }
-  claim if @is_right() { @is_report(measure, limit, min_length, result) }
+  claim if @is_right() { @is_report(query, result) }
+
+  @best(Query { measure: :most_widespread, limit, min_length, min_documents })
+}
+
+fn Index.best(self, asked: Query) -> List<Repeat> {
+  claim result.size <= asked.limit and every repeat in result { @could_report(repeat) }
+  claim if @is_right() { @is_report(asked, result) }
 
   // The empty passage isn't a repeat.
-  query = Query { measure, limit, min_length: max(min_length, 1) }
-  rows = repeats.best(@common, @left_breaks, query, @tuning)
+  query = Query { ..asked, min_length: max(asked.min_length, 1) }
+  counted = if query.needs_documents() {
+    Tally(@corpus, @order, @common, query.min_length, @tuning)
+  } else {
+    Tally.skipped()
+  }
+
+  rows = repeats.best(@common, @left_breaks, Sieve { tally: counted }, query, @tuning)
   found = rows.map(row => Repeat {
     length: row.length,
     count: row.count,
@@ -159,7 +188,7 @@ fn Index.best(self, measure: Measure, limit: Size, min_length: Size) -> List<Rep
   })
 
   spec listed = found.map(repeat => @passage_of(repeat.row()))
-  prove if @is_right() { @is_report(measure, limit, min_length, found) } by {
+  prove if @is_right() { @is_report(asked, found) } by {
     best_rows_are_repeats(self, query, rows, listed)
     best_rows_miss_none(self, query, rows, listed)
   }

@@ -75,6 +75,40 @@ test "a document counts once, and equal documents count separately" {
   expect found.map(repeat => index.document_count(repeat)) == [1, 2]
 }
 
+fn Index.report(
+  self,
+  measure: Measure,
+  limit: Size,
+  min_length: Size,
+  min_documents: Size = 1,
+) -> List<Repeat> {
+  match measure {
+    :longest => @longest_repeats(limit, min_length, min_documents)
+    :most_repeated => @most_repeated(limit, min_length, min_documents)
+    :most_widespread => @most_widespread(limit, min_length, min_documents)
+  }
+}
+
+test "the most widespread are those in the most documents" {
+  index = Index(corpus_of(["xy1xy2xy3xy", "", "pq", "pq"]))
+  expect index.described(index.most_widespread(10, 2)) == ["pq x2", "xy x4"]
+}
+
+test "among the equally widespread, the more repeated come first, and then the longer" {
+  index = Index(corpus_of(["abc1xy2pq3mn4xy", "mn5pq6xy7abc"]))
+  found = index.most_widespread(10, 2)
+  expect index.described(found) == ["xy x3", "abc x2", "mn x2", "pq x2"]
+  expect found.all(repeat => index.document_count(repeat) == 2)
+}
+
+test "a repeat in too few documents doesn't count toward the limit" {
+  index = Index(corpus_of(["xy1xy2xy3xy", "", "pq", "pq"]))
+  measure = each(Measure.all)
+  expect index.described(index.report(measure, 1, 2, min_documents: 2)) == ["pq x2"]
+  expect index.report(measure, 10, 2, min_documents: each(3, 1 << 32)).is_empty()
+  expect index.report(measure, 10, 2, min_documents: 0) == index.report(measure, 10, 2)
+}
+
 test "a repeat from other documents is refused, even if they have the same arrays or text" {
   sim.allow_panics(3)
   repeat = Index(Corpus.of("banana")).longest_repeats(1)[0]
@@ -109,17 +143,27 @@ fn Index.in_full(self, found: [Repeat]) -> List<Found> {
   })
 }
 
+fn ranked(all: [Found], measure: Measure) -> List<Found> {
+  match measure {
+    :longest => all.sorted_by(it => (-it.passage.size, -it.places.size))
+    :most_repeated => all.sorted_by(it => (-it.places.size, -it.passage.size))
+    :most_widespread =>
+      all.sorted_by(it => (-it.document_count(), -it.places.size, -it.passage.size))
+  }
+}
+
 fn expect_plain_reports(texts: [List<u8>], tiny: TinyTuning) {
   index = Index.with_tuning(samples.corpus_of(texts), tiny.tuning())
   all = plain.repeats(texts)
-  for min_length in [0, 2, 5] {
-    wanted = all.filter(it => it.passage.size >= min_length)
-    longest = wanted.sorted_by(it => (-it.passage.size, -it.places.size))
-    most_repeated = wanted.sorted_by(it => (-it.places.size, -it.passage.size))
-    for limit in [1, 3, 1 << 56] {
-      expect index.in_full(index.longest_repeats(limit, min_length)) == longest.first_items(limit)
-      expect index.in_full(index.most_repeated(limit, min_length))
-        == most_repeated.first_items(limit)
+  for (min_length, min_documents) in [(0, 0), (2, 1), (5, 1), (1, 3), (3, 2)] {
+    wanted =
+      all.filter(it => it.passage.size >= min_length and it.document_count() >= min_documents)
+    for measure in Measure.all {
+      whole = index.report(measure, 1 << 56, min_length, min_documents)
+      expect index.in_full(whole) == ranked(wanted, measure)
+      for limit in [1, 3] {
+        expect index.report(measure, limit, min_length, min_documents) == whole.first_items(limit)
+      }
     }
   }
 }

@@ -1,26 +1,31 @@
 // Keeps the best few repeats.
 
 // A passage of `length` bytes that occurs `count` times. The suffixes that begin with it are in a
-// row in the suffix array, from `first_slot` on.
-pub data Row { length: Size, count: Size, first_slot: Size }
+// row in the suffix array, from `first_slot` on. `documents` is 1 if the query has no use for it.
+pub data Row { length: u32, count: u32, first_slot: u32, documents: u32 = 1 }
 
-pub type Measure = longest | most_repeated
+pub type Measure = longest | most_repeated | most_widespread
 
-// A tie goes to the other measure, and then to byte order.
+// A tie goes to the more repeated, then to the longer, and then to byte order.
 pub fn Measure.ranks_above(self, a: Row, b: Row) -> Bool {
   claim result == match self {
-    :longest => (-a.length, -a.count, a.first_slot) < (-b.length, -b.count, b.first_slot)
-    :most_repeated => (-a.count, -a.length, a.first_slot) < (-b.count, -b.length, b.first_slot)
+    :longest => (b.length, b.count, a.first_slot) < (a.length, a.count, b.first_slot)
+    :most_repeated => (b.count, b.length, a.first_slot) < (a.count, a.length, b.first_slot)
+    :most_widespread => (b.documents, b.count, b.length, a.first_slot)
+      < (a.documents, a.count, a.length, b.first_slot)
   }
 
   if self is :longest and a.length != b.length { return a.length > b.length }
+  if self is :most_widespread and a.documents != b.documents { return a.documents > b.documents }
   if a.count != b.count { return a.count > b.count }
   if a.length != b.length { return a.length > b.length }
   a.first_slot < b.first_slot
 }
 
 // What a report asks for.
-pub data Query { measure: Measure, limit: Size, min_length: Size }
+pub data Query { measure: Measure, limit: Size, min_length: Size, min_documents: Size = 1 }
+
+pub fn Query.needs_documents(self) -> Bool { @measure is :most_widespread or @min_documents > 1 }
 
 // A list may only leave a row out if that's too short, or if the list is full of better ones.
 pub spec fn Query.accounts_for(self, listed: [Row], row: Row) -> Bool {
@@ -66,7 +71,7 @@ pub inline fn Shortlist.count_to_reach(self) -> Size {
     if row.count < result { @accounts_for(row) }
   }
 
-  if @query.measure is :longest or @kept.size < @query.limit {
+  if @query.measure is not :most_repeated or @kept.size < @query.limit {
     0
   } else {
     @kept.peek()?.count else 0

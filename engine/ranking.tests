@@ -1,25 +1,25 @@
-type Small = Int where 0 <= it <= 4
+type Small = u32 where it <= 4
 
 test "two merged lists keep what sorting everything would" (
   measure: Measure,
   limit: Small,
   min_length: Small,
-  offers: List<(Small, Small, Bool)>,
+  offers: List<(Small, Small, Small, Bool)>,
 ) {
   query = Query { measure, limit, min_length }
   var left = Shortlist(query), right = Shortlist(query)
   var all = List<Row>()
-  for first_slot, (length, count, goes_left) in offers {
-    repeat = Row { length, count, first_slot }
+  for first_slot, (length, count, documents, goes_left) in offers {
+    repeat = Row { length, count, first_slot: u32(first_slot), documents }
     if goes_left { left.offer(repeat) } else { right.offer(repeat) }
     if length >= min_length { all.push(repeat) }
   }
 
   left.merge(right)
-  all.sort_by(it => if measure is :longest {
-    (-it.length, -it.count)
-  } else {
-    (-it.count, -it.length)
+  all.sort_by(it => match measure {
+    :longest => (0, -Int(it.length), -Int(it.count))
+    :most_repeated => (0, -Int(it.count), -Int(it.length))
+    :most_widespread => (-Int(it.documents), -Int(it.count), -Int(it.length))
   })
 
   expect left.best_first() == all.first_items(limit)

@@ -10,6 +10,7 @@ import masks
 import parallel
 import ./left_breaks { LeftBreaks }
 import ./ranking { Query, Row, Shortlist }
+import ./sieve { Sieve }
 import ./tuning { Tuning }
 
 // A search is cut into this many parts, each with a shortlist of its own.
@@ -30,7 +31,13 @@ pub spec fn is_row(common: [u32], breaks: LeftBreaks, row: Row) -> Bool {
 }
 
 // Returns the best repeats, from the best down.
-pub fn best(common: [u32], breaks: LeftBreaks, query: Query, tuning: Tuning) -> List<Row> {
+pub fn best(
+  common: [u32],
+  breaks: LeftBreaks,
+  sieve: Sieve,
+  query: Query,
+  tuning: Tuning,
+) -> List<Row> {
   require query.min_length > 0, common.is_empty() or common[0] == 0
   claim result.size <= query.limit
   claim every row in result {
@@ -44,7 +51,8 @@ pub fn best(common: [u32], breaks: LeftBreaks, query: Query, tuning: Tuning) -> 
 
   part_size = max(common.size.ceil_div(search_parts), tuning.block)
   parts = parallel.filled_by(common.size.ceil_div(part_size), part => {
-    best_in(common, breaks, query, part * part_size, min(part * part_size + part_size, common.size))
+    start = part * part_size
+    best_in(common, breaks, sieve, query, start, min(start + part_size, common.size))
   })
 
   var found = Shortlist(query)
@@ -59,7 +67,14 @@ pub fn best(common: [u32], breaks: LeftBreaks, query: Query, tuning: Tuning) -> 
 
 // No repeat that's long enough crosses a slot that shares less, so a search can start at one. This
 // takes the stretches that start in `start..end`, however far they run.
-fn best_in(common: [u32], breaks: LeftBreaks, query: Query, start: Size, end: Size) -> Shortlist {
+fn best_in(
+  common: [u32],
+  breaks: LeftBreaks,
+  sieve: Sieve,
+  query: Query,
+  start: Size,
+  end: Size,
+) -> Shortlist {
   require query.min_length > 0, start <= end <= common.size
   claim result.query == query and has_best_of(common, breaks, start, end, result)
 
@@ -67,7 +82,7 @@ fn best_in(common: [u32], breaks: LeftBreaks, query: Query, start: Size, end: Si
   min_length = u32.of(query.min_length) else return found
   first = next_below(common[..end], start, min_length)
   if first < end {
-    skim(common, breaks, first, next_below(common, end, min_length), edit found)
+    skim(common, breaks, sieve, first, next_below(common, end, min_length), edit found)
   }
 
   found
@@ -75,7 +90,14 @@ fn best_in(common: [u32], breaks: LeftBreaks, query: Query, start: Size, end: Si
 
 // Searches those stretches of `start..end` that could have a repeat for the list. Such a stretch
 // has enough slots, which all share enough bytes, and it has a left break.
-simd fn skim(common: [u32], breaks: LeftBreaks, start: Size, end: Size, edit found: Shortlist) {
+simd fn skim(
+  common: [u32],
+  breaks: LeftBreaks,
+  sieve: Sieve,
+  start: Size,
+  end: Size,
+  edit found: Shortlist,
+) {
   proved require are_cuts(common, start, end, found.length_to_reach)
   proved require has_none_after(found, start)
   claim has_searched(common, breaks, start, end, old found, found)
@@ -105,7 +127,7 @@ simd fn skim(common: [u32], breaks: LeftBreaks, start: Size, end: Size, edit fou
     // What was skipped since the last stretch has no slot with both a break and enough bytes.
     proof nothing_to_find(common, breaks, found, done, first)
     if slot - first >= found.count_to_reach() {
-      search(common, breaks, first, slot, edit outer, edit found)
+      search(common, breaks, sieve, first, slot, edit outer, edit found)
     }
 
     spec done = slot
@@ -179,6 +201,7 @@ inline fn last_below(common: [u32], from: Size, length: u32) -> Size {
 fn search(
   common: [u32],
   breaks: LeftBreaks,
+  sieve: Sieve,
   start: Size,
   end: Size,
   edit outer: List<OpenRow>,
@@ -215,9 +238,9 @@ fn search(
 
       spec (last, so_far) = (first_slot, found)
       (first_slot, has_break) = (inner.first_slot, has_break or inner.has_break)
-      row = Row { length: inner.length, count: slot - first_slot, first_slot }
+      spec row = Row { length: inner.length, count: u32(slot - first_slot), first_slot }
       proof closing(common, breaks, row, last, before.length_to_reach)
-      if has_break { found.offer(row) }
+      if has_break { sieve.offer(inner.length, first_slot, slot, edit found) }
       inner = outer.pop() else panic("the widest row has length 0, and never ends")
     }
 

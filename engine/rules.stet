@@ -1,7 +1,7 @@
 // The rules of NOTES.md, in words that claims can use. None of this runs in a program.
 
 import ./corpus { Corpus }
-import ./ranking { Measure }
+import ./ranking { Measure, Query }
 
 // The bytes from a position to the end of its document.
 pub spec fn suffix(documents: Corpus, position: Int) -> [u8] {
@@ -152,32 +152,32 @@ pub spec fn ranks_above(documents: Corpus, measure: Measure, a: [u8], b: [u8]) -
   match measure {
     :longest => (-a.size, -count_a, a) < (-b.size, -count_b, b)
     :most_repeated => (-count_a, -a.size, a) < (-count_b, -b.size, b)
+    :most_widespread => (-document_count(documents, a), -count_a, -a.size, a)
+      < (-document_count(documents, b), -count_b, -b.size, b)
   }
 }
 
-// It lists only repeats that are long enough, from the best down.
-pub spec fn lists_repeats(
-  documents: Corpus,
-  measure: Measure,
-  min_length: Int,
-  listed: [List<u8>],
-) -> Bool {
-  (every passage in listed { passage.size >= min_length and is_repeat(documents, passage) })
-    and every at in 1..listed.size { ranks_above(documents, measure, listed[at - 1], listed[at]) }
+// It's a repeat that has the least length and the least number of documents.
+pub spec fn qualifies(documents: Corpus, query: Query, passage: [u8]) -> Bool {
+  is_repeat(documents, passage)
+    and passage.size >= query.min_length
+    and document_count(documents, passage) >= query.min_documents
 }
 
-// A repeat that's long enough is only left out if the list is full of better ones.
-pub spec fn misses_none(
-  documents: Corpus,
-  measure: Measure,
-  limit: Int,
-  min_length: Int,
-  listed: [List<u8>],
-) -> Bool {
+// It lists only repeats that qualify, from the best down.
+pub spec fn lists_repeats(documents: Corpus, query: Query, listed: [List<u8>]) -> Bool {
+  (every passage in listed { qualifies(documents, query, passage) })
+    and every at in 1..listed.size {
+      ranks_above(documents, query.measure, listed[at - 1], listed[at])
+    }
+}
+
+// A repeat that qualifies is only left out if the list is full of better ones.
+pub spec fn misses_none(documents: Corpus, query: Query, listed: [List<u8>]) -> Bool {
   every passage: List<u8> {
-    if passage.size >= min_length and is_repeat(documents, passage) and not listed.has(passage) {
-      listed.size == limit
-        and every better in listed { ranks_above(documents, measure, better, passage) }
+    if qualifies(documents, query, passage) and not listed.has(passage) {
+      listed.size == query.limit
+        and every better in listed { ranks_above(documents, query.measure, better, passage) }
     }
   }
 }

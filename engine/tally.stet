@@ -58,6 +58,9 @@ pub spec fn is_span(common: [u32], first: Int, end: Int, length: Int) -> Bool {
 // `totals` has a running total of the charges, which starts again in each thread's part.
 pub type Tally { totals: List<u32> }
 
+// Returns a tally that takes no time or memory, and gives each row one document.
+pub fn Tally.skipped() -> Tally { Tally { totals: [] } }
+
 // Makes a tally for the rows of at least `min_length` bytes.
 pub fn Tally.new(
   corpus: Corpus,
@@ -67,6 +70,8 @@ pub fn Tally.new(
   tuning: Tuning,
 ) -> Tally {
   require order.size == common.size
+
+  if corpus.document_count() == 1 { return Tally.skipped() }
 
   // Each part needs room for every document, so with very many there are fewer parts.
   part_size = max(order.size.ceil_div(max_parts), max(tuning.block, 2 * corpus.document_count()))
@@ -82,8 +87,8 @@ pub fn Tally.new(
 }
 
 // Returns how many documents the row in `first..end` has.
-pub inline fn Tally.documents_in(self, first: Size, end: Size) -> Int {
-  end - first - (@totals[end - 1] - @totals[first])
+pub inline fn Tally.documents_in(self, first: Size, end: Size) -> u32 {
+  if @totals.is_empty() { 1 } else { u32(end - first - (@totals[end - 1] - @totals[first])) }
 }
 
 // Returns where each part starts, and then where the last one ends.

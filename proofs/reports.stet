@@ -211,7 +211,7 @@ proof fn passage_has_a_row(index: Index, passage: [u8], first: Size, end: Size) 
   } else {
     stretch_holds(index, passage, first, end)
     prove index.stands_for(
-      Row { length: passage.size, count: end - first, first_slot: first },
+      Row { length: u32(passage.size), count: u32(end - first), first_slot: u32(first) },
       passage,
     )
   }
@@ -259,7 +259,7 @@ spec fn Index.are_best(self, query: Query, rows: [Row]) -> Bool {
 proof fn best_rows_are_repeats(index: Index, query: Query, rows: [Row], listed: [List<u8>]) {
   require index.is_right(), index.are_best(query, rows)
   require listed.size == rows.size and every at, row in rows { listed[at] == index.passage_of(row) }
-  claim rules.lists_repeats(index.corpus, query.measure, query.min_length, listed)
+  claim rules.lists_repeats(index.corpus, query, listed)
 
   prove every row in rows { index.stands_for(row, index.passage_of(row)) } by {
     row_has_a_passage(index, row)
@@ -281,7 +281,7 @@ proof fn best_rows_are_repeats(index: Index, query: Query, rows: [Row], listed: 
 proof fn best_rows_miss_none(index: Index, query: Query, rows: [Row], listed: [List<u8>]) {
   require index.is_right(), index.are_best(query, rows)
   require listed.size == rows.size and every at, row in rows { listed[at] == index.passage_of(row) }
-  claim rules.misses_none(index.corpus, query.measure, query.limit, query.min_length, listed)
+  claim rules.misses_none(index.corpus, query, listed)
 
   prove every passage: List<u8> {
     if passage.size >= query.min_length
