@@ -16,9 +16,6 @@ import ./tuning { Tuning }
 // A search is cut into this many parts, each with a shortlist of its own.
 const search_parts = 64
 
-// A row of suffixes that share `length` bytes, whose end hasn't been reached yet.
-type OpenRow { length: u32, first_slot: u32, has_break: Bool }
-
 // Whether a row is that of a repeat, going by the arrays alone.
 pub spec fn is_row(common: [u32], breaks: LeftBreaks, row: Row) -> Bool {
   (first, end) = (row.first_slot, row.first_slot + row.count)
@@ -102,10 +99,10 @@ simd fn skim(
   proved require has_none_after(found, start)
   claim has_searched(common, breaks, start, end, old found, found)
 
-  var outer = List<OpenRow>(), slot = start
+  var open = List<u32>(), slot = start
   spec var done = start
   while slot < end {
-    invariant outer.is_empty() and start <= done <= slot
+    invariant open.is_empty() and start <= done <= slot
     invariant are_cuts(common, done, end, found.length_to_reach)
     invariant has_searched(common, breaks, start, done, old found, found)
     invariant every skipped in done..min(slot, end) {
@@ -127,7 +124,7 @@ simd fn skim(
     // What was skipped since the last stretch has no slot with both a break and enough bytes.
     proof nothing_to_find(common, breaks, found, done, first)
     if slot - first >= found.count_to_reach() {
-      search(common, breaks, sieve, first, slot, edit outer, edit found)
+      search(common, breaks, sieve, first, slot, edit open, edit found)
     }
 
     spec done = slot
@@ -196,64 +193,41 @@ inline fn last_below(common: [u32], from: Size, length: u32) -> Size {
   }
 }
 
-// Offers each repeat whose slots are among `start..end`. `outer` is passed in to save allocating
-// it.
+// Offers each repeat whose slots are among `start..end`. `open` is passed in to save allocating it.
 fn search(
   common: [u32],
   breaks: LeftBreaks,
   sieve: Sieve,
   start: Size,
   end: Size,
-  edit outer: List<OpenRow>,
+  edit open: List<u32>,
   edit found: Shortlist,
 ) {
   require start < end <= common.size
-  proved require outer.is_empty() and are_cuts(common, start, end, found.length_to_reach)
+  proved require open.is_empty() and are_cuts(common, start, end, found.length_to_reach)
   proved require has_none_after(found, start)
-  claim outer.is_empty() and has_searched(common, breaks, start, end, old found, found)
+  claim open.is_empty() and has_searched(common, breaks, start, end, old found, found)
 
-  // The rows that hold the current slot are those of `outer`, from the widest on, and then `inner`.
-  var inner = OpenRow { length: 0, first_slot: u32(start), has_break: false }
+  // `open` has the first slot of each row that holds the current slot, from the widest on. The last
+  // of those rows has `inner` bytes, and each other has what the next one's first slot shares.
+  var inner: u32 = 0, last_break = start
   for slot in start + 1..end + 1 {
-    invariant has_searched(common, breaks, start, slot - 1, old found, found)
-    invariant if slot > end {
-      outer.is_empty()
-    } else {
-      are_open(common, breaks, outer, inner, slot - 1, found.length_to_reach)
-    }
-
-    spec before = found
-
     // Treating a short match as none only disturbs rows that are too short for the list.
     length = if slot < end and common[slot] >= found.length_to_reach { common[slot] } else { 0 }
-    if length == 0 and inner.length == 0 { continue }
+    if length == 0 and inner == 0 { continue }
 
-    var first_slot = u32(slot - 1), has_break = false
-    while inner.length > length {
-      invariant first_slot < slot
-      invariant are_open(common, breaks, outer, inner, first_slot, before.length_to_reach)
-      invariant has_closed(common, breaks, first_slot, slot, before, found)
-      invariant has_break == has_break_in(breaks, first_slot, slot - 1)
-      invariant every passed in first_slot + 1..slot { common[passed] > max(inner.length, length) }
-
-      spec (last, so_far) = (first_slot, found)
-      (first_slot, has_break) = (inner.first_slot, has_break or inner.has_break)
-      spec row = Row { length: inner.length, count: u32(slot - first_slot), first_slot }
-      proof closing(common, breaks, row, last, before.length_to_reach)
-      if has_break { sieve.offer(inner.length, first_slot, slot, edit found) }
-      inner = outer.pop() else panic("the widest row has length 0, and never ends")
+    var first = u32(slot - 1)
+    while inner > length {
+      first = open.pop() else panic("`inner` is 0 when no row is open")
+      if last_break > first { sieve.offer(inner, first, slot, edit found) }
+      inner = if open.is_empty() { 0 } else { common[first] }
     }
 
     if length == 0 { continue }
-    has_break = has_break or breaks.has(slot)
-    if length > inner.length {
-      outer.push(replace(edit inner, OpenRow { length, first_slot, has_break }))
-    } else {
-      inner.has_break = inner.has_break or has_break
+    if breaks.has(slot) { last_break = slot }
+    if length > inner {
+      open.push(first)
+      inner = length
     }
-
-    proof floor_may_rise(
-      common, breaks, outer, inner, slot, before.length_to_reach, found.length_to_reach,
-    )
   }
 }

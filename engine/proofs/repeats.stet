@@ -93,40 +93,37 @@ spec fn has_break_in(breaks: LeftBreaks, first: Int, last: Int) -> Bool {
   any slot in first + 1..last + 1 { breaks.is_set(slot) }
 }
 
-// These are the rows that hold slot `last` and the one before it. The widest has length 0, and
-// stands for any that are shorter than `floor`.
-spec fn are_open(
-  common: [u32],
-  breaks: LeftBreaks,
-  outer: [OpenRow],
-  inner: OpenRow,
-  last: Int,
-  floor: Int,
-) -> Bool {
+// `open` has the first slots of the rows that hold slot `last` and the one before it, from the
+// widest on, and the last of them has `inner` bytes. Rows shorter than `floor` may be missing.
+spec fn are_open(common: [u32], open: [u32], inner: Int, last: Int, floor: Int) -> Bool {
   if not (0 <= last < common.size) { return false }
-  around = outer.last() else return inner.length == 0 and common[last] < floor
-  inner.first_slot < last
-    and around.length < inner.length == common[last]
-    and common[inner.first_slot] < inner.length
-    and (every slot in inner.first_slot + 1..last + 1 { common[slot] >= inner.length })
-    and inner.has_break == has_break_in(breaks, inner.first_slot, last)
-    and are_open(common, breaks, outer[..outer.size - 1], around, inner.first_slot, floor)
+  first = open.last() else return inner == 0 and common[last] < floor
+  first < last
+    and common[first] < inner == common[last]
+    and (every slot in first + 1..last + 1 { common[slot] >= inner })
+    and are_open(
+      common,
+      open[..open.size - 1],
+      if open.size == 1 { 0 } else { common[first] },
+      first,
+      floor,
+    )
 }
 
 proof fn floor_may_rise(
   common: [u32],
-  breaks: LeftBreaks,
-  outer: [OpenRow],
-  inner: OpenRow,
+  open: [u32],
+  inner: Int,
   last: Int,
   floor: Int,
   higher: Int,
 ) {
-  require are_open(common, breaks, outer, inner, last, floor), floor <= higher
-  claim are_open(common, breaks, outer, inner, last, higher)
+  require are_open(common, open, inner, last, floor), floor <= higher
+  claim are_open(common, open, inner, last, higher)
 
-  if outer.last() is some(around) {
-    floor_may_rise(common, breaks, outer[..outer.size - 1], around, inner.first_slot, floor, higher)
+  if open.last() is some(first) {
+    around = if open.size == 1 { 0 } else { common[first] }
+    floor_may_rise(common, open[..open.size - 1], around, first, floor, higher)
   }
 }
 
