@@ -5,6 +5,7 @@ pub module
 part proofs/reports
 
 import ./engine/corpus
+import ./engine/thinning
 import ./engine/doubling
 import ./engine/edges { Edges }
 import ./engine/fingerprints { Fingerprint }
@@ -91,10 +92,12 @@ spec fn Index.could_report(self, repeat: Repeat) -> Bool {
   repeat.fingerprint == @fingerprint and repeats.is_row(@common, @left_breaks, repeat.row())
 }
 
-// Rules 5 and 6 of NOTES.md.
+// Rules 5, 6 and 9 of NOTES.md.
 spec fn Index.is_report(self, query: Query, found: [Repeat]) -> Bool {
   listed = found.map(repeat => @passage_of(repeat.row()))
-  rules.lists_repeats(@corpus, query, listed) and rules.misses_none(@corpus, query, listed)
+  rules.lists_repeats(@corpus, query, listed)
+    and rules.misses_none(@corpus, query, listed)
+    and (not query.distinct or rules.are_apart(@corpus, listed))
 }
 
 pub fn Index.new(take documents: Corpus) -> Index {
@@ -122,6 +125,9 @@ fn Index.with_tuning(take documents: Corpus, tuning: Tuning) -> Index {
 // order. It only considers those of at least `min_length` bytes that are in at least
 // `min_documents` documents.
 //
+// A `distinct` report goes down that ranking, and keeps each repeat unless an occurrence of it
+// shares a byte with an occurrence of one that's already kept. `limit` counts those that are kept.
+//
 // A repeat is a passage within one document that occurs twice or more, counting overlaps, and that
 // would lose an occurrence if it were lengthened at either end.
 pub fn Index.longest_repeats(
@@ -129,12 +135,13 @@ pub fn Index.longest_repeats(
   limit: Size,
   min_length: Size = 1,
   min_documents: Size = 1,
+  distinct: Bool = false,
 ) -> List<Repeat> {
-  spec query = Query { measure: :longest, limit, min_length, min_documents }
+  spec query = Query { measure: :longest, limit, min_length, min_documents, distinct }
   claim result.size <= limit and every repeat in result { @could_report(repeat) }
   claim if @is_right() { @is_report(query, result) }
 
-  @best(Query { measure: :longest, limit, min_length, min_documents })
+  @best(Query { measure: :longest, limit, min_length, min_documents, distinct })
 }
 
 // Like `longest_repeats`, but the most repeated come first. A tie goes to the longer, and then to
@@ -144,12 +151,13 @@ pub fn Index.most_repeated(
   limit: Size,
   min_length: Size = 1,
   min_documents: Size = 1,
+  distinct: Bool = false,
 ) -> List<Repeat> {
-  spec query = Query { measure: :most_repeated, limit, min_length, min_documents }
+  spec query = Query { measure: :most_repeated, limit, min_length, min_documents, distinct }
   claim result.size <= limit and every repeat in result { @could_report(repeat) }
   claim if @is_right() { @is_report(query, result) }
 
-  @best(Query { measure: :most_repeated, limit, min_length, min_documents })
+  @best(Query { measure: :most_repeated, limit, min_length, min_documents, distinct })
 }
 
 // Like `longest_repeats`, but those in the most documents come first. A tie goes to the more
@@ -159,12 +167,13 @@ pub fn Index.most_widespread(
   limit: Size,
   min_length: Size = 1,
   min_documents: Size = 1,
+  distinct: Bool = false,
 ) -> List<Repeat> {
-  spec query = Query { measure: :most_widespread, limit, min_length, min_documents }
+  spec query = Query { measure: :most_widespread, limit, min_length, min_documents, distinct }
   claim result.size <= limit and every repeat in result { @could_report(repeat) }
   claim if @is_right() { @is_report(query, result) }
 
-  @best(Query { measure: :most_widespread, limit, min_length, min_documents })
+  @best(Query { measure: :most_widespread, limit, min_length, min_documents, distinct })
 }
 
 fn Index.best(self, asked: Query) -> List<Repeat> {
@@ -179,7 +188,12 @@ fn Index.best(self, asked: Query) -> List<Repeat> {
     Tally.skipped()
   }
 
-  rows = repeats.best(@common, @left_breaks, Sieve { tally: counted }, query, @tuning)
+  rows = if query.distinct {
+    thinning.best(@order, @common, @left_breaks, counted, query, @tuning)
+  } else {
+    repeats.best(@common, @left_breaks, Sieve { tally: counted }, query, @tuning)
+  }
+
   found = rows.map(row => Repeat {
     length: row.length,
     count: row.count,

@@ -81,11 +81,12 @@ fn Index.report(
   limit: Size,
   min_length: Size,
   min_documents: Size = 1,
+  distinct: Bool = false,
 ) -> List<Repeat> {
   match measure {
-    :longest => @longest_repeats(limit, min_length, min_documents)
-    :most_repeated => @most_repeated(limit, min_length, min_documents)
-    :most_widespread => @most_widespread(limit, min_length, min_documents)
+    :longest => @longest_repeats(limit, min_length, min_documents, distinct)
+    :most_repeated => @most_repeated(limit, min_length, min_documents, distinct)
+    :most_widespread => @most_widespread(limit, min_length, min_documents, distinct)
   }
 }
 
@@ -107,6 +108,53 @@ test "a repeat in too few documents doesn't count toward the limit" {
   expect index.described(index.report(measure, 1, 2, min_documents: 2)) == ["pq x2"]
   expect index.report(measure, 10, 2, min_documents: each(3, 1 << 32)).is_empty()
   expect index.report(measure, 10, 2, min_documents: 0) == index.report(measure, 10, 2)
+}
+
+fn distinct_in(documents: [Str], measure: Measure, limit: Size = 10) -> List<Text> {
+  index = Index(corpus_of(documents))
+  index.described(index.report(measure, limit, min_length: 2, distinct: true))
+}
+
+test "a distinct report lists one repeat for a run, though its own occurrences overlap" {
+  index = Index(Corpus.of("aaaaaa"))
+  expect index.described(index.most_repeated(10, 2)) == ["aa x5", "aaa x4", "aaaa x3", "aaaaa x2"]
+  expect distinct_in(["aaaaaa"], :most_repeated) == ["aa x5"]
+  expect distinct_in(["aaaaaa"], :longest) == ["aaaaa x2"]
+}
+
+test "a repeat that's left out keeps no other out, and doesn't count toward the limit" {
+  documents = ["abcdefgh", "abcde", "defg", "gh"]
+  index = Index(corpus_of(documents))
+  expect index.described(index.longest_repeats(10, 2)) == ["abcde x2", "defg x2", "de x3", "gh x2"]
+  expect distinct_in(documents, :longest, limit: each(10, 2)) == ["abcde x2", "gh x2"]
+  expect distinct_in(documents, each(:most_repeated, :most_widespread)) == ["de x3", "gh x2"]
+  expect distinct_in(documents, :longest, limit: 0).is_empty()
+}
+
+test "occurrences that only touch don't overlap, but one shared byte is enough" {
+  measure = each(Measure.all)
+  expect distinct_in(["abcd", "ab", "cd"], measure) == ["ab x2", "cd x2"]
+  expect distinct_in(["abc", "ab", "bc"], measure) == ["ab x2"]
+}
+
+test "a repeat is left out whole, and one that's in too few documents keeps no other out" {
+  expect distinct_in(["abcd1abcd", "bc"], :longest) == ["abcd x2"]
+  index = Index(corpus_of(["abcd1abcd", "bc"]))
+  found = index.longest_repeats(10, 2, min_documents: 2, distinct: true)
+  expect index.in_full(found)
+    == [Found { passage: copy "bc".bytes, places: [(0, 1), (0, 6), (1, 0)] }]
+}
+
+test "a repeat is left out if one that's kept lies inside it" {
+  index = Index(corpus_of(["1bc2", "3bc4", "5bc6", "abcd7abcd"]))
+  found = index.most_repeated(10, 2, distinct: true)
+  expect index.described(found) == ["bc x5"] and index.document_count(found[0]) == 4
+}
+
+test "every report of no text is empty" {
+  index = Index(corpus_of(each("", "|").split('|').list()))
+  expect index.report(each(Measure.all), 10, 0, each(0, 2), each(false, true)).is_empty()
+  expect Index(Corpus.new()).most_widespread(10, distinct: true).is_empty()
 }
 
 test "a repeat from other documents is refused, even if they have the same arrays or text" {
@@ -159,10 +207,14 @@ fn expect_plain_reports(texts: [List<u8>], tiny: TinyTuning) {
     wanted =
       all.filter(it => it.passage.size >= min_length and it.document_count() >= min_documents)
     for measure in Measure.all {
-      whole = index.report(measure, 1 << 56, min_length, min_documents)
-      expect index.in_full(whole) == ranked(wanted, measure)
-      for limit in [1, 3] {
-        expect index.report(measure, limit, min_length, min_documents) == whole.first_items(limit)
+      ranking = ranked(wanted, measure)
+      for distinct in [false, true] {
+        whole = index.report(measure, 1 << 56, min_length, min_documents, distinct)
+        expect index.in_full(whole) == if distinct { plain.distinct(ranking) } else { ranking }
+        for limit in [1, 3] {
+          expect index.report(measure, limit, min_length, min_documents, distinct)
+            == whole.first_items(limit)
+        }
       }
     }
   }

@@ -55,3 +55,24 @@ pub fn repeats(texts: [List<u8>]) -> List<Found> {
 
   found.sorted_by(each => each.passage)
 }
+
+// Goes down a ranking, and keeps each passage that shares no byte with one that's already kept.
+pub fn distinct(ranking: [Found]) -> List<Found> {
+  var kept = List<Found>(), covered = Set<(Int, Int)>()
+  for found in ranking {
+    size = found.passage.size
+    if found.places.any(
+      ((document, offset)) => (any at in offset..offset + size { covered.has((document, at)) })
+    ) {
+      continue
+    }
+
+    for (document, offset) in found.places {
+      for at in offset..offset + size { covered.add((document, at)) }
+    }
+
+    kept.push(found)
+  }
+
+  kept
+}

@@ -4,6 +4,8 @@
 // row in the suffix array, from `first_slot` on. `documents` is 1 if the query has no use for it.
 pub data Row { length: u32, count: u32, first_slot: u32, documents: u32 = 1 }
 
+pub inline fn Row.end(self) -> Size { Int(@first_slot) + @count }
+
 pub type Measure = longest | most_repeated | most_widespread
 
 // A tie goes to the more repeated, then to the longer, and then to byte order.
@@ -23,7 +25,13 @@ pub fn Measure.ranks_above(self, a: Row, b: Row) -> Bool {
 }
 
 // What a report asks for.
-pub data Query { measure: Measure, limit: Size, min_length: Size, min_documents: Size = 1 }
+pub data Query {
+  measure: Measure,
+  limit: Size,
+  min_length: Size,
+  min_documents: Size = 1,
+  distinct: Bool = false,
+}
 
 pub fn Query.needs_documents(self) -> Bool { @measure is :most_widespread or @min_documents > 1 }
 
@@ -76,6 +84,13 @@ pub inline fn Shortlist.count_to_reach(self) -> Size {
   } else {
     @kept.peek()?.count else 0
   }
+}
+
+pub inline fn Shortlist.would_take(self, repeat: Row) -> Bool {
+  claim result or @rows().has(repeat) or @accounts_for(repeat)
+
+  @kept.size < @query.limit
+    or (@kept.peek() is some(worst) and @query.measure.ranks_above(repeat, worst))
 }
 
 pub inline fn Shortlist.offer(edit self, repeat: Row) {

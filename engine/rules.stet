@@ -172,12 +172,52 @@ pub spec fn lists_repeats(documents: Corpus, query: Query, listed: [List<u8>]) -
     }
 }
 
-// A repeat that qualifies is only left out if the list is full of better ones.
+// Whether a byte of the text belongs to an occurrence of a passage.
+pub spec fn covers(documents: Corpus, passage: [u8], byte: Int) -> Bool {
+  any position in 0..documents.text.size {
+    occurs_at(documents, passage, position) and position <= byte < position + passage.size
+  }
+}
+
+pub spec fn overlap(documents: Corpus, a: [u8], b: [u8]) -> Bool {
+  any byte in 0..documents.text.size { covers(documents, a, byte) and covers(documents, b, byte) }
+}
+
+// No byte of the text belongs to two of the passages.
+pub spec fn are_apart(documents: Corpus, listed: [List<u8>]) -> Bool {
+  every later in 0..listed.size {
+    every earlier in 0..later { not overlap(documents, listed[earlier], listed[later]) }
+  }
+}
+
+// A repeat that qualifies is only left out if the list is full of better ones, or if it's distinct
+// and has a better one that overlaps it.
 pub spec fn misses_none(documents: Corpus, query: Query, listed: [List<u8>]) -> Bool {
   every passage: List<u8> {
     if qualifies(documents, query, passage) and not listed.has(passage) {
-      listed.size == query.limit
-        and every better in listed { ranks_above(documents, query.measure, better, passage) }
+      is_crowded_out(documents, query, listed, passage)
+        or (query.distinct and is_overlapped(documents, query, listed, passage))
     }
+  }
+}
+
+pub spec fn is_crowded_out(
+  documents: Corpus,
+  query: Query,
+  listed: [List<u8>],
+  passage: [u8],
+) -> Bool {
+  listed.size == query.limit
+    and every better in listed { ranks_above(documents, query.measure, better, passage) }
+}
+
+pub spec fn is_overlapped(
+  documents: Corpus,
+  query: Query,
+  listed: [List<u8>],
+  passage: [u8],
+) -> Bool {
+  any better in listed {
+    ranks_above(documents, query.measure, better, passage) and overlap(documents, better, passage)
   }
 }

@@ -1,0 +1,41 @@
+// Goes down the ranking, and keeps each repeat that overlaps none of those already kept.
+//
+// The whole ranking could take more memory than the index does, so it's searched for in batches.
+// Each search leaves out the repeats that plainly overlap one that's been kept, as most soon do.
+
+import ./cover { Cover }
+import ./left_breaks { LeftBreaks }
+import ./ranking { Query, Row }
+import ./repeats
+import ./sieve { Progress, Sieve }
+import ./tally { Tally }
+import ./tuning { Tuning }
+
+const growth = 8
+
+// Returns the repeats that are kept, from the best down.
+pub fn best(
+  order: [u32],
+  common: [u32],
+  breaks: LeftBreaks,
+  tally: Tally,
+  query: Query,
+  tuning: Tuning,
+) -> List<Row> {
+  var kept = List<Row>(), cover = Cover(order.size), last: Row? = none
+  var batch_size: Size = tuning.batch()
+  while kept.size < query.limit {
+    sieve = Sieve { tally, progress: last.map(row => Progress { last: row, cover, order }) }
+    batch = repeats.best(common, breaks, sieve, Query { ..query, limit: batch_size }, tuning)
+    for row in batch {
+      if kept.size == query.limit { break }
+      if cover.add_if_clear(order, row) { kept.push(row) }
+    }
+
+    if batch.size < batch_size { break }
+    last = batch.last()
+    batch_size = min(growth * batch_size, 4 * tuning.block)
+  }
+
+  kept
+}
