@@ -1,0 +1,88 @@
+// Asks for reports of every kind, and checks them the slow way. It shares no code with the
+// package's counting of documents, or its search for overlaps.
+
+import suffixes { Index, Repeat }
+import ./checks { Row, Wrong }
+
+pub type Report = longest | most_repeated | most_widespread
+
+pub data Question {
+  report: Report,
+  limit: Size,
+  min_length: Size,
+  min_documents: Size,
+  distinct: Bool,
+}
+
+pub fn every_kind(limit: Size, min_length: Size) -> List<Question> {
+  var all = List<Question>()
+  for distinct in [false, true] {
+    for min_documents in [1, 2] {
+      for report in Report.all {
+        all.push(Question { report, limit, min_length, min_documents, distinct })
+      }
+    }
+  }
+
+  all
+}
+
+pub fn Question.ask(self, index: Index) -> List<Repeat> {
+  match @report {
+    :longest => index.longest_repeats(@limit, @min_length, @min_documents, @distinct)
+    :most_repeated => index.most_repeated(@limit, @min_length, @min_documents, @distinct)
+    :most_widespread => index.most_widespread(@limit, @min_length, @min_documents, @distinct)
+  }
+}
+
+pub data Counted { row: Row, documents: Size }
+
+// Lists every repeat that's long enough, if the arrays are right.
+pub fn all_counted(index: Index, min_length: Size) -> List<Counted> {
+  rows = checks.all_repeats(index.corpus, index.order, index.common)
+    .filter(row => row.length >= min_length)
+  if index.corpus.document_count() == 1 { return rows.map(row => Counted { row, documents: 1 }) }
+
+  documents = index.order.map(position => u32(index.corpus.place(position).document))
+  var last_row_in = List.filled(index.corpus.document_count(), -1), all = List<Counted>()
+  for at, row in rows {
+    var found = 0
+    for document in documents[row.first_slot..][..row.count] {
+      found += Int(replace(edit last_row_in[document], at) != at)
+    }
+
+    all.push(Counted { row, documents: found })
+  }
+
+  all
+}
+
+// Fails unless `listed` is what going down the whole ranking gives.
+pub fn Question.check(self, index: Index, all: [Counted], listed: [Repeat]) {
+  ranking = all.filter(it => it.documents >= @min_documents).sorted_by(it => match @report {
+    :longest => (0, checks.by_length(it.row))
+    :most_repeated => (0, checks.by_count(it.row))
+    :most_widespread => (-it.documents, checks.by_count(it.row))
+  })
+
+  var kept = List<Counted>(), covered = List.filled(index.order.size, u8(0))
+  for each in ranking {
+    if kept.size == @limit { break }
+    if not @distinct or cover_if_clear(index, each.row, edit covered) { kept.push(each) }
+  }
+
+  if listed.map(Row.of) != kept.map(it => it.row) { fail Wrong { what: "report" } }
+  for at, repeat in listed.first_items(20) {
+    if index.document_count(repeat) != kept[at].documents { fail Wrong { what: "documents" } }
+  }
+}
+
+fn cover_if_clear(index: Index, row: Row, edit covered: [u8]) -> Bool {
+  positions = index.order[row.first_slot..][..row.count]
+  if positions.any(position => covered[position..][..row.length].find(1) is not none) {
+    return false
+  }
+
+  for position in positions { covered[position..][..row.length].fill(1) }
+  true
+}
