@@ -40,7 +40,9 @@ fn main() -> u8 {
     }
 
     slowest = times.max() else 0
-    io.print_error("{shape.name}: {indexing.ms()} ms to index, {slowest} ms for the slowest of {times}")
+    io.print_error(
+      "{shape.name}: {indexing.ms()} ms to index, {slowest} ms for the slowest of {times}"
+    )
   }
 
   0

@@ -4,6 +4,7 @@ import random
 import suffixes { Corpus }
 import ./crafted
 import ./lifelike
+import ./overlaps
 
 pub type Shape =
   | words
@@ -22,9 +23,13 @@ pub type Shape =
   | crafted
   | typos
   | twin_runs
+  | grazed_runs
+  | staircase
 
-// These are only tried if they're named, as test/worst_cases.sh does.
-pub fn Shape.is_worst_case(self) -> Bool { self is :crafted | :typos | :twin_runs }
+// These are only tried if they're named, as test/worst_cases.sh and test/worst_reports.sh do.
+pub fn Shape.is_worst_case(self) -> Bool {
+  self is :crafted | :typos | :twin_runs | :grazed_runs | :staircase
+}
 
 pub fn Shape.corpus(self, size: Size) -> Corpus {
   var rng = random.new(1), corpus = Corpus.new()
@@ -55,6 +60,8 @@ pub fn Shape.corpus(self, size: Size) -> Corpus {
     :genomes => return lifelike.genomes(edit rng, size)
     :source_lines => return lifelike.source_lines(edit rng, size)
     :crafted => corpus.add(crafted.text(size))
+    :grazed_runs => return overlaps.grazed_runs(size)
+    :staircase => return overlaps.staircase(edit rng, size)
 
     // In these two, nearly every group is mixed after the first round, so bundles don't help.
     :typos => {
