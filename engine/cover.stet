@@ -6,6 +6,10 @@
 // which later rows try first. When the more repeated go first, a later row that holds the suspect
 // is longer and overlaps there too. Any other lies to one side of it. So a slot is read again only
 // in a row that's half the size, and all the reading takes n log n steps.
+//
+// When the longest go first, a later row is shorter, and may be clear at the suspect. If that
+// wastes too much reading, every slot becomes a suspect until it's found clear, and again when a
+// repeat that's kept comes within reach of it. Then only a row that will be kept is read through.
 
 import sorted/numbers
 import ./bits { Bits }
@@ -14,10 +18,20 @@ import ./ranking { Row }
 // A glance reads this many slots at each end of a row.
 const glance = 4
 
-// `bytes` has the positions that are covered, and `suspects` has slots. No answer depends on those.
-pub type Cover { bytes: Bits, suspects: Bits }
+pub type Cover {
+  // The positions that are covered. The other fields only save time, and no answer depends on them.
+  bytes: Bits,
+  suspects: Bits,
+  // How much more reading may be wasted before every slot is a suspect, or none if there's no
+  // limit.
+  patience: Int?,
+  // The slot of each position, once that has happened.
+  slots: List<u32> = [],
+}
 
-pub fn Cover.new(size: Size) -> Cover { Cover { bytes: Bits(size), suspects: Bits(size) } }
+pub fn Cover.new(size: Size, patience: Int?) -> Cover {
+  Cover { bytes: Bits(size), suspects: Bits(size), patience }
+}
 
 // Covers every occurrence of a row and returns true, unless any has a byte that's covered already.
 pub fn Cover.add_if_clear(edit self, order: [u32], row: Row) -> Bool {
@@ -28,19 +42,37 @@ pub fn Cover.add_if_clear(edit self, order: [u32], row: Row) -> Bool {
 
   if @find_overlap(order, row, row.count) is some(slot) {
     @suspects.add_range(slot, slot + 1)
+    @waste(order, min(slot - row.first_slot, row.end() - 1 - slot))
     return false
   }
 
-  // The occurrences may overlap each other, and in text order each byte is only covered once.
-  var positions = copy order[row.first_slot..row.end()], done = 0
+  @add(copy order[row.first_slot..row.end()], row.length)
+  true
+}
+
+fn Cover.waste(edit self, order: [u32], steps: Int) {
+  left = (@patience else return) - steps
+  @patience = if left >= 0 { left } else { none }
+  if left < 0 {
+    @suspects.add_range(0, order.size)
+    @slots = List.filled(order.size, u32(0))
+    for slot, position in order { @slots[position] = u32(slot) }
+  }
+}
+
+// The occurrences may overlap each other, and in text order each byte is only visited once.
+fn Cover.add(edit self, take positions: List<u32>, length: Size) {
   numbers.sort_u32s(edit positions)
+  var done = 0
   for position in positions {
-    end = Int(position) + row.length
+    end = position + length
     @bytes.add_range(max(position, done), end)
+    if not @slots.is_empty() {
+      for slot in @slots[max(position - length, done)..end] { @suspects.add_range(slot, slot + 1) }
+    }
+
     done = end
   }
-
-  true
 }
 
 // Returns true only if an occurrence has a byte that's covered. It takes a few steps, and may miss.

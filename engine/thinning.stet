@@ -22,7 +22,8 @@ pub fn best(
   query: Query,
   tuning: Tuning,
 ) -> List<Row> {
-  var kept = List<Row>(), cover = Cover(order.size), last: Row? = none
+  patience = if query.measure is :longest { some(64 * tuning.block) } else { none }
+  var kept = List<Row>(), cover = Cover(order.size, patience), last: Row? = none
   var batch_size: Size = tuning.batch()
   while kept.size < query.limit {
     sieve = Sieve { tally, progress: last.map(row => Progress { last: row, cover, order }) }
