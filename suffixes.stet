@@ -191,7 +191,7 @@ fn Index.best(self, asked: Query) -> List<Repeat> {
   rows = if query.distinct {
     thinning.best(@order, @common, @left_breaks, counted, query, @tuning)
   } else {
-    repeats.best(@common, @left_breaks, Sieve { tally: counted }, query, @tuning)
+    repeats.best(@common, @left_breaks, Sieve { tally: counted }, query, @tuning.block)
   }
 
   found = rows.map(row => Repeat {

@@ -38,8 +38,9 @@ pub fn Bits.add_range(edit self, start: Size, end: Size) {
 
   if start >= end { return }
   (first, last) = (start / 64, (end - 1) / 64)
+  was_busy = first == last and @words[first] != 0
   for at in first..last + 1 { @words[at] |= mask(start - 64 * at, end - 64 * at) }
-  if edit @busy is some(busy) { busy.add_range(first, last + 1) }
+  if not was_busy and edit @busy is some(busy) { busy.add_range(first, last + 1) }
 }
 
 // Returns a word with those of the bits in `start..end` that it has.

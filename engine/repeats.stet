@@ -11,7 +11,6 @@ import parallel
 import ./left_breaks { LeftBreaks }
 import ./ranking { Query, Row, Shortlist }
 import ./sieve { Sieve }
-import ./tuning { Tuning }
 
 // A search is cut into this many parts, each with a shortlist of its own.
 const search_parts = 64
@@ -27,15 +26,15 @@ pub spec fn is_row(common: [u32], breaks: LeftBreaks, row: Row) -> Bool {
     and any slot in first + 1..end { breaks.is_set(slot) }
 }
 
-// Returns the best repeats, from the best down.
+// Returns the best repeats, from the best down. A thread takes at least `min_part` slots at a time.
 pub fn best(
   common: [u32],
   breaks: LeftBreaks,
   sieve: Sieve,
   query: Query,
-  tuning: Tuning,
+  min_part: Size,
 ) -> List<Row> {
-  require query.min_length > 0, common.is_empty() or common[0] == 0
+  require min_part > 0, query.min_length > 0, common.is_empty() or common[0] == 0
   claim result.size <= query.limit
   claim every row in result {
     is_row(common, breaks, row) and row.length >= query.min_length
@@ -46,7 +45,7 @@ pub fn best(
     if is_row(common, breaks, row) { query.accounts_for(result, row) }
   }
 
-  part_size = max(common.size.ceil_div(search_parts), tuning.block)
+  part_size = max(common.size.ceil_div(search_parts), min_part)
   parts = parallel.filled_by(common.size.ceil_div(part_size), part => {
     start = part * part_size
     best_in(common, breaks, sieve, query, start, min(start + part_size, common.size))

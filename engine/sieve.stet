@@ -13,9 +13,12 @@ pub inline fn Sieve.offer(self, length: u32, first: u32, end: Size, edit found: 
   if length < found.length_to_reach { return }
   documents = @tally.documents_in(first, end)
   row = Row { length, count: u32(end - first), first_slot: first, documents }
-  if documents < found.query.min_documents or not found.would_take(row) { return }
+  if documents < found.query.min_documents { return }
   if @progress is some(progress) {
-    if not found.query.measure.ranks_above(progress.last, row) { return }
+    if not (found.would_take(row) and found.query.measure.ranks_above(progress.last, row)) {
+      return
+    }
+
     if progress.cover.overlaps_at_a_glance(progress.order, row) { return }
   }
 

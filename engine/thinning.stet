@@ -11,7 +11,13 @@ import ./sieve { Progress, Sieve }
 import ./tally { Tally }
 import ./tuning { Tuning }
 
+// Each batch is this many times as large as the last. The first is small, since a search is slow to
+// fill a large one from a long run, and the first few repeats often rule all of those out.
 const growth = 8
+
+// Each part of a search has its own shortlist. With parts of this many slots for each repeat in the
+// batch, those take at most two bytes for each byte of text.
+const slots_per_repeat = 8
 
 // Returns the repeats that are kept, from the best down.
 pub fn best(
@@ -24,10 +30,11 @@ pub fn best(
 ) -> List<Row> {
   patience = if query.measure is :longest { some(64 * tuning.block) } else { none }
   var kept = List<Row>(), cover = Cover(order.size, patience), last: Row? = none
-  var batch_size: Size = tuning.batch()
+  var batch_size: Size = tuning.block.ceil_div(8192)
   while kept.size < query.limit {
     sieve = Sieve { tally, progress: last.map(row => Progress { last: row, cover, order }) }
-    batch = repeats.best(common, breaks, sieve, Query { ..query, limit: batch_size }, tuning)
+    min_part = max(tuning.block, slots_per_repeat * batch_size)
+    batch = repeats.best(common, breaks, sieve, Query { ..query, limit: batch_size }, min_part)
     for row in batch {
       if kept.size == query.limit { break }
       if cover.add_if_clear(order, row) { kept.push(row) }
