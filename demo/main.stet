@@ -1,4 +1,4 @@
-// Prints the longest repeats and the most repeated passages in some files.
+// Prints the longest, the most repeated and the most widespread passages in some files.
 
 import cli
 import io
@@ -11,8 +11,10 @@ const shown_places = 3
 // Finds the passages that repeat in some files.
 data Options {
   files: Files,
-  count: Size = 5,        // how many of each to list
-  min_length: Size = 20,  // leave out passages of fewer bytes
+  count: Size = 5,          // how many of each to list
+  min_length: Size = 20,    // leave out passages of fewer bytes
+  min_documents: Size = 1,  // leave out passages that are in fewer files
+  distinct: Bool,           // leave out passages that overlap one listed above them
 }
 
 type Files = List<cli.File> where it.size > 0
@@ -26,18 +28,13 @@ fn main() -> u8 {
   for path in paths { corpus.add(io.read(path)) }
 
   index = Index(corpus)
-  print_report(
-    "Longest repeats",
-    index,
-    index.longest_repeats(options.count, options.min_length),
-    paths,
-  )
-  print_report(
-    "Most repeated",
-    index,
-    index.most_repeated(options.count, options.min_length),
-    paths,
-  )
+  Options { count, min_length, min_documents, distinct, .. } = options
+  longest = index.longest_repeats(count, min_length, min_documents, distinct)
+  print_report("Longest repeats", index, longest, paths)
+  most_repeated = index.most_repeated(count, min_length, min_documents, distinct)
+  print_report("Most repeated", index, most_repeated, paths)
+  most_widespread = index.most_widespread(count, min_length, min_documents, distinct)
+  print_report("Most widespread", index, most_widespread, paths)
   0
 }
 
@@ -46,7 +43,8 @@ fn print_report(title: Str, index: Index, repeats: [Repeat], paths: [Path]) {
   if repeats.is_empty() { Console.print("  none") }
   for repeat in repeats {
     size = repeat.length.with_noun("byte", "bytes")
-    Console.print("  {size}, {repeat.count} times: {preview(index.passage(repeat))}")
+    documents = index.document_count(repeat).with_noun("document", "documents")
+    Console.print("  {size}, {repeat.count} times in {documents}: {preview(index.passage(repeat))}")
     places = index.places(repeat).first_items(shown_places).map(place => {
       printf.replace_control_chars("{paths[place.document]}:{place.offset}")
     })

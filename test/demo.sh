@@ -1,6 +1,6 @@
 #!/bin/sh
 set -e
-# Runs the demo on two small files.
+# Runs the demo on small files.
 
 . test/support/setup.sh
 share_machine
@@ -12,11 +12,30 @@ printf 'let it be' > b.txt
 ./repeats a.txt b.txt -n 1 --min-length 3 > actual.txt
 diff - actual.txt <<'END'
 Longest repeats:
-  5 bytes, 2 times: "to be"
+  5 bytes, 2 times in 1 document: "to be"
     at a.txt:0, a.txt:13
 Most repeated:
-  3 bytes, 3 times: " be"
+  3 bytes, 3 times in 2 documents: " be"
     at a.txt:2, a.txt:15, b.txt:6
+Most widespread:
+  3 bytes, 3 times in 2 documents: " be"
+    at a.txt:2, a.txt:15, b.txt:6
+END
+
+# Each report would also list "xy" without --min-documents, and "ab" or "abc" without --distinct.
+printf 'abc1xy2xy3xy4xy5ab' > c.txt
+printf 'abc' > d.txt
+./repeats c.txt d.txt --min-length 2 --distinct --min-documents 2 > actual.txt
+diff - actual.txt <<'END'
+Longest repeats:
+  3 bytes, 2 times in 2 documents: "abc"
+    at c.txt:0, d.txt:0
+Most repeated:
+  2 bytes, 3 times in 2 documents: "ab"
+    at c.txt:0, c.txt:16, d.txt:0
+Most widespread:
+  2 bytes, 3 times in 2 documents: "ab"
+    at c.txt:0, c.txt:16, d.txt:0
 END
 
 status=0
