@@ -6,13 +6,14 @@ part proofs/reports
 
 import ./engine/corpus
 import ./engine/thinning
+import ./engine/cover
 import ./engine/doubling
 import ./engine/edges { Edges }
 import ./engine/fingerprints { Fingerprint }
 import ./engine/left_breaks { LeftBreaks }
 import ./engine/neighbors
 import ./engine/places
-import ./engine/ranking { Measure, Query, Row }
+import ./engine/ranking { Query, Row }
 import ./engine/repeats
 import ./engine/rules
 import ./engine/sieve { Sieve }
@@ -203,8 +204,7 @@ fn Index.best(self, asked: Query) -> List<Repeat> {
 
   spec listed = found.map(repeat => @passage_of(repeat.row()))
   prove if @is_right() { @is_report(asked, found) } by {
-    best_rows_are_repeats(self, query, rows, listed)
-    best_rows_miss_none(self, query, rows, listed)
+    best_rows_make_a_report(self, counted, query, rows, listed)
   }
 
   found
@@ -245,6 +245,9 @@ pub fn Index.document_count(self, repeat: Repeat) -> Size {
   require @has(repeat), "the repeat is from an index of other documents"
   claim if @is_right() and @could_report(repeat) {
     result == rules.document_count(@corpus, @passage_of(repeat.row()))
+  } by {
+    row_has_a_passage(self, repeat.row())
+    counts_the_documents(self, repeat.row(), @passage_of(repeat.row()))
   }
 
   tally.count(@corpus, @order[repeat.first_slot..][..repeat.count])

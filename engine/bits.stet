@@ -39,8 +39,36 @@ pub fn Bits.add_range(edit self, start: Size, end: Size) {
   if start >= end { return }
   (first, last) = (start / 64, (end - 1) / 64)
   was_busy = first == last and @words[first] != 0
-  for at in first..last + 1 { @words[at] |= mask(start - 64 * at, end - 64 * at) }
+  set_bits(edit @words, start, end)
   if not was_busy and edit @busy is some(busy) { busy.add_range(first, last + 1) }
+}
+
+inline fn set_bits(edit words: [u64], start: Size, end: Size) {
+  require start < end
+  claim (end - 1) / 64 < words.size
+  claim every at, word in words {
+    every k in 0..64 {
+      has_bit(word, k) == (start <= 64 * at + k < end or has_bit((old words)[at], k))
+    }
+  }
+
+  claim every at, word in words {
+    if start / 64 <= at <= (end - 1) / 64 { word != 0 } else { word == (old words)[at] }
+  }
+
+  for at in start / 64..(end - 1) / 64 + 1 {
+    invariant at <= words.size or at == start / 64
+    invariant every done, word in words {
+      if start / 64 <= done < at {
+        word == ((old words)[done] | mask(start - 64 * done, end - 64 * done)) and word != 0
+      } else {
+        word == (old words)[done]
+      }
+    }
+
+    words[at] |= mask(start - 64 * at, end - 64 * at)
+    prove has_bit(words[at], max(start - 64 * at, 0))
+  }
 }
 
 // Returns a word with those of the bits in `start..end` that it has.

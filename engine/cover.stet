@@ -29,13 +29,39 @@ pub type Cover {
   slots: List<u32> = [],
 }
 
+pub spec fn Cover.has(self, byte: Int) -> Bool { @bytes.has(byte) }
+
+// Whether a byte of the text belongs to one of a row's occurrences.
+pub spec fn covers(order: [u32], row: Row, byte: Int) -> Bool {
+  any slot in row.first_slot..min(row.end(), order.size) {
+    order[slot] <= byte < order[slot] + row.length
+  }
+}
+
+pub spec fn Cover.overlaps(self, order: [u32], row: Row) -> Bool {
+  any byte: Int { @has(byte) and covers(order, row, byte) }
+}
+
+spec fn Cover.is_clear_at(self, order: [u32], row: Row, slot: Int) -> Bool {
+  0 <= slot < order.size and every byte in order[slot]..order[slot] + row.length { not @has(byte) }
+}
+
 pub fn Cover.new(size: Size, patience: Int?) -> Cover {
+  claim every byte: Int { not result.has(byte) }
+
   Cover { bytes: Bits(size), suspects: Bits(size), patience }
 }
 
 // Covers every occurrence of a row and returns true, unless any has a byte that's covered already.
 pub fn Cover.add_if_clear(edit self, order: [u32], row: Row) -> Bool {
+  claim result == not (old self).overlaps(order, row)
+  claim every byte: Int {
+    @has(byte) == ((old self).has(byte) or (result and covers(order, row, byte)))
+  }
+
   while @suspects.first_in(row.first_slot, row.end()) is some(suspect) {
+    invariant identical(@bytes, old @bytes)
+
     if @overlaps_at(order, row, suspect) { return false }
     @suspects.remove(suspect)
   }
@@ -51,6 +77,8 @@ pub fn Cover.add_if_clear(edit self, order: [u32], row: Row) -> Bool {
 }
 
 fn Cover.waste(edit self, order: [u32], steps: Int) {
+  claim identical(@bytes, old @bytes)
+
   left = (@patience else return) - steps
   @patience = if left >= 0 { left } else { none }
   if left < 0 {
@@ -62,9 +90,23 @@ fn Cover.waste(edit self, order: [u32], steps: Int) {
 
 // The occurrences may overlap each other, and in text order each byte is only visited once.
 fn Cover.add(edit self, take positions: List<u32>, length: Size) {
+  claim every byte: Int {
+    @has(byte)
+      == ((old self).has(byte)
+        or any position in old positions { position <= byte < position + length })
+  }
+
   numbers.sort_u32s(edit positions)
+  proof permutation_has_same_items(positions, old positions)
   var done = 0
-  for position in positions {
+  for at, position in positions {
+    invariant done == if at == 0 { 0 } else { positions[at - 1] + length }
+    invariant every byte: Int {
+      @has(byte)
+        == ((old self).has(byte)
+          or any earlier in 0..at { positions[earlier] <= byte < positions[earlier] + length })
+    }
+
     end = position + length
     @bytes.add_range(max(position, done), end)
     if not @slots.is_empty() {
@@ -77,6 +119,8 @@ fn Cover.add(edit self, take positions: List<u32>, length: Size) {
 
 // Returns true only if an occurrence has a byte that's covered. It takes a few steps, and may miss.
 pub inline fn Cover.overlaps_at_a_glance(self, order: [u32], row: Row) -> Bool {
+  claim if result { @overlaps(order, row) }
+
   @find_overlap(order, row, glance) is not none
     or (@suspects.first_in(row.first_slot, row.end()) is some(slot)
       and @overlaps_at(order, row, slot))
@@ -84,7 +128,16 @@ pub inline fn Cover.overlaps_at_a_glance(self, order: [u32], row: Row) -> Bool {
 
 // Reads up to `depth` slots from each end of a row.
 inline fn Cover.find_overlap(self, order: [u32], row: Row, depth: Size) -> Size? {
+  claim if result is not none { @overlaps(order, row) }
+  claim if result is none and depth >= row.count {
+    every slot in row.first_slot..row.end() { @is_clear_at(order, row, slot) }
+  }
+
   for step in 0..min(depth, (Int(row.count) + 1) / 2) {
+    invariant every slot in row.first_slot..row.end() {
+      row.first_slot + step <= slot < row.end() - step or @is_clear_at(order, row, slot)
+    }
+
     (low, high) = (row.first_slot + step, row.end() - 1 - step)
     if @overlaps_at(order, row, low) { return low }
     if @overlaps_at(order, row, high) { return high }
@@ -94,6 +147,9 @@ inline fn Cover.find_overlap(self, order: [u32], row: Row, depth: Size) -> Size?
 }
 
 inline fn Cover.overlaps_at(self, order: [u32], row: Row, slot: Size) -> Bool {
+  proved require row.first_slot <= slot < row.end()
+  claim if result { @overlaps(order, row) } else { @is_clear_at(order, row, slot) }
+
   position = Int(order[slot])
   @bytes.first_in(position, position + row.length) is not none
 }

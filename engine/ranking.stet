@@ -6,6 +6,9 @@ pub data Row { length: u32, count: u32, first_slot: u32, documents: u32 = 1 }
 
 pub inline fn Row.end(self) -> Size { Int(@first_slot) + @count }
 
+// Two rows for one passage tie, even if their `documents` differ.
+pub spec fn Row.key(self) -> (Int, Int, Int) { (@length, @count, @first_slot) }
+
 pub type Measure = longest | most_repeated | most_widespread
 
 // A tie goes to the more repeated, then to the longer, and then to byte order.
@@ -51,13 +54,17 @@ pub type Shortlist {
 }
   claim @kept.size <= @query.limit
   claim is_heap(@kept.items(), (a, b) => @query.measure.ranks_above(b, a))
-  claim @kept.items().all_distinct(row => row)
+  claim @kept.items().all_distinct(row => row.key())
   claim every row in @kept.items() { row.length >= @length_to_reach }
   claim @length_to_reach >= @query.min_length
   claim @length_to_reach == @query.min_length
     or (@query.measure is :longest and @kept.size == @query.limit)
 
 pub spec fn Shortlist.rows(self) -> [Row] { @kept.items() }
+
+pub spec fn Shortlist.is_new(self, repeat: Row) -> Bool {
+  every row in @rows() { row.key() != repeat.key() }
+}
 
 pub spec fn Shortlist.accounts_for(self, row: Row) -> Bool { @query.accounts_for(@rows(), row) }
 
@@ -87,14 +94,15 @@ pub inline fn Shortlist.count_to_reach(self) -> Size {
 }
 
 pub inline fn Shortlist.would_take(self, repeat: Row) -> Bool {
-  claim result or @rows().has(repeat) or @accounts_for(repeat)
+  proved require @is_new(repeat)
+  claim result or @accounts_for(repeat)
 
   @kept.size < @query.limit
     or (@kept.peek() is some(worst) and @query.measure.ranks_above(repeat, worst))
 }
 
 pub inline fn Shortlist.offer(edit self, repeat: Row) {
-  proved require not @rows().has(repeat)
+  proved require @is_new(repeat)
   claim @query == old @query and @length_to_reach >= old @length_to_reach
   claim every row in @rows() { row == repeat or (old self).rows().has(row) }
   claim every row: Row {
@@ -112,7 +120,7 @@ pub inline fn Shortlist.offer(edit self, repeat: Row) {
 }
 
 pub fn Shortlist.merge(edit self, other: Shortlist) {
-  proved require other.query == @query and every row in other.rows() { not @rows().has(row) }
+  proved require other.query == @query and every row in other.rows() { @is_new(row) }
   claim @query == old @query
   claim every row in @rows() { other.rows().has(row) or (old self).rows().has(row) }
   claim every row: Row {

@@ -10,7 +10,7 @@ import masks
 import parallel
 import ./left_breaks { LeftBreaks }
 import ./ranking { Query, Row, Shortlist }
-import ./sieve { Sieve }
+import ./sieve { Sieve, is_at }
 
 // A search is cut into this many parts, each with a shortlist of its own.
 const search_parts = 64
@@ -37,12 +37,12 @@ pub fn best(
   require min_part > 0, query.min_length > 0, common.is_empty() or common[0] == 0
   claim result.size <= query.limit
   claim every row in result {
-    is_row(common, breaks, row) and row.length >= query.min_length
+    is_row(common, breaks, row) and row.length >= query.min_length and sieve.allows(query, row)
   }
 
   claim every at in 1..result.size { query.measure.ranks_above(result[at - 1], result[at]) }
   claim every row: Row {
-    if is_row(common, breaks, row) { query.accounts_for(result, row) }
+    if is_row(common, breaks, row) and sieve.wants(query, row) { query.accounts_for(result, row) }
   }
 
   part_size = max(common.size.ceil_div(search_parts), min_part)
@@ -53,7 +53,7 @@ pub fn best(
 
   var found = Shortlist(query)
   for part, later in parts {
-    invariant has_best_of(common, breaks, 0, min(part * part_size, common.size), found)
+    invariant has_best_of(common, breaks, sieve, 0, min(part * part_size, common.size), found)
 
     found.merge(later)
   }
@@ -72,7 +72,7 @@ fn best_in(
   end: Size,
 ) -> Shortlist {
   require query.min_length > 0, start <= end <= common.size
-  claim result.query == query and has_best_of(common, breaks, start, end, result)
+  claim result.query == query and has_best_of(common, breaks, sieve, start, end, result)
 
   var found = Shortlist(query)
   min_length = u32.of(query.min_length) else return found
@@ -96,14 +96,14 @@ simd fn skim(
 ) {
   proved require are_cuts(common, start, end, found.length_to_reach)
   proved require has_none_after(found, start)
-  claim has_searched(common, breaks, start, end, old found, found)
+  claim has_searched(common, breaks, sieve, start, end, old found, found)
 
   var open = List<u32>(), slot = start
   spec var done = start
   while slot < end {
     invariant open.is_empty() and start <= done <= slot
     invariant are_cuts(common, done, end, found.length_to_reach)
-    invariant has_searched(common, breaks, start, done, old found, found)
+    invariant has_searched(common, breaks, sieve, start, done, old found, found)
     invariant every skipped in done..min(slot, end) {
       not (breaks.is_set(skipped) and common[skipped] >= found.length_to_reach)
     }
@@ -121,7 +121,7 @@ simd fn skim(
     slot = next_below(common, candidate, length)
 
     // What was skipped since the last stretch has no slot with both a break and enough bytes.
-    proof nothing_to_find(common, breaks, found, done, first)
+    proof nothing_to_find(common, breaks, sieve, found, done, first)
     if slot - first >= found.count_to_reach() {
       search(common, breaks, sieve, first, slot, edit open, edit found)
     }
@@ -205,19 +205,37 @@ fn search(
   require start < end <= common.size
   proved require open.is_empty() and are_cuts(common, start, end, found.length_to_reach)
   proved require has_none_after(found, start)
-  claim open.is_empty() and has_searched(common, breaks, start, end, old found, found)
+  claim open.is_empty() and has_searched(common, breaks, sieve, start, end, old found, found)
 
   // `open` has the first slot of each row that holds the current slot, from the widest on. The last
   // of those rows has `inner` bytes, and each other has what the next one's first slot shares.
   var inner: u32 = 0, last_break = start
   for slot in start + 1..end + 1 {
+    invariant has_searched(common, breaks, sieve, start, slot - 1, old found, found)
+    invariant if slot > end {
+      open.is_empty()
+    } else {
+      are_open(common, open, inner, slot - 1, found.length_to_reach)
+    }
+
+    invariant is_last_break(common, breaks, start, last_break, slot, found.length_to_reach)
+
+    spec before = found
+
     // Treating a short match as none only disturbs rows that are too short for the list.
     length = if slot < end and common[slot] >= found.length_to_reach { common[slot] } else { 0 }
     if length == 0 and inner == 0 { continue }
 
     var first = u32(slot - 1)
     while inner > length {
+      invariant first < slot
+      invariant are_open(common, open, inner, first, before.length_to_reach)
+      invariant has_closed(common, breaks, sieve, first, slot, before, found)
+      invariant every passed in first + 1..slot { common[passed] > max(inner, length) }
+
+      spec last = first
       first = open.pop() else panic("`inner` is 0 when no row is open")
+      proof closing(common, breaks, inner, first, last, slot, before.length_to_reach)
       if last_break > first { sieve.offer(inner, first, slot, edit found) }
       inner = if open.is_empty() { 0 } else { common[first] }
     }
@@ -228,5 +246,7 @@ fn search(
       open.push(first)
       inner = length
     }
+
+    proof floor_may_rise(common, open, inner, slot, before.length_to_reach, found.length_to_reach)
   }
 }

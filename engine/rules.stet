@@ -190,34 +190,25 @@ pub spec fn are_apart(documents: Corpus, listed: [List<u8>]) -> Bool {
   }
 }
 
-// A repeat that qualifies is only left out if the list is full of better ones, or if it's distinct
-// and has a better one that overlaps it.
+// A repeat may be left out if the list is full of better ones, or if it's distinct and has a better
+// one that overlaps it.
+pub spec fn may_leave_out(
+  documents: Corpus,
+  query: Query,
+  listed: [List<u8>],
+  passage: [u8],
+) -> Bool {
+  (listed.size == query.limit
+      and every better in listed { ranks_above(documents, query.measure, better, passage) })
+    or (query.distinct and any better in listed {
+      ranks_above(documents, query.measure, better, passage) and overlap(documents, better, passage)
+    })
+}
+
 pub spec fn misses_none(documents: Corpus, query: Query, listed: [List<u8>]) -> Bool {
   every passage: List<u8> {
     if qualifies(documents, query, passage) and not listed.has(passage) {
-      is_crowded_out(documents, query, listed, passage)
-        or (query.distinct and is_overlapped(documents, query, listed, passage))
+      may_leave_out(documents, query, listed, passage)
     }
-  }
-}
-
-pub spec fn is_crowded_out(
-  documents: Corpus,
-  query: Query,
-  listed: [List<u8>],
-  passage: [u8],
-) -> Bool {
-  listed.size == query.limit
-    and every better in listed { ranks_above(documents, query.measure, better, passage) }
-}
-
-pub spec fn is_overlapped(
-  documents: Corpus,
-  query: Query,
-  listed: [List<u8>],
-  passage: [u8],
-) -> Bool {
-  any better in listed {
-    ranks_above(documents, query.measure, better, passage) and overlap(documents, better, passage)
   }
 }

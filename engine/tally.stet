@@ -5,9 +5,12 @@
 // between them that shares least. A row then holds a charge just if it holds both of the pair, so
 // it has as many documents as slots, less its charges.
 
+part proofs/tally
+
 import parallel
 import sorted/numbers
 import ./corpus { Corpus }
+import ./ranking { Row }
 import ./tuning { Tuning }
 
 const max_parts = 64
@@ -32,34 +35,73 @@ pub fn count(corpus: Corpus, positions: [u32]) -> Size {
     result == documents_of(corpus, positions)
   }
 
-  if corpus.document_count() == 1 { return 1 }
+  if corpus.document_count() == 1 {
+    prove if positions[0] < corpus.text.size { has_any(corpus, positions, 0) }
+    return 1
+  }
 
   // In text order, each document is looked up only once.
   var rising = copy positions, found = 0, end = 0
   numbers.sort_u32s(edit rising)
-  for position in rising {
+  spec var document = -1
+  for at, position in rising {
+    invariant found == documents_of(corpus, rising[..at])
+    invariant if at == 0 {
+      end == 0
+    } else {
+      is_in(corpus, rising[at - 1], document) and end == corpus.end_of(document)
+    }
+
     if position >= end {
-      end = corpus.end_of(corpus.document_at(position))
+      next = corpus.document_at(position)
+      spec document = next
+      end = corpus.end_of(next)
       found += 1
     }
+
+    proof one_more(corpus, rising, 0, at, document)
   }
 
+  proof order_is_ignored(corpus, rising, positions)
   found
 }
 
-// Whether `first..end` has all of the suffixes that begin with some `length` bytes.
-pub spec fn is_span(common: [u32], first: Int, end: Int, length: Int) -> Bool {
-  0 <= first < end <= common.size
-    and common[first] < length
-    and (end == common.size or common[end] < length)
-    and every slot in first + 1..end { common[slot] >= length }
+// Whether a row has all of the suffixes that begin with some passage, and there are two or more.
+pub spec fn is_span(common: [u32], row: Row) -> Bool {
+  row.count >= 2
+    and row.end() <= common.size
+    and common[row.first_slot] < row.length
+    and (row.end() == common.size or common[row.end()] < row.length)
+    and every slot in row.first_slot + 1..row.end() { common[slot] >= row.length }
 }
 
 // `totals` has a running total of the charges, which starts again in each thread's part.
 pub type Tally { totals: List<u32> }
 
+pub spec fn Tally.of(self, first: Int, end: Int) -> u32 {
+  if @totals.size == 0 { 1 } else { u32.of(uncharged(@totals, first, end)) else 0 }
+}
+
+pub spec fn Tally.is_right(
+  self,
+  corpus: Corpus,
+  order: [u32],
+  common: [u32],
+  min_length: Int,
+) -> Bool {
+  order.size == common.size and every row: Row {
+    if is_span(common, row) and row.length >= min_length {
+      @of(row.first_slot, row.end()) == documents_of(corpus, order[row.first_slot..row.end()])
+    }
+  }
+}
+
 // Returns a tally that takes no time or memory, and gives each row one document.
-pub fn Tally.skipped() -> Tally { Tally { totals: [] } }
+pub fn Tally.skipped() -> Tally {
+  claim every row: Row { result.of(row.first_slot, row.end()) == 1 }
+
+  Tally { totals: [] }
+}
 
 // Makes a tally for the rows of at least `min_length` bytes.
 pub fn Tally.new(
@@ -70,17 +112,25 @@ pub fn Tally.new(
   tuning: Tuning,
 ) -> Tally {
   require order.size == common.size
+  claim if every position in order { position < corpus.text.size } {
+    result.is_right(corpus, order, common, min_length)
+  }
 
-  if corpus.document_count() == 1 { return Tally.skipped() }
+  if corpus.document_count() == 1 {
+    proof all_in_one_document(corpus, order, common)
+    return Tally.skipped()
+  }
 
   // Each part needs room for every document, so with very many there are fewer parts.
   part_size = max(order.size.ceil_div(max_parts), max(tuning.block, 2 * corpus.document_count()))
   bounds = cut_between_rows(common, min_length, part_size)
   var totals = List.filled(order.size, u32(0))
   parallel.parts(edit totals, bounds, (part, edit charges) => {
-    (start, end) = (bounds[part], bounds[part + 1])
-    charge(corpus, order[start..end], common[start..end], min_length, edit charges)
-    add_up(edit charges)
+    invariant totals.size == order.size
+      and every slot in bounds[part]..totals.size { totals[slot] == 0 }
+    invariant has_totals(corpus, order, common, min_length, 0, bounds[part], totals)
+
+    add_up_charges(corpus, order, common, min_length, bounds[part], edit charges)
   })
 
   Tally { totals }
@@ -88,12 +138,20 @@ pub fn Tally.new(
 
 // Returns how many documents the row in `first..end` has.
 pub inline fn Tally.documents_in(self, first: Size, end: Size) -> u32 {
+  require first < end
+  claim result == @of(first, end)
+
   if @totals.is_empty() { 1 } else { u32(end - first - (@totals[end - 1] - @totals[first])) }
 }
 
 // Returns where each part starts, and then where the last one ends.
 fn cut_between_rows(common: [u32], min_length: Size, part_size: Size) -> List<Int> {
   require part_size > 0
+  claim result.first() == 0 and result.last() == common.size
+  claim every at in 1..result.size {
+    0 <= result[at - 1] < result[at] <= common.size
+      and (result[at] == common.size or common[result[at]] < min_length)
+  }
 
   var bounds: List<Int> = [0], slot = 0
   while slot < common.size {
@@ -105,35 +163,126 @@ fn cut_between_rows(common: [u32], min_length: Size, part_size: Size) -> List<In
   bounds
 }
 
-fn charge(corpus: Corpus, order: [u32], common: [u32], min_length: Size, edit charges: [u32]) {
-  require order.size == common.size, charges.size == common.size
+// Fills in the part that begins at slot `start`.
+fn add_up_charges(
+  corpus: Corpus,
+  order: [u32],
+  common: [u32],
+  min_length: Size,
+  start: Size,
+  edit totals: [u32],
+) {
+  require order.size == common.size, start + totals.size <= common.size
+  spec was_clear = every total in old totals { total == 0 }
+  claim if was_clear {
+    has_totals(corpus, order, common, min_length, start, start + totals.size, totals)
+  }
+
+  charge(corpus, order, common, min_length, start, edit totals)
+  spec charges = totals
+  add_up(edit totals)
+  proof if was_clear {
+    charges_give_totals(corpus, order, common, min_length, start, charges, totals)
+  }
+}
+
+fn charge(
+  corpus: Corpus,
+  order: [u32],
+  common: [u32],
+  min_length: Size,
+  start: Size,
+  edit charges: [u32],
+) {
+  require order.size == common.size, start + charges.size <= common.size
+  spec was_clear = every each in old charges { each == 0 }
+  claim if was_clear {
+    has_charged(corpus, order, common, min_length, start, start + charges.size, charges)
+  }
 
   // For each document, this is just past the last slot that was from it, or else 0.
-  var seen_until = List.filled(corpus.document_count(), u32(0))
+  var seen_until = List.filled(corpus.document_count(), u32(0)), lows = List<u32>()
+  proof if was_clear {
+    none_charged(corpus, order, common, min_length, start, charges)
+  }
 
-  // These are the slots that share less than all later ones so far.
-  var lows = List<u32>()
-  for slot, length in common {
-    while lows.last() is some(low) and common[low] >= length { _ = lows.pop() }
-    lows.push(u32(slot))
-    if not is_in_a_row(common, slot, min_length) { continue }
+  for slot in start..start + charges.size {
+    invariant are_lows(common, start, slot, lows)
+    invariant has_seen(corpus, order, common, min_length, start, slot, seen_until)
+    invariant if was_clear {
+      has_charged(corpus, order, common, min_length, start, slot, charges)
+    }
+
+    spec (before, seen) = (charges, seen_until)
+    push_low(common, start, slot, edit lows)
+    if not is_in_a_row(common, slot, min_length) {
+      proof if was_clear {
+        outside_every_row(corpus, order, common, min_length, start, slot, charges)
+      }
+
+      continue
+    }
 
     document = corpus.document_at(order[slot])
     from = replace(edit seen_until[document], u32(slot + 1))
-    if from > 0 { charges[first_from(lows, from, slot)] += 1 }
+    spec var low = slot
+    if from > 0 {
+      lowest = lowest_in(common, start, lows, from, slot + 1)
+      charges[lowest - start] += 1
+      spec low = lowest
+    }
+
+    proof if was_clear {
+      one_more_charge(
+        corpus, order, common, min_length, start, slot, seen, document, low, before, charges,
+      )
+    }
   }
 }
 
 inline fn is_in_a_row(common: [u32], slot: Size, min_length: Size) -> Bool {
+  claim result == has_long_match(common, slot, min_length)
+
   common[slot] >= min_length or (slot + 1 < common.size and common[slot + 1] >= min_length)
 }
 
-// Returns the first of some rising slots, which end with `last`, that's at least `from`.
-inline fn first_from(rising: [u32], from: Size, last: Size) -> u32 {
-  near = rising.last_items(last + 1 - from)
-  near[near.partition_point(slot => slot < from)]
+// `lows` has the slots from `start` on that share less than all later ones so far.
+inline fn push_low(common: [u32], start: Size, slot: Size, edit lows: List<u32>) {
+  proved require slot < common.size and are_lows(common, start, slot, lows)
+  claim are_lows(common, start, slot + 1, lows)
+
+  while lows.last() is some(low) and common[low] >= common[slot] {
+    invariant lows.size <= old lows.size and lows == (old lows)[..lows.size]
+    invariant every later in past_low(start, lows, lows.size)..slot {
+      common[later] >= common[slot]
+    }
+
+    _ = lows.pop()
+  }
+
+  lows.push(u32(slot))
+}
+
+// Returns a slot of `from..end` that shares least.
+inline fn lowest_in(common: [u32], start: Size, lows: [u32], from: Size, end: Size) -> Size {
+  proved require start <= from < end and are_lows(common, start, end, lows)
+  claim from <= result < end and every slot in from..end { common[result] <= common[slot] }
+
+  // No more than this many can be in the range, which keeps the search short in a long run.
+  skipped = max(lows.size - (end - from), 0)
+  at = skipped + lows[skipped..].partition_point(slot => slot < from)
+  prove at < lows.size and past_low(start, lows, at) <= from
+  lows[at]
 }
 
 fn add_up(edit charges: [u32]) {
-  for slot in 1..charges.size { charges[slot] += charges[slot - 1] }
+  claim every at in 0..charges.size { charges[at] == sum_of(old charges, 0, at + 1) }
+
+  for slot in 1..charges.size {
+    invariant every at in 0..charges.size {
+      charges[at] == if at < slot { sum_of(old charges, 0, at + 1) } else { (old charges)[at] }
+    }
+
+    charges[slot] += charges[slot - 1]
+  }
 }

@@ -232,83 +232,199 @@ proof fn repeat_has_a_row(index: Index, passage: [u8]) {
   }
 }
 
-proof fn ranked_alike(index: Index, measure: Measure, a: Row, b: Row) {
-  require index.is_right(), measure.ranks_above(a, b)
-  require index.stands_for(a, index.passage_of(a)), index.stands_for(b, index.passage_of(b))
-  claim rules.ranks_above(index.corpus, measure, index.passage_of(a), index.passage_of(b))
+proof fn counts_the_documents(index: Index, row: Row, passage: [u8]) {
+  require index.is_right(), index.stands_for(row, passage)
 
-  (first, second) = (index.passage_of(a), index.passage_of(b))
-  rows_are_repeats(index, a, first)
-  if a.length == b.length and a.count == b.count {
+  spec positions = index.order[row.first_slot..row.end()]
+  claim tally.documents_of(index.corpus, positions)
+    == rules.document_count(index.corpus, passage)
+    >= 1
+
+  documents = range_list(0, index.corpus.document_count())
+  holds_the_occurrences(index, passage, row.first_slot, row.end())
+  prove every slot in row.first_slot..row.end() {
+    positions[slot - row.first_slot] == index.order[slot]
+  }
+
+  prove every document in 0..index.corpus.document_count() {
+    tally.has_any(index.corpus, positions, document)
+      == rules.occurs_in(index.corpus, passage, document)
+  }
+
+  count_same(
+    documents,
+    document => tally.has_any(index.corpus, positions, document),
+    document => rules.occurs_in(index.corpus, passage, document),
+  )
+
+  first = index.corpus.place(positions[0]).document
+  prove documents[first] == first and tally.has_any(index.corpus, positions, first)
+  count_range(documents, document => tally.has_any(index.corpus, positions, document))
+}
+
+// A tally is right if the query needs one, and otherwise gives each row one document.
+spec fn Index.suits(self, counted: Tally, query: Query) -> Bool {
+  if query.needs_documents() {
+    counted.is_right(@corpus, @order, @common, query.min_length)
+  } else {
+    every row: Row { counted.of(row.first_slot, row.end()) == 1 }
+  }
+}
+
+// Whether a row is that of a repeat that qualifies, with its documents if the query needs those.
+spec fn Index.is_ranked(self, query: Query, row: Row) -> Bool {
+  passage = @passage_of(row)
+  @stands_for(row, passage)
+    and rules.qualifies(@corpus, query, passage)
+    and (not query.needs_documents() or row.documents == rules.document_count(@corpus, passage))
+}
+
+proof fn qualify_alike(index: Index, counted: Tally, query: Query, row: Row, passage: [u8]) {
+  require index.is_right(), index.suits(counted, query), index.stands_for(row, passage)
+  require row.documents == counted.of(row.first_slot, row.end())
+  claim thinning.qualifies(index.common, index.left_breaks, counted, query, row)
+    == rules.qualifies(index.corpus, query, passage)
+  claim index.passage_of(row) == passage
+  claim if rules.qualifies(index.corpus, query, passage) { index.is_ranked(query, row) }
+
+  rows_are_repeats(index, row, passage)
+  counts_the_documents(index, row, passage)
+  prove if repeats.is_row(index.common, index.left_breaks, row) { tally.is_span(index.common, row) }
+}
+
+proof fn ranked_alike(index: Index, query: Query, a: Row, b: Row) {
+  require index.is_right(), index.is_ranked(query, a), index.is_ranked(query, b)
+  claim if query.measure.ranks_above(a, b) {
+    rules.ranks_above(index.corpus, query.measure, index.passage_of(a), index.passage_of(b))
+  }
+
+  rows_are_repeats(index, a, index.passage_of(a))
+  rows_are_repeats(index, b, index.passage_of(b))
+  if a.length == b.length and a.count == b.count and a.first_slot < b.first_slot {
+    prove not index.begins(a.first_slot, index.passage_of(b))
     rules.in_order(index.corpus, index.order, a.first_slot, b.first_slot)
     less_before(index.suffix_at(a.first_slot), index.suffix_at(b.first_slot), a.length)
   }
 }
 
-// What the search returns.
-spec fn Index.are_best(self, query: Query, rows: [Row]) -> Bool {
+proof fn cover_alike(index: Index, row: Row, passage: [u8]) {
+  require index.is_right(), index.stands_for(row, passage)
+  claim every byte: Int {
+    cover.covers(index.order, row, byte) == rules.covers(index.corpus, passage, byte)
+  }
+
+  claim every byte: Int {
+    if rules.covers(index.corpus, passage, byte) { 0 <= byte < index.corpus.text.size }
+  }
+
+  holds_the_occurrences(index, passage, row.first_slot, row.end())
+}
+
+proof fn overlap_alike(index: Index, query: Query, a: Row, b: Row) {
+  require index.is_right(), index.is_ranked(query, a), index.is_ranked(query, b)
+  claim thinning.overlap(index.order, a, b)
+    == rules.overlap(index.corpus, index.passage_of(a), index.passage_of(b))
+
+  cover_alike(index, a, index.passage_of(a))
+  cover_alike(index, b, index.passage_of(b))
+}
+
+// What either search returns.
+spec fn Index.are_best(self, counted: Tally, query: Query, rows: [Row]) -> Bool {
   (every row in rows {
-    repeats.is_row(@common, @left_breaks, row) and row.length >= query.min_length
+    thinning.qualifies(@common, @left_breaks, counted, query, row)
   })
     and (every at in 1..rows.size { query.measure.ranks_above(rows[at - 1], rows[at]) })
+    and (not query.distinct or thinning.are_apart(@order, rows))
     and every row: Row {
-      if repeats.is_row(@common, @left_breaks, row) { query.accounts_for(rows, row) }
+      if thinning.qualifies(@common, @left_breaks, counted, query, row) {
+        query.accounts_for(rows, row)
+          or (query.distinct and thinning.is_overlapped(@order, query.measure, rows, row))
+      }
     }
 }
 
-proof fn best_rows_are_repeats(index: Index, query: Query, rows: [Row], listed: [List<u8>]) {
-  require index.is_right(), index.are_best(query, rows)
+// Each row is ranked, and `listed` has their passages.
+spec fn Index.lists(self, query: Query, rows: [Row], listed: [List<u8>]) -> Bool {
+  listed.size == rows.size
+    and every at, row in rows { @is_ranked(query, row) and listed[at] == @passage_of(row) }
+}
+
+proof fn best_rows_make_a_report(
+  index: Index,
+  counted: Tally,
+  query: Query,
+  rows: [Row],
+  listed: [List<u8>],
+) {
+  require index.is_right(), index.suits(counted, query), index.are_best(counted, query, rows)
   require listed.size == rows.size and every at, row in rows { listed[at] == index.passage_of(row) }
   claim rules.lists_repeats(index.corpus, query, listed)
+  claim rules.misses_none(index.corpus, query, listed)
+  claim not query.distinct or rules.are_apart(index.corpus, listed)
 
-  prove every row in rows { index.stands_for(row, index.passage_of(row)) } by {
+  prove every row in rows { index.is_ranked(query, row) } by {
     row_has_a_passage(index, row)
-  }
-
-  prove every at, passage in listed {
-    passage.size >= query.min_length and rules.is_repeat(index.corpus, passage)
-  } by {
-    rows_are_repeats(index, rows[at], passage)
+    qualify_alike(index, counted, query, row, index.passage_of(row))
   }
 
   prove every at in 1..rows.size {
     rules.ranks_above(index.corpus, query.measure, listed[at - 1], listed[at])
   } by {
-    ranked_alike(index, query.measure, rows[at - 1], rows[at])
+    ranked_alike(index, query, rows[at - 1], rows[at])
   }
-}
 
-proof fn best_rows_miss_none(index: Index, query: Query, rows: [Row], listed: [List<u8>]) {
-  require index.is_right(), index.are_best(query, rows)
-  require listed.size == rows.size and every at, row in rows { listed[at] == index.passage_of(row) }
-  claim rules.misses_none(index.corpus, query, listed)
-
+  if query.distinct { apart_alike(index, query, rows, listed) }
   prove every passage: List<u8> {
-    if passage.size >= query.min_length
-        and rules.is_repeat(index.corpus, passage)
-        and not listed.has(passage) {
-      listed.size == query.limit and every better in listed {
-        rules.ranks_above(index.corpus, query.measure, better, passage)
-      }
+    if rules.qualifies(index.corpus, query, passage) and not listed.has(passage) {
+      rules.may_leave_out(index.corpus, query, listed, passage)
     }
   } by {
     repeat_has_a_row(index, passage)
-    prove every row: Row {
-      if index.stands_for(row, passage) {
-        listed.size == query.limit and every better in listed {
-          rules.ranks_above(index.corpus, query.measure, better, passage)
-        }
+    prove every bare: Row {
+      if index.stands_for(bare, passage) {
+        rules.may_leave_out(index.corpus, query, listed, passage)
       }
     } by {
-      rows_are_repeats(index, row, passage)
-      prove query.accounts_for(rows, row) and not rows.has(row)
-      prove every at, better in listed {
-        rules.ranks_above(index.corpus, query.measure, better, passage)
-      } by {
-        row_has_a_passage(index, rows[at])
-        ranked_alike(index, query.measure, rows[at], row)
-      }
+      row = Row { ..bare, documents: counted.of(bare.first_slot, bare.end()) }
+      qualify_alike(index, counted, query, row, passage)
+      prove not rows.has(row)
+      left_out_alike(index, query, rows, listed, row)
     }
+  }
+}
+
+proof fn apart_alike(index: Index, query: Query, rows: [Row], listed: [List<u8>]) {
+  require index.is_right(), index.lists(query, rows, listed), thinning.are_apart(index.order, rows)
+  claim rules.are_apart(index.corpus, listed)
+
+  prove every later in 0..listed.size {
+    every earlier in 0..later {
+      not rules.overlap(index.corpus, listed[earlier], listed[later])
+    }
+  } by {
+    overlap_alike(index, query, rows[earlier], rows[later])
+  }
+}
+
+proof fn left_out_alike(index: Index, query: Query, rows: [Row], listed: [List<u8>], row: Row) {
+  require index.is_right(),
+    index.lists(query, rows, listed),
+    index.is_ranked(query, row),
+    not rows.has(row)
+  require query.accounts_for(rows, row)
+    or (query.distinct and thinning.is_overlapped(index.order, query.measure, rows, row))
+  claim rules.may_leave_out(index.corpus, query, listed, index.passage_of(row))
+
+  passage = index.passage_of(row)
+  prove every at, better in rows {
+    (not query.measure.ranks_above(better, row)
+        or rules.ranks_above(index.corpus, query.measure, listed[at], passage))
+      and thinning.overlap(index.order, better, row)
+        == rules.overlap(index.corpus, listed[at], passage)
+  } by {
+    ranked_alike(index, query, better, row)
+    overlap_alike(index, query, better, row)
   }
 }
 

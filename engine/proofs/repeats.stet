@@ -26,6 +26,7 @@ spec fn has_none_after(found: Shortlist, slot: Int) -> Bool {
 spec fn has_searched(
   common: [u32],
   breaks: LeftBreaks,
+  sieve: Sieve,
   start: Int,
   end: Int,
   before: Shortlist,
@@ -34,10 +35,16 @@ spec fn has_searched(
   after.query == before.query
     and after.length_to_reach >= before.length_to_reach
     and (every row in after.rows() {
-      before.rows().has(row) or (is_row(common, breaks, row) and ends_in(row, start, end))
+      before.rows().has(row)
+        or (is_row(common, breaks, row)
+          and sieve.allows(before.query, row)
+          and ends_in(row, start, end))
     })
     and every row: Row {
-      if before.accounts_for(row) or (is_row(common, breaks, row) and ends_in(row, start, end)) {
+      if before.accounts_for(row)
+          or (is_row(common, breaks, row)
+            and sieve.wants(before.query, row)
+            and ends_in(row, start, end)) {
         after.accounts_for(row)
       }
     }
@@ -47,6 +54,7 @@ spec fn has_searched(
 proof fn nothing_to_find(
   common: [u32],
   breaks: LeftBreaks,
+  sieve: Sieve,
   found: Shortlist,
   start: Int,
   end: Int,
@@ -56,7 +64,7 @@ proof fn nothing_to_find(
     not (breaks.is_set(slot) and common[slot] >= found.length_to_reach)
   }
 
-  claim has_searched(common, breaks, start, end, found, found)
+  claim has_searched(common, breaks, sieve, start, end, found, found)
 }
 
 proof fn highest_bit(word: u64) {
@@ -77,20 +85,39 @@ spec fn cut_from(common: [u32], from: Int, length: Int) -> Int {
 spec fn has_best_of(
   common: [u32],
   breaks: LeftBreaks,
+  sieve: Sieve,
   start: Int,
   end: Int,
   found: Shortlist,
 ) -> Bool {
   from = cut_from(common, start, found.query.min_length)
   to = cut_from(common, end, found.query.min_length)
-  (every row in found.rows() { is_row(common, breaks, row) and ends_in(row, from, to) })
+  (every row in found.rows() {
+    is_row(common, breaks, row) and sieve.allows(found.query, row) and ends_in(row, from, to)
+  })
     and every row: Row {
-      if is_row(common, breaks, row) and ends_in(row, from, to) { found.accounts_for(row) }
+      if is_row(common, breaks, row) and sieve.wants(found.query, row) and ends_in(row, from, to) {
+        found.accounts_for(row)
+      }
     }
 }
 
 spec fn has_break_in(breaks: LeftBreaks, first: Int, last: Int) -> Bool {
   any slot in first + 1..last + 1 { breaks.is_set(slot) }
+}
+
+// No later slot before `end` has a break, unless it shares less than `floor`.
+spec fn is_last_break(
+  common: [u32],
+  breaks: LeftBreaks,
+  start: Int,
+  last: Int,
+  end: Int,
+  floor: Int,
+) -> Bool {
+  start <= last < end
+    and (last == start or breaks.is_set(last))
+    and every slot in last + 1..end { not (breaks.is_set(slot) and reaches(common, slot, floor)) }
 }
 
 // `open` has the first slots of the rows that hold slot `last` and the one before it, from the
@@ -136,6 +163,7 @@ spec fn ends_at(row: Row, first: Int, end: Int) -> Bool {
 spec fn has_closed(
   common: [u32],
   breaks: LeftBreaks,
+  sieve: Sieve,
   first: Int,
   end: Int,
   before: Shortlist,
@@ -144,10 +172,16 @@ spec fn has_closed(
   after.query == before.query
     and after.length_to_reach >= before.length_to_reach
     and (every row in after.rows() {
-      before.rows().has(row) or (is_row(common, breaks, row) and ends_at(row, first, end))
+      before.rows().has(row)
+        or (is_row(common, breaks, row)
+          and sieve.allows(before.query, row)
+          and ends_at(row, first, end))
     })
     and every row: Row {
-      if before.accounts_for(row) or (is_row(common, breaks, row) and ends_at(row, first, end)) {
+      if before.accounts_for(row)
+          or (is_row(common, breaks, row)
+            and sieve.wants(before.query, row)
+            and ends_at(row, first, end)) {
         after.accounts_for(row)
       }
     }
@@ -155,23 +189,29 @@ spec fn has_closed(
 
 // An open row that has ended is a repeat's if it has a break, and no other starts before `last`
 // and within it.
-proof fn closing(common: [u32], breaks: LeftBreaks, row: Row, last: Int, floor: Int) {
-  spec end = row.first_slot + row.count
+proof fn closing(
+  common: [u32],
+  breaks: LeftBreaks,
+  length: Int,
+  first: Int,
+  last: Int,
+  end: Int,
+  floor: Int,
+) {
+  require 0 <= first < last < end <= common.size
+  require common[first] < length == common[last]
+  require every slot in first + 1..end { common[slot] >= length }
+  require length < floor or not reaches(common, end, length)
 
-  require row.first_slot < last < end <= common.size
-  require common[row.first_slot] < row.length == common[last]
-  require every slot in row.first_slot + 1..end { common[slot] >= row.length }
-  require row.length < floor or not reaches(common, end, row.length)
-
-  claim if row.length >= floor and has_break_in(breaks, row.first_slot, end - 1) {
-    is_row(common, breaks, row)
+  claim every row: Row {
+    if is_at(row, length, first, end) and length >= floor and has_break_in(breaks, first, end - 1) {
+      is_row(common, breaks, row)
+    }
   }
 
   claim every other: Row {
-    if is_row(common, breaks, other)
-        and ends_at(other, row.first_slot, end)
-        and other.first_slot < last {
-      other == row and has_break_in(breaks, row.first_slot, end - 1)
+    if is_row(common, breaks, other) and ends_at(other, first, end) and other.first_slot < last {
+      is_at(other, length, first, end) and has_break_in(breaks, first, end - 1)
     }
   }
 }
