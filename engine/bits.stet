@@ -57,15 +57,6 @@ inline fn set_bits(edit words: [u64], start: Size, end: Size) {
   }
 
   for at in start / 64..(end - 1) / 64 + 1 {
-    invariant at <= words.size or at == start / 64
-    invariant every done, word in words {
-      if start / 64 <= done < at {
-        word == ((old words)[done] | mask(start - 64 * done, end - 64 * done)) and word != 0
-      } else {
-        word == (old words)[done]
-      }
-    }
-
     words[at] |= mask(start - 64 * at, end - 64 * at)
     prove has_bit(words[at], max(start - 64 * at, 0))
   }

@@ -60,8 +60,6 @@ pub fn Cover.add_if_clear(edit self, order: [u32], row: Row) -> Bool {
   }
 
   while @suspects.first_in(row.first_slot, row.end()) is some(suspect) {
-    invariant identical(@bytes, old @bytes)
-
     if @overlaps_at(order, row, suspect) { return false }
     @suspects.remove(suspect)
   }
@@ -97,7 +95,6 @@ fn Cover.add(edit self, take positions: List<u32>, length: Size) {
   }
 
   numbers.sort_u32s(edit positions)
-  proof permutation_has_same_items(positions, old positions)
   var done = 0
   for at, position in positions {
     invariant done == if at == 0 { 0 } else { positions[at - 1] + length }
@@ -134,10 +131,6 @@ inline fn Cover.find_overlap(self, order: [u32], row: Row, depth: Size) -> Size?
   }
 
   for step in 0..min(depth, (Int(row.count) + 1) / 2) {
-    invariant every slot in row.first_slot..row.end() {
-      row.first_slot + step <= slot < row.end() - step or @is_clear_at(order, row, slot)
-    }
-
     (low, high) = (row.first_slot + step, row.end() - 1 - step)
     if @overlaps_at(order, row, low) { return low }
     if @overlaps_at(order, row, high) { return high }

@@ -47,7 +47,6 @@ pub inline fn Sieve.offer(self, length: u32, first: u32, end: Size, edit found: 
     }
   }
 
-  proof ranking.short_rows_are_needless(found)
   if length < found.length_to_reach { return }
   documents = @tally.documents_in(first, end)
   row = Row { length, count: u32(end - first), first_slot: first, documents }

@@ -35,10 +35,7 @@ pub fn count(corpus: Corpus, positions: [u32]) -> Size {
     result == documents_of(corpus, positions)
   }
 
-  if corpus.document_count() == 1 {
-    prove if positions[0] < corpus.text.size { has_any(corpus, positions, 0) }
-    return 1
-  }
+  if corpus.document_count() == 1 { return 1 }
 
   // In text order, each document is looked up only once.
   var rising = copy positions, found = 0, end = 0
@@ -116,10 +113,7 @@ pub fn Tally.new(
     result.is_right(corpus, order, common, min_length)
   }
 
-  if corpus.document_count() == 1 {
-    proof all_in_one_document(corpus, order, common)
-    return Tally.skipped()
-  }
+  if corpus.document_count() == 1 { return Tally.skipped() }
 
   // Each part needs room for every document, so with very many there are fewer parts.
   part_size = max(order.size.ceil_div(max_parts), max(tuning.block, 2 * corpus.document_count()))
@@ -179,11 +173,7 @@ fn add_up_charges(
   }
 
   charge(corpus, order, common, min_length, start, edit totals)
-  spec charges = totals
   add_up(edit totals)
-  proof if was_clear {
-    charges_give_totals(corpus, order, common, min_length, start, charges, totals)
-  }
 }
 
 fn charge(
@@ -202,12 +192,8 @@ fn charge(
 
   // For each document, this is just past the last slot that was from it, or else 0.
   var seen_until = List.filled(corpus.document_count(), u32(0)), lows = List<u32>()
-  proof if was_clear {
-    none_charged(corpus, order, common, min_length, start, charges)
-  }
 
   for slot in start..start + charges.size {
-    invariant are_lows(common, start, slot, lows)
     invariant has_seen(corpus, order, common, min_length, start, slot, seen_until)
     invariant if was_clear {
       has_charged(corpus, order, common, min_length, start, slot, charges)
@@ -215,13 +201,7 @@ fn charge(
 
     spec (before, seen) = (charges, seen_until)
     push_low(common, start, slot, edit lows)
-    if not is_in_a_row(common, slot, min_length) {
-      proof if was_clear {
-        outside_every_row(corpus, order, common, min_length, start, slot, charges)
-      }
-
-      continue
-    }
+    if not is_in_a_row(common, slot, min_length) { continue }
 
     document = corpus.document_at(order[slot])
     from = replace(edit seen_until[document], u32(slot + 1))
@@ -251,14 +231,7 @@ inline fn push_low(common: [u32], start: Size, slot: Size, edit lows: List<u32>)
   proved require slot < common.size and are_lows(common, start, slot, lows)
   claim are_lows(common, start, slot + 1, lows)
 
-  while lows.last() is some(low) and common[low] >= common[slot] {
-    invariant lows.size <= old lows.size and lows == (old lows)[..lows.size]
-    invariant every later in past_low(start, lows, lows.size)..slot {
-      common[later] >= common[slot]
-    }
-
-    _ = lows.pop()
-  }
+  while lows.last() is some(low) and common[low] >= common[slot] { _ = lows.pop() }
 
   lows.push(u32(slot))
 }
@@ -271,18 +244,11 @@ inline fn lowest_in(common: [u32], start: Size, lows: [u32], from: Size, end: Si
   // No more than this many can be in the range, which keeps the search short in a long run.
   skipped = max(lows.size - (end - from), 0)
   at = skipped + lows[skipped..].partition_point(slot => slot < from)
-  prove at < lows.size and past_low(start, lows, at) <= from
   lows[at]
 }
 
 fn add_up(edit charges: [u32]) {
   claim every at in 0..charges.size { charges[at] == sum_of(old charges, 0, at + 1) }
 
-  for slot in 1..charges.size {
-    invariant every at in 0..charges.size {
-      charges[at] == if at < slot { sum_of(old charges, 0, at + 1) } else { (old charges)[at] }
-    }
-
-    charges[slot] += charges[slot - 1]
-  }
+  for slot in 1..charges.size { charges[slot] += charges[slot - 1] }
 }

@@ -85,10 +85,8 @@ pub fn best(
     }
 
     for at, row in batch {
-      invariant is_cover_of(order, kept, cover) and are_apart(order, kept)
+      // The rows that the sieve left out of the batch are dealt with on the way.
       invariant has_gone_down_to(order, common, breaks, tally, query, kept, last)
-      invariant earlier.is_prefix_of(kept)
-        and last == if at == 0 { top } else { some(batch[at - 1]) }
 
       if kept.size == query.limit { break }
       spec before = kept

@@ -242,14 +242,6 @@ proof fn counts_the_documents(index: Index, row: Row, passage: [u8]) {
 
   documents = range_list(0, index.corpus.document_count())
   holds_the_occurrences(index, passage, row.first_slot, row.end())
-  prove every slot in row.first_slot..row.end() {
-    positions[slot - row.first_slot] == index.order[slot]
-  }
-
-  prove every document in 0..index.corpus.document_count() {
-    tally.has_any(index.corpus, positions, document)
-      == rules.occurs_in(index.corpus, passage, document)
-  }
 
   count_same(
     documents,
@@ -259,7 +251,6 @@ proof fn counts_the_documents(index: Index, row: Row, passage: [u8]) {
 
   first = index.corpus.place(positions[0]).document
   prove documents[first] == first and tally.has_any(index.corpus, positions, first)
-  count_range(documents, document => tally.has_any(index.corpus, positions, document))
 }
 
 // A tally is right if the query needs one, and otherwise gives each row one document.
@@ -289,7 +280,6 @@ proof fn qualify_alike(index: Index, counted: Tally, query: Query, row: Row, pas
 
   rows_are_repeats(index, row, passage)
   counts_the_documents(index, row, passage)
-  prove if repeats.is_row(index.common, index.left_breaks, row) { tally.is_span(index.common, row) }
 }
 
 proof fn ranked_alike(index: Index, query: Query, a: Row, b: Row) {
@@ -299,9 +289,7 @@ proof fn ranked_alike(index: Index, query: Query, a: Row, b: Row) {
   }
 
   rows_are_repeats(index, a, index.passage_of(a))
-  rows_are_repeats(index, b, index.passage_of(b))
   if a.length == b.length and a.count == b.count and a.first_slot < b.first_slot {
-    prove not index.begins(a.first_slot, index.passage_of(b))
     rules.in_order(index.corpus, index.order, a.first_slot, b.first_slot)
     less_before(index.suffix_at(a.first_slot), index.suffix_at(b.first_slot), a.length)
   }
@@ -388,7 +376,6 @@ proof fn best_rows_make_a_report(
     } by {
       row = Row { ..bare, documents: counted.of(bare.first_slot, bare.end()) }
       qualify_alike(index, counted, query, row, passage)
-      prove not rows.has(row)
       left_out_alike(index, query, rows, listed, row)
     }
   }

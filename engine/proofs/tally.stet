@@ -8,13 +8,6 @@ proof fn one_more(corpus: Corpus, positions: [u32], first: Int, at: Int, documen
     == documents_of(corpus, positions[first..at])
       + Int(not has_any(corpus, positions[first..at], document))
 
-  prove has_any(corpus, positions[first..at + 1], document)
-  prove every other in 0..corpus.document_count() {
-    other == document or not is_in(corpus, positions[at], other)
-  }
-
-  prove positions[first..at + 1] == positions[first..at] + [positions[at]]
-
   count_differs_at(
     range_list(0, corpus.document_count()),
     document,
@@ -28,22 +21,6 @@ proof fn order_is_ignored(corpus: Corpus, a: [u32], b: [u32]) {
   claim documents_of(corpus, a) == documents_of(corpus, b)
 
   permutation_has_same_items(a, b)
-  count_same(
-    range_list(0, corpus.document_count()),
-    each => has_any(corpus, a, each),
-    each => has_any(corpus, b, each),
-  )
-}
-
-proof fn all_in_one_document(corpus: Corpus, order: [u32], common: [u32]) {
-  require corpus.document_count() == 1, order.size == common.size
-  claim every row: Row {
-    if is_span(common, row) and order[row.first_slot] < corpus.text.size {
-      documents_of(corpus, order[row.first_slot..row.end()]) == 1
-    }
-  } by {
-    prove has_any(corpus, order[row.first_slot..row.end()], 0)
-  }
 }
 
 spec fn sum_of(charges: [u32], from: Int, to: Int) -> Int {
@@ -51,14 +28,6 @@ spec fn sum_of(charges: [u32], from: Int, to: Int) -> Int {
   claim result >= 0
 
   if to <= from { 0 } else { sum_of(charges, from, to - 1) + (charges.get(to - 1) else 0) }
-}
-
-proof fn sums_join(charges: [u32], from: Int, middle: Int, to: Int) {
-  require from <= middle <= to
-  decreases to - middle
-  claim sum_of(charges, from, to) == sum_of(charges, from, middle) + sum_of(charges, middle, to)
-
-  if middle < to { sums_join(charges, from, middle, to - 1) }
 }
 
 // `after` is `before` with `added` more at `at`.
@@ -75,14 +44,6 @@ proof fn sum_is_raised(before: [u32], after: [u32], at: Int, added: Int, from: I
     == sum_of(before, from, to) + if from <= at < to { added } else { 0 }
 
   if from < to { sum_is_raised(before, after, at, added, from, to - 1) }
-}
-
-proof fn sum_of_none(charges: [u32], from: Int, to: Int) {
-  require every each in charges { each == 0 }
-  decreases to - from
-  claim sum_of(charges, from, to) == 0
-
-  if from < to { sum_of_none(charges, from, to - 1) }
 }
 
 spec fn uncharged(totals: [u32], first: Int, end: Int) -> Int {
@@ -187,85 +148,11 @@ spec fn are_lows(common: [u32], start: Int, end: Int, lows: [u32]) -> Bool {
     }
 }
 
-proof fn none_charged(
-  corpus: Corpus,
-  order: [u32],
-  common: [u32],
-  min_length: Int,
-  start: Int,
-  charges: [u32],
-) {
-  require order.size == common.size, every each in charges { each == 0 }
-  claim has_charged(corpus, order, common, min_length, start, start, charges)
-
-  prove every row: Row {
-    if is_within(common, min_length, start, start + charges.size, row) {
-      is_charged(corpus, order, start, start, charges, row)
-    }
-  } by {
-    sum_of_none(charges, row.first_slot + 1 - start, row.end() - start)
-  }
-}
-
-proof fn outside_every_row(
-  corpus: Corpus,
-  order: [u32],
-  common: [u32],
-  min_length: Int,
-  start: Int,
-  slot: Int,
-  charges: [u32],
-) {
-  require has_charged(corpus, order, common, min_length, start, slot, charges)
-  require not has_long_match(common, slot, min_length)
-  claim has_charged(corpus, order, common, min_length, start, slot + 1, charges)
-
-  prove every row: Row {
-    if is_within(common, min_length, start, start + charges.size, row) {
-      is_charged(corpus, order, start, slot + 1, charges, row)
-    }
-  } by {
-    prove not (row.first_slot <= slot < row.end())
-  }
-}
-
 // A row has the charge for a pair just if it has both of the pair.
 proof fn charged_between(common: [u32], row: Row, from: Int, slot: Int, low: Int) {
   require is_span(common, row), 0 < from <= low <= slot < common.size
   require every each in from..slot + 1 { common[low] <= common[each] }
   claim (row.first_slot < low < row.end()) == (row.first_slot < from and slot < row.end())
-}
-
-proof fn seen_in_the_row(
-  corpus: Corpus,
-  order: [u32],
-  common: [u32],
-  min_length: Int,
-  start: Int,
-  slot: Int,
-  seen_until: [u32],
-  document: Int,
-  row: Row,
-) {
-  require has_seen(corpus, order, common, min_length, start, slot, seen_until),
-    0 <= document < seen_until.size
-  require is_span(common, row),
-    row.length >= min_length,
-    start <= row.first_slot <= slot < row.end()
-  claim has_any(corpus, order[row.first_slot..slot], document)
-    == (row.first_slot < seen_until[document])
-
-  prove every each in row.first_slot..slot { has_long_match(common, each, min_length) }
-
-  if row.first_slot < seen_until[document] {
-    prove is_in(
-      corpus,
-      order[row.first_slot..slot][seen_until[document] - 1 - row.first_slot],
-      document,
-    )
-  } else {
-    prove every each in row.first_slot..slot { not is_in(corpus, order[each], document) }
-  }
 }
 
 proof fn one_more_charge(
@@ -298,7 +185,6 @@ proof fn one_more_charge(
       is_charged(corpus, order, start, slot + 1, after, row)
     }
   } by {
-    prove is_charged(corpus, order, start, slot, before, row)
     sum_is_raised(
       before,
       after,
@@ -307,36 +193,11 @@ proof fn one_more_charge(
       row.first_slot + 1 - start,
       row.end() - start,
     )
+
+    // This is why the method works.
     if from > 0 { charged_between(common, row, from, slot, low) }
     if row.first_slot <= slot < row.end() {
-      seen_in_the_row(corpus, order, common, min_length, start, slot, seen_until, document, row)
       one_more(corpus, order, row.first_slot, slot, document)
     }
-  }
-}
-
-proof fn charges_give_totals(
-  corpus: Corpus,
-  order: [u32],
-  common: [u32],
-  min_length: Int,
-  start: Int,
-  charges: [u32],
-  totals: [u32],
-) {
-  require order.size == common.size, totals.size == charges.size
-  require has_charged(corpus, order, common, min_length, start, start + charges.size, charges)
-  require every at in 0..totals.size { totals[at] == sum_of(charges, 0, at + 1) }
-  claim has_totals(corpus, order, common, min_length, start, start + totals.size, totals)
-
-  prove every row: Row {
-    if is_within(common, min_length, start, start + totals.size, row) {
-      uncharged(totals, row.first_slot - start, row.end() - start)
-        == documents_of(corpus, order[row.first_slot..row.end()])
-        <= row.count
-    }
-  } by {
-    prove is_charged(corpus, order, start, start + charges.size, charges, row)
-    sums_join(charges, 0, row.first_slot + 1 - start, row.end() - start)
   }
 }

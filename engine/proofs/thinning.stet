@@ -79,14 +79,6 @@ proof fn in_order(measure: Measure, rows: [Row], high: Int, low: Int) {
   if high < low { in_order(measure, rows, high, low - 1) }
 }
 
-proof fn stays_overlapped(order: [u32], measure: Measure, before: [Row], after: [Row], row: Row) {
-  require before.is_prefix_of(after)
-  claim if is_overlapped(order, measure, before, row) { is_overlapped(order, measure, after, row) }
-  claim if before.has(row) { after.has(row) }
-
-  prove every at in 0..before.size { after[at] == before[at] }
-}
-
 proof fn one_further(
   order: [u32],
   common: [u32],
@@ -114,17 +106,12 @@ proof fn one_further(
 
   claim has_gone_down_to(order, common, breaks, tally, query, after, next)
 
-  prove is_after(query.measure, last, next)
-  prove every row in before { query.measure.ranks_above(row, next) }
   prove every row: Row {
     if qualifies(common, breaks, tally, query, row) and not query.measure.ranks_above(next, row) {
       after.has(row) or is_overlapped(order, query.measure, after, row)
     }
   } by {
-    stays_overlapped(order, query.measure, earlier, before, row)
-    stays_overlapped(order, query.measure, before, after, row)
     if is_after(query.measure, last, row) {
-      prove is_after(query.measure, top, row)
       prove every other in 0..batch.size { other == at or batch[other] != row } by {
         if other < at {
           in_order(query.measure, batch, other, at - 1)
@@ -132,8 +119,6 @@ proof fn one_further(
           in_order(query.measure, batch, at, other)
         }
       }
-
-      prove row == next or is_overlapped(order, query.measure, earlier, row)
     }
   }
 }
@@ -163,12 +148,8 @@ proof fn nothing_further(
       kept.has(row) or is_overlapped(order, query.measure, kept, row)
     }
   } by {
-    stays_overlapped(order, query.measure, earlier, kept, row)
     if is_after(query.measure, last, row) {
-      prove is_after(query.measure, top, row)
-      prove every other in 0..batch.size { batch[other] != row } by {
-        in_order(query.measure, batch, other, batch.size - 1)
-      }
+      prove every other in 0..batch.size { batch[other] != row }
     }
   }
 }
