@@ -1,5 +1,4 @@
-// Makes texts against a distinct report. Each has a great many repeats that overlap a kept one at
-// only a few of their many occurrences.
+// Makes texts against a distinct report. Each has a great many repeats that are hard to rule out.
 
 import random { Rng }
 import suffixes { Corpus }
@@ -25,6 +24,24 @@ pub fn staircase(edit rng: Rng, size: Size) -> Corpus {
     corpus.add(word[..step])
     corpus.add(word[..step] + longer)
     corpus.add(longer)
+  }
+
+  corpus
+}
+
+// A run of each byte, each longer than the last. A batch only reaches a few of the runs, and
+// nothing that's kept rules out the rest.
+pub fn ladder(size: Size) -> Corpus {
+  var corpus = Corpus.new()
+  for byte in 0..256 { corpus.add(List.filled(byte * size / (128 * 255), u8(byte))) }
+  corpus
+}
+
+// A long run, whose repeats are less widespread than thousands of others.
+pub fn buried_run(edit rng: Rng, size: Size) -> Corpus {
+  var corpus = Corpus.of("a".repeat(size * 8 / 10))
+  for _ in 0..2 {
+    corpus.add(List.filled_by(size / 10, _ => "xy"[rng.below(2)]))
   }
 
   corpus

@@ -25,10 +25,12 @@ pub type Shape =
   | twin_runs
   | grazed_runs
   | staircase
+  | ladder
+  | buried_run
 
 // These are only tried if they're named, as test/worst_cases.sh and test/worst_reports.sh do.
 pub fn Shape.is_worst_case(self) -> Bool {
-  self is :crafted | :typos | :twin_runs | :grazed_runs | :staircase
+  self is :crafted | :typos | :twin_runs | :grazed_runs | :staircase | :ladder | :buried_run
 }
 
 pub fn Shape.corpus(self, size: Size) -> Corpus {
@@ -62,6 +64,8 @@ pub fn Shape.corpus(self, size: Size) -> Corpus {
     :crafted => corpus.add(crafted.text(size))
     :grazed_runs => return overlaps.grazed_runs(size)
     :staircase => return overlaps.staircase(edit rng, size)
+    :ladder => return overlaps.ladder(size)
+    :buried_run => return overlaps.buried_run(edit rng, size)
 
     // In these two, nearly every group is mixed after the first round, so bundles don't help.
     :typos => {

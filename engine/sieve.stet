@@ -1,13 +1,29 @@
 // Decides which of the repeats that a search finds are offered to its shortlist.
 
 import ./cover { Cover }
-import ./ranking { Query, Row, Shortlist }
+import ./ranking { Measure, Query, Row, Shortlist }
 import ./tally { Tally }
 
-pub data Sieve { tally: read Tally, progress: Progress? = none }
+pub data Sieve { tally: read Tally, scope: Scope = :all }
 
-// A distinct report has dealt with every repeat down to `last`.
-pub data Progress { last: Row, cover: read Cover, order: [u32] }
+// A sample has the repeats whose hashes are at most its number.
+pub type Scope = all | sample(u32) | band(Band)
+
+// The repeats that rank below `after` and no lower than `until`, where none sets no bound. Those
+// that overlap the cover needn't be found.
+pub data Band { after: Row?, until: Row?, cover: read Cover, order: [u32] }
+
+pub inline fn is_after(measure: Measure, last: Row?, row: Row) -> Bool {
+  last is not some(above) or measure.ranks_above(above, row)
+}
+
+pub inline fn is_beyond(measure: Measure, until: Row?, row: Row) -> Bool {
+  until is some(lowest) and measure.ranks_above(lowest, row)
+}
+
+inline fn Band.has(self, measure: Measure, row: Row) -> Bool {
+  not is_beyond(measure, @until, row) and is_after(measure, @after, row)
+}
 
 // Whether a row has the number of documents that the tally gives, and that's enough.
 pub spec fn is_counted(tally: Tally, query: Query, row: Row) -> Bool {
@@ -16,14 +32,16 @@ pub spec fn is_counted(tally: Tally, query: Query, row: Row) -> Bool {
 
 // Whether a search may list a row.
 pub spec fn Sieve.allows(self, query: Query, row: Row) -> Bool {
-  is_counted(@tally, query, row)
-    and (@progress is not some(progress) or query.measure.ranks_above(progress.last, row))
+  is_counted(@tally, query, row) and (@scope is not :band(band) or band.has(query.measure, row))
 }
 
 // Whether a search has to account for a row.
 pub spec fn Sieve.wants(self, query: Query, row: Row) -> Bool {
-  @allows(query, row)
-    and (@progress is not some(progress) or not progress.cover.overlaps(progress.order, row))
+  @allows(query, row) and match @scope {
+    :all => true
+    :sample(_) => false
+    :band(band) => not band.cover.overlaps(band.order, row)
+  }
 }
 
 pub spec fn is_at(row: Row, length: Int, first: Int, end: Int) -> Bool {
@@ -51,13 +69,15 @@ pub inline fn Sieve.offer(self, length: u32, first: u32, end: Size, edit found: 
   documents = @tally.documents_in(first, end)
   row = Row { length, count: u32(end - first), first_slot: first, documents }
   if documents < found.query.min_documents { return }
-  if @progress is some(progress) {
-    if not (found.would_take(row) and found.query.measure.ranks_above(progress.last, row)) {
-      return
-    }
-
-    if progress.cover.overlaps_at_a_glance(progress.order, row) { return }
+  is_wanted = match @scope {
+    :all => true
+    :sample(highest) => hash(row) <= highest
+    :band(band) => band.has(found.query.measure, row)
+      and found.would_take(row)
+      and not band.cover.overlaps_at_a_glance(band.order, row)
   }
 
-  found.offer(row)
+  if is_wanted { found.offer(row) }
 }
+
+inline fn hash(row: Row) -> u32 { (row.first_slot *% 0x85eb_ca6b +% row.length) *% 0x9e37_79b1 }

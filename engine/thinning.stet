@@ -2,6 +2,8 @@
 //
 // The whole ranking could take more memory than the index does, so it's searched for in batches.
 // Each search leaves out the repeats that plainly overlap one that's been kept, as most soon do.
+// A sample of the ranking says about where a batch will end. Without that, a long run would offer
+// the search millions of repeats, each better than the last.
 
 part proofs/thinning
 
@@ -9,17 +11,16 @@ import ./cover { Cover, covers }
 import ./left_breaks { LeftBreaks }
 import ./ranking { Measure, Query, Row }
 import ./repeats
-import ./sieve { Progress, Sieve, is_counted }
+import ./sieve { Band, Sieve, is_after, is_beyond, is_counted }
 import ./tally { Tally }
 import ./tuning { Tuning }
 
-// Each batch is this many times as large as the last. The first is small, since a search is slow to
-// fill a large one from a long run, and the first few repeats often rule all of those out.
+// Each batch is this many times as large as the last.
 const growth = 8
 
 // Each part of a search has its own shortlist. With parts of this many slots for each repeat in the
-// batch, those take at most two bytes for each byte of text.
-const slots_per_repeat = 8
+// batch, those take at most four bytes for each byte of text, even if the sample misleads.
+const slots_per_repeat = 4
 
 // Whether a row is that of a repeat with the least length and the least number of documents.
 pub spec fn qualifies(
@@ -71,16 +72,17 @@ pub fn best(
 
   patience = if query.measure is :longest { some(64 * tuning.block) } else { none }
   var kept = List<Row>(), cover = Cover(order.size, patience), last: Row? = none
-  var batch_size: Size = tuning.block.ceil_div(8192)
+  var sample = Sample(common, breaks, tally, query, tuning), batch_size: Size = 2 * tuning.batch()
   while kept.size < query.limit {
     invariant batch_size > 0 and is_cover_of(order, kept, cover) and are_apart(order, kept)
     invariant has_gone_down_to(order, common, breaks, tally, query, kept, last)
 
-    sieve = Sieve { tally, progress: last.map(row => Progress { last: row, cover, order }) }
+    until = sample.advance(order, cover, query.measure, last, batch_size / 2)
+    sieve = Sieve { tally, scope: :band(Band { after: last, until, cover, order }) }
     min_part = max(tuning.block, slots_per_repeat * batch_size)
     batch = repeats.best(common, breaks, sieve, Query { ..query, limit: batch_size }, min_part)
     spec (earlier, top) = (kept, last)
-    prove is_next(order, common, breaks, tally, query, earlier, top, batch_size, batch) by {
+    prove is_next(order, common, breaks, tally, query, earlier, top, until, batch_size, batch) by {
       overlaps_what_was_kept(order, kept, cover)
     }
 
@@ -92,20 +94,24 @@ pub fn best(
       spec before = kept
       keep_if_clear(order, row, edit cover, edit kept)
       proof one_further(
-        order, common, breaks, tally, query, earlier, top, batch_size, batch, at, before, kept,
+        order, common, breaks, tally, query, earlier, top, until, batch_size, batch, at, before,
+        kept,
       )
       last = row
     }
 
     if batch.size < batch_size {
       proof if kept.size < query.limit {
-        nothing_further(order, common, breaks, tally, query, earlier, top, batch_size, batch, kept)
+        nothing_further(
+          order, common, breaks, tally, query, earlier, top, until, batch_size, batch, kept,
+        )
       }
 
-      break
+      if until is none or kept.size == query.limit { break }
+      last = until
     }
 
-    batch_size = min(growth * batch_size, 4 * tuning.block)
+    batch_size = min(growth * batch_size, 8 * tuning.block)
   }
 
   kept
@@ -122,4 +128,45 @@ inline fn keep_if_clear(order: [u32], row: Row, edit cover: Cover, edit kept: Li
     }
 
   if cover.add_if_clear(order, row) { kept.push(row) }
+}
+
+// `rows` has about one in `spacing` of the repeats, from the best down. No answer depends on them.
+type Sample { rows: List<Row>, spacing: Size, used: Size = 0 }
+
+fn Sample.new(
+  common: [u32],
+  breaks: LeftBreaks,
+  tally: Tally,
+  query: Query,
+  tuning: Tuning,
+) -> Sample {
+  spacing = min(tuning.block.ceil_div(16), 256)
+  sieve = Sieve { tally, scope: :sample(u32.max_value() / u32(spacing)) }
+  rows =
+    repeats.best(common, breaks, sieve, Query { ..query, limit: 2 * tuning.block }, tuning.block)
+  Sample { rows, spacing }
+}
+
+// Returns a row that's about `distance` repeats below `last`, not counting those that plainly
+// overlap the cover, or none if the sample ends first.
+fn Sample.advance(
+  edit self,
+  order: [u32],
+  cover: Cover,
+  measure: Measure,
+  last: Row?,
+  distance: Int,
+) -> Row? {
+  claim if result is some(row) { is_after(measure, last, row) }
+
+  var left = distance
+  while @rows.get(@used) is some(row) {
+    @used += 1
+    if is_after(measure, last, row) and not cover.overlaps_at_a_glance(order, row) {
+      left -= @spacing
+      if left <= 0 { return row }
+    }
+  }
+
+  none
 }

@@ -18,5 +18,5 @@ test "$(wc -l < "$work/1.txt")" -eq 156
 # The check takes quadratic time on some shapes, so these are smaller.
 whole() { "$work/reports" "$@" --limit 1000000000 > /dev/null; }
 whole 200000 --min-length 6
-whole 400000 --shape staircase --shape typos --shape twin_runs
-whole 30000 --shape grazed_runs
+whole 400000 --shape staircase --shape ladder --shape typos --shape twin_runs
+whole 30000 --shape grazed_runs --shape buried_run --min-length 12

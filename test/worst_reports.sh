@@ -2,7 +2,8 @@
 set -e
 # Checks the distinct reports on 20 MB of one byte. Then it checks that on 20 MB of each repetitive
 # or hostile text, no distinct report with no limit takes more than 6 times as long as indexing prose
-# does, on four threads. The slowest takes about 3 times as long, and each gets up to three tries.
+# does, on four threads. The slowest takes about 3 times as long. A busy machine can spoil a run, so
+# each shape's best of up to three counts.
 
 . test/support/setup.sh
 take_machine
@@ -22,17 +23,23 @@ run, distinct most_repeated in 2 or more: none
 run, distinct most_widespread in 2 or more: none
 END
 
-is_quick() {
-  for _ in 1 2 3; do
-    distinct words --shape "$1" --limit 1000000000 > /dev/null 2> "$work/times.txt" || return 1
-    cat "$work/times.txt"
-    awk 'NR == 1 { prose = $2 } NR == 2 { is_quick = $6 <= 6 * prose } END { exit !is_quick }' \
-      "$work/times.txt" && return
-  done
+shapes="run period fibonacci revisions typos twin_runs grazed_runs staircase ladder buried_run"
+for _ in 1 2 3; do
+  distinct words $(printf ' --shape %s' $shapes) --limit 1000000000 --min-length 30 \
+    > /dev/null 2>> "$work/times.txt" || break
+  awk '
+    $1 == "words:" { prose = $2; next }
+    !($1 in best) || $6 / prose < best[$1] { best[$1] = $6 / prose }
+    END {
+      for (shape in best) {
+        printf "%s %.1f times as long as indexing prose\n", shape, best[shape]
+        if (best[shape] > 6) is_slow = 1
+      }
 
-  return 1
-}
-
-for shape in run period fibonacci revisions typos twin_runs grazed_runs staircase; do
-  is_quick $shape
+      exit is_slow || NR % 11 != 0
+    }
+  ' "$work/times.txt" && exit
 done
+
+cat "$work/times.txt"
+exit 1

@@ -17,11 +17,6 @@ proof fn overlaps_what_was_kept(order: [u32], kept: [Row], cover: Cover) {
   }
 }
 
-// Whether a row is further down the ranking than `last`.
-spec fn is_after(measure: Measure, last: Row?, row: Row) -> Bool {
-  last is not some(above) or measure.ranks_above(above, row)
-}
-
 // `kept` is what going down the ranking as far as `last` keeps.
 spec fn has_gone_down_to(
   order: [u32],
@@ -44,7 +39,8 @@ spec fn has_gone_down_to(
     }
 }
 
-// A batch has the best rows after `top`, but for some that overlap one of `earlier`.
+// A batch has the best rows from after `top` to `until`, but for some that overlap one of
+// `earlier`.
 spec fn is_next(
   order: [u32],
   common: [u32],
@@ -53,16 +49,21 @@ spec fn is_next(
   query: Query,
   earlier: [Row],
   top: Row?,
+  until: Row?,
   size: Int,
   batch: [Row],
 ) -> Bool {
   (every row in batch {
-    qualifies(common, breaks, tally, query, row) and is_after(query.measure, top, row)
+    qualifies(common, breaks, tally, query, row)
+      and is_after(query.measure, top, row)
+      and not is_beyond(query.measure, until, row)
   })
+    and (until is not some(lowest) or is_after(query.measure, top, lowest))
     and (every at in 1..batch.size { query.measure.ranks_above(batch[at - 1], batch[at]) })
     and every row: Row {
       if qualifies(common, breaks, tally, query, row) and is_after(query.measure, top, row) {
         batch.has(row)
+          or is_beyond(query.measure, until, row)
           or is_overlapped(order, query.measure, earlier, row)
           or (batch.size == size
             and every better in batch { query.measure.ranks_above(better, row) })
@@ -87,13 +88,14 @@ proof fn one_further(
   query: Query,
   earlier: [Row],
   top: Row?,
+  until: Row?,
   size: Int,
   batch: [Row],
   at: Int,
   before: [Row],
   after: [Row],
 ) {
-  require is_next(order, common, breaks, tally, query, earlier, top, size, batch),
+  require is_next(order, common, breaks, tally, query, earlier, top, until, size, batch),
     0 <= at < batch.size
   require earlier.is_prefix_of(before), before.size < query.limit
 
@@ -123,7 +125,7 @@ proof fn one_further(
   }
 }
 
-// After a batch that isn't full, there's nothing left to keep.
+// After a batch that isn't full, there's nothing more to keep down to `until`.
 proof fn nothing_further(
   order: [u32],
   common: [u32],
@@ -132,24 +134,35 @@ proof fn nothing_further(
   query: Query,
   earlier: [Row],
   top: Row?,
+  until: Row?,
   size: Int,
   batch: [Row],
   kept: [Row],
 ) {
-  require is_next(order, common, breaks, tally, query, earlier, top, size, batch), batch.size < size
+  require is_next(order, common, breaks, tally, query, earlier, top, until, size, batch),
+    batch.size < size
   require earlier.is_prefix_of(kept)
 
   spec last = if batch.size == 0 { top } else { some(batch[batch.size - 1]) }
 
   require has_gone_down_to(order, common, breaks, tally, query, kept, last)
 
-  claim every row: Row {
+  claim until is none or has_gone_down_to(order, common, breaks, tally, query, kept, until)
+  claim until is not none or every row: Row {
     if qualifies(common, breaks, tally, query, row) {
+      kept.has(row) or is_overlapped(order, query.measure, kept, row)
+    }
+  }
+
+  prove every row: Row {
+    if qualifies(common, breaks, tally, query, row) and not is_beyond(query.measure, until, row) {
       kept.has(row) or is_overlapped(order, query.measure, kept, row)
     }
   } by {
     if is_after(query.measure, last, row) {
-      prove every other in 0..batch.size { batch[other] != row }
+      prove every other in 0..batch.size { batch[other] != row } by {
+        in_order(query.measure, batch, other, batch.size - 1)
+      }
     }
   }
 }
