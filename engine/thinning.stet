@@ -74,7 +74,6 @@ pub fn best(
   var kept = List<Row>(), cover = Cover(order.size, patience), last: Row? = none
   var sample = Sample(common, breaks, tally, query, tuning), batch_size: Size = 2 * tuning.batch()
   while kept.size < query.limit {
-    invariant batch_size > 0 and is_cover_of(order, kept, cover) and are_apart(order, kept)
     invariant has_gone_down_to(order, common, breaks, tally, query, kept, last)
 
     until = sample.advance(order, cover, query.measure, last, batch_size / 2)

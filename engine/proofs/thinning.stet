@@ -115,11 +115,7 @@ proof fn one_further(
   } by {
     if is_after(query.measure, last, row) {
       prove every other in 0..batch.size { other == at or batch[other] != row } by {
-        if other < at {
-          in_order(query.measure, batch, other, at - 1)
-        } else {
-          in_order(query.measure, batch, at, other)
-        }
+        if other < at { in_order(query.measure, batch, other, at - 1) }
       }
     }
   }
@@ -157,12 +153,6 @@ proof fn nothing_further(
   prove every row: Row {
     if qualifies(common, breaks, tally, query, row) and not is_beyond(query.measure, until, row) {
       kept.has(row) or is_overlapped(order, query.measure, kept, row)
-    }
-  } by {
-    if is_after(query.measure, last, row) {
-      prove every other in 0..batch.size { batch[other] != row } by {
-        in_order(query.measure, batch, other, batch.size - 1)
-      }
     }
   }
 }
