@@ -1,5 +1,5 @@
 # suffixes
-A Stet package that sorts every suffix of a large text on all cores, and reports its longest repeats and most repeated passages. The text can be one document or many, and can hold any bytes.
+A Stet package that sorts every suffix of a large text on all cores, and reports its longest, most repeated and most widespread passages. The text can be one document or many, and can hold any bytes.
 
 Add it to your project with `stet add PATH/TO/THIS/FOLDER local/suffixes`.
 
@@ -22,23 +22,49 @@ fn main() {
 ```
 That finds `to be` twice, and ` be` three times.
 
+On real text, one passage and its variants can fill a report. Ask for a distinct one, and no byte of the text belongs to two of its repeats:
+
+```stet
+var corpus = Corpus.new()
+corpus.add("// MIT licence\n      one()")
+corpus.add("// MIT licence\n        two()")
+corpus.add("// MIT licence\nthree(        )")
+index = Index(corpus)
+
+for repeat in index.most_widespread(10, min_length: 4, min_documents: 2, distinct: true) {
+  Console.print("{repeat.length} bytes, {repeat.count} times in {index.document_count(repeat)} documents")
+}
+```
+That lists one run of spaces, and the licence's line:
+
+    4 bytes, 13 times in 3 documents
+    15 bytes, 3 times in 3 documents
+
+Without `distinct`, it also lists runs of 5, 6, 7 and 8 spaces, and the licence with the spaces that follow it.
+
 | Call | What it does |
 |-|-|
 | `Corpus.new()`, `corpus.add(bytes)`, `Corpus.of(bytes)` | Lays documents end to end in `corpus.text`. It fails with `TooLarge` if they'd reach 4 GiB. |
 | `suffixes.sort(corpus)` | Returns just the suffix array. A suffix ends with its document. |
 | `Index(corpus)` | Sorts and measures. `index.order` is the suffix array, and `index.common` has the bytes that each suffix shares with the one before. |
-| `index.longest_repeats(limit, min_length)` | Lists the longest repeats. Ties go to the more repeated, and then to byte order. |
-| `index.most_repeated(limit, min_length)` | Lists the most repeated. Ties go to the longer, and then to byte order. Give a `min_length`, or you'll get single bytes. |
-| `index.passage(repeat)`, `index.places(repeat)` | Return a repeat's bytes, and where it occurs. They panic if it came from an index of other documents, which `index.has(repeat)` tells you. |
+| `index.longest_repeats(limit, min_length, min_documents, distinct)` | Lists the longest repeats. Ties go to the more repeated, and then to byte order. |
+| `index.most_repeated(…)` | Lists the most repeated. Ties go to the longer, and then to byte order. Give a `min_length`, or you'll get single bytes. |
+| `index.most_widespread(…)` | Lists those in the most documents. Ties go to the more repeated, then to the longer, and then to byte order. |
+| `index.passage(repeat)`, `index.places(repeat)`, `index.document_count(repeat)` | Return a repeat's bytes, where it occurs, and in how many documents. The last two read every occurrence. They panic if it came from an index of other documents, which `index.has(repeat)` tells you. |
 | `index.corpus.place(position)`, `index.corpus.suffix(position)` | Turn a position into a document and an offset, or into the bytes that follow it. |
 
 A *repeat* lies within one document, occurs at least twice, counting overlaps, and can't be lengthened at either end without losing an occurrence.
+
+The three reports take the same arguments. A repeat *qualifies* if it has at least `min_length` bytes and is in at least `min_documents` documents, which are both 1 by default. With `distinct: true`, a report goes down the whole ranking of those, and keeps each unless an occurrence of it shares a byte with an occurrence of one that's already kept. `limit` counts those that are kept.
 
 The work uses every core. To use fewer, set `STET_CORES`, or call `cores.at_most(n)` in your program.
 
 ## The demo
     stet build demo/main.stet -o tmp/repeats
     tmp/repeats README.md SPEC.md NOTES.md --count 3 --min-length 12
+    tmp/repeats engine/*.stet --distinct --min-documents 3
+
+It prints all three reports, and the options apply to each.
 
 ## Speed
 These are seconds on four cores of a shared 2.1 GHz Xeon with AVX-512, where times vary by a quarter from run to run. The whole job adds 100 MB of documents, indexes them, and lists the 100 longest and the 100 most repeated passages of 40 bytes or more, with their places.
@@ -52,12 +78,25 @@ These are seconds on four cores of a shared 2.1 GHz Xeon with AVX-512, where tim
 
 Those texts are generated, and the runs of spaces in the code have over 100 million places to list. The index keeps about 9 bytes for each byte of text, and building and searching it takes up to 20 on some repetitive text.
 
-A Fibonacci word and one repeated byte each take 5 s to index. A report on the repeated byte takes 2 s, since one thread does the search, and each passage in it can have 100 million places. The slowest texts that we've found have very long repeats that are themselves made of short ones. A Fibonacci word with 100 typos takes about 5 times as long as prose, and two copies of a text of short runs take 6 times as long. To time your own machine:
+These are the slowest of the three reports on the same texts, with a limit of 1,000 and a least length of 40. A report counts documents if it's the most widespread, or has a `min_documents` above 1. That takes 4 more bytes for each byte of text, and 4 for each document on each thread, until it returns.
+
+| Text | Distinct | Counting documents | Both | Peak memory |
+|-|-:|-:|-:|-:|
+| The source tree | 0.5 | 0.9 | 1.1 | 1.35 GB |
+| The logs | 0.3 | 0.9 | 1.0 | 1.35 GB |
+| The genomes | 0.1 | 0.8 | 0.9 | 1.35 GB |
+| The lines of code | 0.3 | 0.8 | 1.0 | 1.4 GB |
+
+On the repetitive and hostile texts that we've tried, a distinct report with no limit takes up to 3 or 4 times as long as indexing prose does. It stays within 20 bytes for each byte, besides the 8 that a corpus keeps for each document. A report that isn't distinct keeps up to 64 lists of `limit` repeats, so a huge limit costs time and memory: a million from 20 MB of runs can take 5 s and 0.7 GB.
+
+A Fibonacci word and one repeated byte each take 5 s to index. A report on the repeated byte takes 2 s, or 5 s if it's distinct, since one thread does the search, and each passage in it can have 100 million places. The slowest texts that we've found have very long repeats that are themselves made of short ones. A Fibonacci word with 100 typos takes about 5 times as long as prose, and two copies of a text of short runs take 6 times as long. To time your own machine:
 
     stet build bench/load.stet -o tmp/load
     tmp/load source_tree    # or logs, genomes or source_lines
     stet build bench/main.stet -o tmp/bench
     tmp/bench 100 --unchecked > /dev/null
+    stet build bench/reports.stet -o tmp/reports
+    tmp/reports 100000000 --shape logs --unchecked > /dev/null
 
 ## How it works
 The first round (engine/first_round.stet) has no ranks to go by, so it sorts every suffix by its first 31 bytes. It splits them by a sample of their keys, or by all of the keys if the sample misleads it (splitters.stet). doubling.stet runs the rest. Each sorts the groups of suffixes that are still tied by twice as many bytes, and drops those that are settled. Small groups are dealt to threads in batches (batches.stet), and all threads split an enormous one together (enormous.stet). Only the ranks that changed are written back (scatter.stet).
@@ -65,6 +104,8 @@ The first round (engine/first_round.stet) has no ranks to go by, so it sorts eve
 A long repeat makes many groups that are one another shifted by a byte. They all split in the same way, so a round sorts up to 48 of them for the price of one (bundles.stet).
 
 The first round also finds the short shared lengths. neighbors.stet measures the long ones in linear time, and repeats.stet reads the repeats from those.
+
+tally.stet counts every repeat's documents in one pass. A distinct report (thinning.stet) searches for the ranking in batches, and tests each repeat against the bytes that are already covered (cover.stet), usually without reading many of its occurrences.
 
 ## What's proved, and what's tested
 In short, building the index is tested, and reading the reports from it is proved. engine/rules.stet states the rules, and the longer proofs are in proofs/ and engine/proofs/. A proof covers the calls that return, and takes it that a parallel loop gives a plain loop's result.
@@ -75,10 +116,11 @@ In short, building the index is tested, and reading the reports from it is prove
 - `place` gives the document and offset that a position is at, and `suffix` stops exactly at the end of that document.
 
 **Proved, if the index is right.** That means its order, its shared lengths, and its record of which neighbors come after the same byte. That it is right is only tested.
-- A report lists only passages of at least `min_length` bytes that occur twice or more, each time within one document, and that would lose an occurrence if any byte were added at either end.
+- A report lists only passages of at least `min_length` bytes, in at least `min_documents` documents, that occur twice or more, each time within one document, and that would lose an occurrence if any byte were added at either end.
 - It has at most `limit` of them, once each, in the order that the table above gives.
-- It leaves out such a passage only if it's full, and all that it lists rank higher.
-- For a repeat that the index reported, `count` is how often its passage occurs, and `places` lists just those occurrences, once each and in order.
+- It leaves out such a passage only if it's full and all that it lists rank higher, or if it's distinct and lists a higher one that shares a byte of the text with it.
+- No byte of the text belongs to two repeats of a distinct report.
+- For a repeat that the index reported, `count` is how often its passage occurs, `document_count` is how many documents hold it, and `places` lists just those occurrences, once each and in order.
 
 **Proved of parts of the building.** These don't add up to a proof of the whole, since the code between them is only tested.
 
@@ -94,9 +136,9 @@ In short, building the index is tested, and reading the reports from it is prove
 
 **Only tested:**
 - **The index.** It's compared with slow, obvious versions on generated and repetitive documents, with the work cut so small that short texts have enormous groups too. So are whole reports. Tested claims also check the first round's order and marks, the shape of the bundles, that the ranks are sound whenever a round reads them, and that a split leaves no enormous piece of differing keys.
-- **Real threads and large text.** On thirteen shapes of text, an independent check confirms both arrays in full, whole reports of up to 1,000 repeats, and the places of twenty. That runs on 20 MB, and on 3 MB at 1, 2, 3, 4 and 16 threads, where the reports must be identical.
-- **The limits.** test/limits.sh sorts in blocks of the largest size, and runs single stages on positions around 2^31 and at the end of a 4 GiB corpus. It's skipped with less than 20 GB free. slow/huge.sh indexes and checks 2.2 GB, needs 24 GB, and is run by hand. Nothing indexes a whole 4 GiB.
-- **Speed.** On 20 MB, none of those thirteen shapes may take more than 2.5 times as long as prose on one thread, or 5 times on four. Three worst cases are checked and timed on four threads. A text made against the sample may take 3 times as long, and the two slowest texts 8 and 9 times. Four threads have to index at least twice as fast as one, which is skipped with fewer cores.
+- **Real threads and large text.** On thirteen shapes of text, an independent check confirms both arrays in full, whole reports of up to 1,000 repeats, and the places of twenty. That runs on 20 MB, and on 3 MB at 1, 2, 3, 4 and 16 threads, where the reports must be identical. Distinct and widespread reports, and those with a least number of documents, are checked against going down the whole ranking, on 1 MB at those numbers of threads, and with no limit on smaller texts.
+- **The limits.** test/limits.sh sorts in blocks of the largest size, and runs single stages on positions around 2^31 and at the end of a 4 GiB corpus. It's skipped with less than 20 GB free. slow/huge.sh indexes and checks 2.2 GB, needs 24 GB, and is run by hand. Nothing indexes a whole 4 GiB, and no script counts documents or makes a distinct report on more than 100 MB.
+- **Speed.** On 20 MB, none of those thirteen shapes may take more than 2.5 times as long as prose on one thread, or 5 times on four. Three worst cases are checked and timed on four threads. A text made against the sample may take 3 times as long, and the two slowest texts 8 and 9 times. Four threads have to index at least twice as fast as one, which is skipped with fewer cores. On 100 MB of source, logs and genomes, no kind of report of 1,000 repeats may take longer than indexing did. On 20 MB of ten repetitive or hostile texts, no distinct report with no limit may take more than 6 times as long as indexing prose. Memory is only measured by hand.
 - **That calls return,** and that a repeat works with another index of the same documents.
 
-**Checked at run time:** `passage` and `places` panic on a repeat from other documents, which they tell by SHA-256. Indexes and arithmetic that aren't proved are guarded, so they panic instead of going out of range.
+**Checked at run time:** `passage`, `places` and `document_count` panic on a repeat from other documents, which they tell by SHA-256. Indexes and arithmetic that aren't proved are guarded, so they panic instead of going out of range.

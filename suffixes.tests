@@ -152,6 +152,19 @@ test "a repeat is left out if one that's kept lies inside it" {
   expect index.described(found) == ["bc x5"] and index.document_count(found[0]) == 4
 }
 
+test "the distinct report in README.md" {
+  index = Index(corpus_of([
+    "// MIT licence\n      one()",
+    "// MIT licence\n        two()",
+    "// MIT licence\nthree(        )",
+  ]))
+  found = index.most_widespread(10, min_length: 4, min_documents: 2, distinct: true)
+  expect index.described(found) == ["     x13", "// MIT licence\n x3"]
+  expect found.map(repeat => index.document_count(repeat)) == [3, 3]
+  expect index.most_widespread(10, min_length: 4, min_documents: 2).map(repeat => repeat.length)
+    == [4, 5, 6, 15, 7, 21, 8]
+}
+
 test "every report of no text is empty" {
   index = Index(corpus_of(each("", "|").split('|').list()))
   expect index.report(each(Measure.all), 10, 0, each(0, 2), each(false, true)).is_empty()

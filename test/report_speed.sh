@@ -1,8 +1,8 @@
 #!/bin/sh
 set -e
-# Checks that on 100 MB of lifelike text, no report of 1,000 repeats of 40 bytes or more takes longer
-# than indexing did. The slowest takes under half as long. A busy machine can spoil a run, so each
-# shape gets up to three.
+# Checks that on 100 MB of lifelike text, no report of 1,000 repeats of 40 bytes or more takes
+# longer than indexing did. The slowest takes under half as long. A busy machine can spoil a run, so
+# each shape gets up to three.
 
 . test/support/setup.sh
 take_machine

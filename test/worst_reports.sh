@@ -1,9 +1,9 @@
 #!/bin/sh
 set -e
 # Checks the distinct reports on 20 MB of one byte. Then it checks that on 20 MB of each repetitive
-# or hostile text, no distinct report with no limit takes more than 6 times as long as indexing prose
-# does, on four threads. The slowest takes about 3 times as long. A busy machine can spoil a run, so
-# each shape's best of up to three counts.
+# or hostile text, no distinct report with no limit takes more than 6 times as long as indexing
+# prose does, on four threads. The slowest takes about 3 times as long. A busy machine can spoil a
+# run, so each shape's best of up to three counts.
 
 . test/support/setup.sh
 take_machine
