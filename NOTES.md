@@ -10,7 +10,8 @@ The owner has settled these.
   made of short ones, which takes 5 or 6 times as long as prose. We accept that. Forming bundles
   again in later rounds might help, but only induced sorting would take the same time on any text.
 - **How much memory may it use?** It takes about 11 bytes for each byte of ordinary text, and up
-  to 20 for some repetitive text. We accept that.
+  to 20 for some repetitive text. We accept that. The 20 needn't cover a report of millions of
+  repeats, or the corpus's own 8 bytes for each document.
 - **Where does a suffix end when there are several documents?** We end it with its document, so
   what's in the next document never affects its order. Equal suffixes go in document order.
 - **How large is a large text?** Positions take 32 bits, which halves the memory that sorting needs,
@@ -32,13 +33,16 @@ The owner has settled these.
 3. What two neighboring suffixes are said to have in common is exactly what they do.
 4. A reported repeat never spans two documents, and it's at just the places that are reported.
 5. A repeat is reported only if it can't be lengthened without losing an occurrence.
-6. A repeat that has the least length and the least number of documents is left out only if the
-   report is full of higher ones, or it's distinct and lists a higher one that overlaps it.
+6. A repeat that has the least length and the least numbers of documents and of letters is left out
+   only if the report is full of higher ones, or it's distinct and lists a higher one that overlaps
+   it.
 7. Highly repetitive text doesn't make me wait much longer than ordinary text does, for the index or
    for any report, at any limit.
 8. Nobody can write a document that makes the time grow with the square of its size.
 9. No byte of the text belongs to two repeats of one distinct report.
 10. A repeat's counts of occurrences and of documents are exact.
+11. Every repeat that a report lists has at least the letters that I asked for.
+12. Programs that don't ask for letters keep working unchanged.
 
 ## Other rules
 - An empty document is allowed. It has a number like any other, and no positions.
@@ -47,6 +51,10 @@ The owner has settled these.
   from others by SHA-256.
 - A document counts once, however often it holds a passage, and equal documents count separately.
 - A `min_documents` of 0 is the same as 1.
+- A letter is a byte that's `A` to `Z`, `a` to `z`, `0` to `9`, or 128 or more. Those anywhere in a
+  passage count, and those around it don't.
+- A repeat with too few letters takes up none of the limit, and keeps no other out. One with enough
+  is listed whole, and ranks as it would without the option.
 - A distinct report never trims a repeat, or lists it with fewer places. Occurrences that only touch
   don't overlap, and a repeat that's left out keeps no other out.
 - On 100 MB of source, logs or genomes, a report of 1,000 repeats of 40 bytes or more takes no
