@@ -22,6 +22,11 @@ pub fn common_lengths(texts: [List<u8>]) -> List<u32> {
   })
 }
 
+pub fn letter_count(passage: [u8]) -> Size {
+  alphabet = "ABCDEFGHIJKLMNOPQRSTUVWXYZabcdefghijklmnopqrstuvwxyz0123456789"
+  passage.count(byte => byte >= 128 or alphabet.bytes.has(byte))
+}
+
 // A passage, and the document and offset of each of its occurrences.
 pub data Found { passage: List<u8>, places: List<(Int, Int)> }
 
