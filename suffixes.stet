@@ -11,12 +11,13 @@ import ./engine/doubling
 import ./engine/edges { Edges }
 import ./engine/fingerprints { Fingerprint }
 import ./engine/left_breaks { LeftBreaks }
+import ./engine/letters { Letters }
 import ./engine/neighbors
 import ./engine/places
 import ./engine/ranking { Query, Row }
 import ./engine/repeats
 import ./engine/rules
-import ./engine/sieve { Sieve }
+import ./engine/sieve { Counts, Sieve }
 import ./engine/tally { Tally }
 import ./engine/tuning { Tuning }
 
@@ -124,7 +125,8 @@ fn Index.with_tuning(take documents: Corpus, tuning: Tuning) -> Index {
 
 // Returns up to `limit` repeats, longest first. A tie goes to the more repeated, and then to byte
 // order. It only considers those of at least `min_length` bytes that are in at least
-// `min_documents` documents.
+// `min_documents` documents and have at least `min_letters` letters. A letter is a byte that's A to
+// Z, a to z, 0 to 9, or 128 or more.
 //
 // A `distinct` report goes down that ranking, and keeps each repeat unless an occurrence of it
 // shares a byte with an occurrence of one that's already kept. `limit` counts those that are kept.
@@ -137,12 +139,13 @@ pub fn Index.longest_repeats(
   min_length: Size = 1,
   min_documents: Size = 1,
   distinct: Bool = false,
+  min_letters: Size = 0,
 ) -> List<Repeat> {
-  spec query = Query { measure: :longest, limit, min_length, min_documents, distinct }
+  spec query = Query { measure: :longest, limit, min_length, min_documents, distinct, min_letters }
   claim result.size <= limit and every repeat in result { @could_report(repeat) }
   claim if @is_right() { @is_report(query, result) }
 
-  @best(Query { measure: :longest, limit, min_length, min_documents, distinct })
+  @best(Query { measure: :longest, limit, min_length, min_documents, distinct, min_letters })
 }
 
 // Like `longest_repeats`, but the most repeated come first. A tie goes to the longer, and then to
@@ -153,12 +156,21 @@ pub fn Index.most_repeated(
   min_length: Size = 1,
   min_documents: Size = 1,
   distinct: Bool = false,
+  min_letters: Size = 0,
 ) -> List<Repeat> {
-  spec query = Query { measure: :most_repeated, limit, min_length, min_documents, distinct }
+  spec query = Query {
+    measure: :most_repeated,
+    limit,
+    min_length,
+    min_documents,
+    distinct,
+    min_letters,
+  }
+
   claim result.size <= limit and every repeat in result { @could_report(repeat) }
   claim if @is_right() { @is_report(query, result) }
 
-  @best(Query { measure: :most_repeated, limit, min_length, min_documents, distinct })
+  @best(Query { measure: :most_repeated, limit, min_length, min_documents, distinct, min_letters })
 }
 
 // Like `longest_repeats`, but those in the most documents come first. A tie goes to the more
@@ -169,12 +181,28 @@ pub fn Index.most_widespread(
   min_length: Size = 1,
   min_documents: Size = 1,
   distinct: Bool = false,
+  min_letters: Size = 0,
 ) -> List<Repeat> {
-  spec query = Query { measure: :most_widespread, limit, min_length, min_documents, distinct }
+  spec query = Query {
+    measure: :most_widespread,
+    limit,
+    min_length,
+    min_documents,
+    distinct,
+    min_letters,
+  }
+
   claim result.size <= limit and every repeat in result { @could_report(repeat) }
   claim if @is_right() { @is_report(query, result) }
 
-  @best(Query { measure: :most_widespread, limit, min_length, min_documents, distinct })
+  @best(Query {
+    measure: :most_widespread,
+    limit,
+    min_length,
+    min_documents,
+    distinct,
+    min_letters,
+  })
 }
 
 fn Index.best(self, asked: Query) -> List<Repeat> {
@@ -189,10 +217,13 @@ fn Index.best(self, asked: Query) -> List<Repeat> {
     Tally.skipped()
   }
 
+  lettering = if query.min_letters > 0 { Letters(@corpus.text, @tuning) } else { Letters.skipped() }
+  counts = Counts { tally: counted, letters: lettering, order: @order }
+
   rows = if query.distinct {
-    thinning.best(@order, @common, @left_breaks, counted, query, @tuning)
+    thinning.best(@order, @common, @left_breaks, counts, query, @tuning)
   } else {
-    repeats.best(@common, @left_breaks, Sieve { tally: counted }, query, @tuning.block)
+    repeats.best(@common, @left_breaks, Sieve { counts }, query, @tuning.block)
   }
 
   found = rows.map(row => Repeat {
@@ -204,7 +235,7 @@ fn Index.best(self, asked: Query) -> List<Repeat> {
 
   spec listed = found.map(repeat => @passage_of(repeat.row()))
   prove if @is_right() { @is_report(asked, found) } by {
-    best_rows_make_a_report(self, counted, query, rows, listed)
+    best_rows_make_a_report(self, counts, query, rows, listed)
   }
 
   found

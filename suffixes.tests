@@ -83,11 +83,12 @@ fn Index.report(
   min_length: Size,
   min_documents: Size = 1,
   distinct: Bool = false,
+  min_letters: Size = 0,
 ) -> List<Repeat> {
   match measure {
-    :longest => @longest_repeats(limit, min_length, min_documents, distinct)
-    :most_repeated => @most_repeated(limit, min_length, min_documents, distinct)
-    :most_widespread => @most_widespread(limit, min_length, min_documents, distinct)
+    :longest => @longest_repeats(limit, min_length, min_documents, distinct, min_letters)
+    :most_repeated => @most_repeated(limit, min_length, min_documents, distinct, min_letters)
+    :most_widespread => @most_widespread(limit, min_length, min_documents, distinct, min_letters)
   }
 }
 
@@ -165,9 +166,75 @@ test "the distinct report in README.md" {
     == [4, 5, 6, 15, 7, 21, 8]
 }
 
+fn Index.with_letters(self, measure: Measure, min_letters: Size, limit: Size = 10) -> List<Text> {
+  @described(@report(measure, limit, min_length: 2, min_letters: min_letters))
+}
+
+test "a repeat with too few letters doesn't count toward the limit" {
+  index = Index(Corpus.of("---1---2---3ab4ab"))
+  measure = each(Measure.all)
+  expect index.described(index.most_repeated(10, 2)) == ["-- x6", "--- x3", "ab x2"]
+  expect index.with_letters(measure, 1, limit: each(10, 1)) == ["ab x2"]
+  expect index.with_letters(measure, each(3, 1 << 32, 1 << 56)).is_empty()
+}
+
+test "the letters needn't be together, and a repeat with enough is listed whole" {
+  index = Index(corpus_of(["(a-b)", "(a-b)"]))
+  measure = each(Measure.all)
+  expect index.in_full(index.report(measure, 10, 2, min_letters: 2))
+    == [Found { passage: copy "(a-b)".bytes, places: [(0, 0), (1, 0)] }]
+  expect index.with_letters(measure, 3).is_empty()
+}
+
+test "the letters around a passage don't count" {
+  index = Index(corpus_of(["a--b", "c--d"]))
+  measure = each(Measure.all)
+  expect index.described(index.report(measure, 10, 2)) == ["-- x2"]
+  expect index.with_letters(measure, 1).is_empty()
+}
+
+test "a repeat with too few letters keeps no other out" {
+  documents = ["ab--", "ab--", "b--"]
+  expect distinct_in(documents, :most_repeated) == ["b-- x3"]
+  index = Index(corpus_of(documents))
+  measure: Measure = each(:most_repeated, :most_widespread)
+  expect index.described(index.report(measure, 10, 2, distinct: true, min_letters: 2))
+    == ["ab-- x2"]
+}
+
+test "digits are letters, and the underscore and the bytes beside each range aren't" {
+  letters = copy "09AZaz".bytes
+  others: List<u8> = [0, 47, 58, 64, 91, 95, 96, 123, 127]
+  index = Index(samples.corpus_of([letters, letters, others, others]))
+  measure = each(Measure.all)
+  expect index.with_letters(measure, each(1, 6)) == ["09AZaz x2"]
+  expect index.with_letters(measure, 7).is_empty()
+}
+
+test "each byte from 128 on is a letter" {
+  accented = copy "é".bytes
+  high: List<u8> = [128, 255]
+  index = Index(samples.corpus_of([accented, accented, high, high]))
+  measure = each(Measure.all)
+  found = index.report(measure, 10, 2, min_letters: 2)
+  expect found.map(repeat => copy index.passage(repeat)) == [high, accented]
+  expect index.with_letters(measure, 3).is_empty()
+}
+
+test "a repeat has to have the length, the documents and the letters" {
+  index = Index(corpus_of(["xy1xy2xy", "pq", "pq", "==", "==", "=="]))
+  measure = each(Measure.all)
+  expect index.described(index.most_widespread(10, 2, min_documents: 2)) == ["== x3", "pq x2"]
+  expect index.with_letters(:most_widespread, 2) == ["pq x2", "xy x3"]
+  expect index.described(index.report(measure, 10, 2, min_documents: 2, min_letters: 2))
+    == ["pq x2"]
+  expect index.report(measure, 10, 3, min_documents: 2, min_letters: 2).is_empty()
+}
+
 test "every report of no text is empty" {
   index = Index(corpus_of(each("", "|").split('|').list()))
-  expect index.report(each(Measure.all), 10, 0, each(0, 2), each(false, true)).is_empty()
+  expect index.report(each(Measure.all), 10, 0, each(0, 2), each(false, true), each(0, 1))
+    .is_empty()
   expect Index(Corpus.new()).most_widespread(10, distinct: true).is_empty()
 }
 
@@ -217,16 +284,21 @@ fn ranked(all: [Found], measure: Measure) -> List<Found> {
 fn expect_plain_reports(texts: [List<u8>], tiny: TinyTuning) {
   index = Index.with_tuning(samples.corpus_of(texts), tiny.tuning())
   all = plain.repeats(texts)
-  for (min_length, min_documents) in [(0, 0), (2, 1), (5, 1), (1, 3), (3, 2)] {
-    wanted =
-      all.filter(it => it.passage.size >= min_length and it.document_count() >= min_documents)
+  minimums = [(0, 0, 0), (2, 1, 0), (5, 1, 0), (1, 3, 0), (3, 2, 0), (1, 1, 3), (3, 2, 1)]
+  for (min_length, min_documents, min_letters) in minimums {
+    wanted = all.filter(it => {
+      it.passage.size >= min_length
+        and it.document_count() >= min_documents
+        and plain.letter_count(it.passage) >= min_letters
+    })
+
     for measure in Measure.all {
       ranking = ranked(wanted, measure)
       for distinct in [false, true] {
-        whole = index.report(measure, 1 << 56, min_length, min_documents, distinct)
+        whole = index.report(measure, 1 << 56, min_length, min_documents, distinct, min_letters)
         expect index.in_full(whole) == if distinct { plain.distinct(ranking) } else { ranking }
         for limit in [1, 3] {
-          expect index.report(measure, limit, min_length, min_documents, distinct)
+          expect index.report(measure, limit, min_length, min_documents, distinct, min_letters)
             == whole.first_items(limit)
         }
       }
@@ -251,7 +323,9 @@ test "the reports agree with counting every passage of long random text" (
   tiny: TinyTuning,
 ) {
   var rng = random.new(seed)
-  texts = List.filled_by(8, _ => List.filled_by(rng.below(60), _ => u8(rng.below(2))))
+
+  // The first of these two bytes isn't a letter, and the second is.
+  texts = List.filled_by(8, _ => List.filled_by(rng.below(60), _ => u8(255 * rng.below(2))))
   expect_plain_reports(texts, tiny)
 }
 

@@ -34,6 +34,7 @@ pub data Query {
   min_length: Size,
   min_documents: Size = 1,
   distinct: Bool = false,
+  min_letters: Size = 0,
 }
 
 pub fn Query.needs_documents(self) -> Bool { @measure is :most_widespread or @min_documents > 1 }

@@ -1,10 +1,14 @@
 // Decides which of the repeats that a search finds are offered to its shortlist.
 
 import ./cover { Cover }
+import ./letters { Letters }
 import ./ranking { Measure, Query, Row, Shortlist }
 import ./tally { Tally }
 
-pub data Sieve { tally: read Tally, scope: Scope = :all }
+pub data Sieve { counts: Counts, scope: Scope = :all }
+
+// These count a row's documents and its letters.
+pub data Counts { tally: read Tally, letters: read Letters, order: [u32] }
 
 // A sample has the repeats whose hashes are at most its number.
 pub type Scope = all | sample(u32) | band(Band)
@@ -25,14 +29,19 @@ inline fn Band.has(self, measure: Measure, row: Row) -> Bool {
   not is_beyond(measure, @until, row) and is_after(measure, @after, row)
 }
 
+inline fn Counts.has_enough_letters(self, query: Query, row: Row) -> Bool {
+  query.min_letters == 0 or @letters.count(@order[row.first_slot], row.length) >= query.min_letters
+}
+
 // Whether a row has the number of documents that the tally gives, and that's enough.
-pub spec fn is_counted(tally: Tally, query: Query, row: Row) -> Bool {
-  row.documents == tally.of(row.first_slot, row.end()) and row.documents >= query.min_documents
+pub spec fn is_counted(counts: Counts, query: Query, row: Row) -> Bool {
+  row.documents == counts.tally.of(row.first_slot, row.end())
+    and row.documents >= query.min_documents
 }
 
 // Whether a search may list a row.
 pub spec fn Sieve.allows(self, query: Query, row: Row) -> Bool {
-  is_counted(@tally, query, row) and (@scope is not :band(band) or band.has(query.measure, row))
+  is_counted(@counts, query, row) and (@scope is not :band(band) or band.has(query.measure, row))
 }
 
 // Whether a search has to account for a row.
@@ -66,18 +75,19 @@ pub inline fn Sieve.offer(self, length: u32, first: u32, end: Size, edit found: 
   }
 
   if length < found.length_to_reach { return }
-  documents = @tally.documents_in(first, end)
+  documents = @counts.tally.documents_in(first, end)
   row = Row { length, count: u32(end - first), first_slot: first, documents }
   if documents < found.query.min_documents { return }
   is_wanted = match @scope {
-    :all => true
+    :all => found.would_take(row)
     :sample(highest) => hash(row) <= highest
     :band(band) => band.has(found.query.measure, row)
       and found.would_take(row)
       and not band.cover.overlaps_at_a_glance(band.order, row)
   }
 
-  if is_wanted { found.offer(row) }
+  // The letters come last, since they're read from far away in memory.
+  if is_wanted and @counts.has_enough_letters(found.query, row) { found.offer(row) }
 }
 
 inline fn hash(row: Row) -> u32 { (row.first_slot *% 0x85eb_ca6b +% row.length) *% 0x9e37_79b1 }

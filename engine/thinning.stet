@@ -11,8 +11,7 @@ import ./cover { Cover, covers }
 import ./left_breaks { LeftBreaks }
 import ./ranking { Measure, Query, Row }
 import ./repeats
-import ./sieve { Band, Sieve, is_after, is_beyond, is_counted }
-import ./tally { Tally }
+import ./sieve { Band, Counts, Sieve, is_after, is_beyond, is_counted }
 import ./tuning { Tuning }
 
 // Each batch is this many times as large as the last.
@@ -22,17 +21,17 @@ const growth = 8
 // batch, those take at most four bytes for each byte of text, even if the sample misleads.
 const slots_per_repeat = 4
 
-// Whether a row is that of a repeat with the least length and the least number of documents.
+// Whether a row is that of a repeat with the least length, documents and letters.
 pub spec fn qualifies(
   common: [u32],
   breaks: LeftBreaks,
-  tally: Tally,
+  counts: Counts,
   query: Query,
   row: Row,
 ) -> Bool {
   repeats.is_row(common, breaks, row)
     and row.length >= query.min_length
-    and is_counted(tally, query, row)
+    and is_counted(counts, query, row)
 }
 
 pub spec fn overlap(order: [u32], a: Row, b: Row) -> Bool {
@@ -56,44 +55,44 @@ pub fn best(
   order: [u32],
   common: [u32],
   breaks: LeftBreaks,
-  tally: Tally,
+  counts: Counts,
   query: Query,
   tuning: Tuning,
 ) -> List<Row> {
   require query.min_length > 0, common.is_empty() or common[0] == 0
   claim result.size <= query.limit and are_apart(order, result)
-  claim every row in result { qualifies(common, breaks, tally, query, row) }
+  claim every row in result { qualifies(common, breaks, counts, query, row) }
   claim every at in 1..result.size { query.measure.ranks_above(result[at - 1], result[at]) }
   claim every row: Row {
-    if qualifies(common, breaks, tally, query, row) {
+    if qualifies(common, breaks, counts, query, row) {
       query.accounts_for(result, row) or is_overlapped(order, query.measure, result, row)
     }
   }
 
   patience = if query.measure is :longest { some(64 * tuning.block) } else { none }
   var kept = List<Row>(), cover = Cover(order.size, patience), last: Row? = none
-  var sample = Sample(common, breaks, tally, query, tuning), batch_size: Size = 2 * tuning.batch()
+  var sample = Sample(common, breaks, counts, query, tuning), batch_size: Size = 2 * tuning.batch()
   while kept.size < query.limit {
-    invariant has_gone_down_to(order, common, breaks, tally, query, kept, last)
+    invariant has_gone_down_to(order, common, breaks, counts, query, kept, last)
 
     until = sample.advance(order, cover, query.measure, last, batch_size / 2)
-    sieve = Sieve { tally, scope: :band(Band { after: last, until, cover, order }) }
+    sieve = Sieve { counts, scope: :band(Band { after: last, until, cover, order }) }
     min_part = max(tuning.block, slots_per_repeat * batch_size)
     batch = repeats.best(common, breaks, sieve, Query { ..query, limit: batch_size }, min_part)
     spec (earlier, top) = (kept, last)
-    prove is_next(order, common, breaks, tally, query, earlier, top, until, batch_size, batch) by {
+    prove is_next(order, common, breaks, counts, query, earlier, top, until, batch_size, batch) by {
       overlaps_what_was_kept(order, kept, cover)
     }
 
     for at, row in batch {
       // The rows that the sieve left out of the batch are dealt with on the way.
-      invariant has_gone_down_to(order, common, breaks, tally, query, kept, last)
+      invariant has_gone_down_to(order, common, breaks, counts, query, kept, last)
 
       if kept.size == query.limit { break }
       spec before = kept
       keep_if_clear(order, row, edit cover, edit kept)
       proof one_further(
-        order, common, breaks, tally, query, earlier, top, until, batch_size, batch, at, before,
+        order, common, breaks, counts, query, earlier, top, until, batch_size, batch, at, before,
         kept,
       )
       last = row
@@ -102,7 +101,7 @@ pub fn best(
     if batch.size < batch_size {
       proof if kept.size < query.limit {
         nothing_further(
-          order, common, breaks, tally, query, earlier, top, until, batch_size, batch, kept,
+          order, common, breaks, counts, query, earlier, top, until, batch_size, batch, kept,
         )
       }
 
@@ -135,12 +134,12 @@ type Sample { rows: List<Row>, spacing: Size, used: Size = 0 }
 fn Sample.new(
   common: [u32],
   breaks: LeftBreaks,
-  tally: Tally,
+  counts: Counts,
   query: Query,
   tuning: Tuning,
 ) -> Sample {
   spacing = min(tuning.block.ceil_div(16), 256)
-  sieve = Sieve { tally, scope: :sample(u32.max_value() / u32(spacing)) }
+  sieve = Sieve { counts, scope: :sample(u32.max_value() / u32(spacing)) }
   rows =
     repeats.best(common, breaks, sieve, Query { ..query, limit: 2 * tuning.block }, tuning.block)
   Sample { rows, spacing }

@@ -254,11 +254,11 @@ proof fn counts_the_documents(index: Index, row: Row, passage: [u8]) {
 }
 
 // A tally is right if the query needs one, and otherwise gives each row one document.
-spec fn Index.suits(self, counted: Tally, query: Query) -> Bool {
+spec fn Index.suits(self, counts: Counts, query: Query) -> Bool {
   if query.needs_documents() {
-    counted.is_right(@corpus, @order, @common, query.min_length)
+    counts.tally.is_right(@corpus, @order, @common, query.min_length)
   } else {
-    every row: Row { counted.of(row.first_slot, row.end()) == 1 }
+    every row: Row { counts.tally.of(row.first_slot, row.end()) == 1 }
   }
 }
 
@@ -270,10 +270,10 @@ spec fn Index.is_ranked(self, query: Query, row: Row) -> Bool {
     and (not query.needs_documents() or row.documents == rules.document_count(@corpus, passage))
 }
 
-proof fn qualify_alike(index: Index, counted: Tally, query: Query, row: Row, passage: [u8]) {
-  require index.is_right(), index.suits(counted, query), index.stands_for(row, passage)
-  require row.documents == counted.of(row.first_slot, row.end())
-  claim thinning.qualifies(index.common, index.left_breaks, counted, query, row)
+proof fn qualify_alike(index: Index, counts: Counts, query: Query, row: Row, passage: [u8]) {
+  require index.is_right(), index.suits(counts, query), index.stands_for(row, passage)
+  require row.documents == counts.tally.of(row.first_slot, row.end())
+  claim thinning.qualifies(index.common, index.left_breaks, counts, query, row)
     == rules.qualifies(index.corpus, query, passage)
   claim index.passage_of(row) == passage
   claim if rules.qualifies(index.corpus, query, passage) { index.is_ranked(query, row) }
@@ -318,14 +318,14 @@ proof fn overlap_alike(index: Index, query: Query, a: Row, b: Row) {
 }
 
 // What either search returns.
-spec fn Index.are_best(self, counted: Tally, query: Query, rows: [Row]) -> Bool {
+spec fn Index.are_best(self, counts: Counts, query: Query, rows: [Row]) -> Bool {
   (every row in rows {
-    thinning.qualifies(@common, @left_breaks, counted, query, row)
+    thinning.qualifies(@common, @left_breaks, counts, query, row)
   })
     and (every at in 1..rows.size { query.measure.ranks_above(rows[at - 1], rows[at]) })
     and (not query.distinct or thinning.are_apart(@order, rows))
     and every row: Row {
-      if thinning.qualifies(@common, @left_breaks, counted, query, row) {
+      if thinning.qualifies(@common, @left_breaks, counts, query, row) {
         query.accounts_for(rows, row)
           or (query.distinct and thinning.is_overlapped(@order, query.measure, rows, row))
       }
@@ -340,12 +340,12 @@ spec fn Index.lists(self, query: Query, rows: [Row], listed: [List<u8>]) -> Bool
 
 proof fn best_rows_make_a_report(
   index: Index,
-  counted: Tally,
+  counts: Counts,
   query: Query,
   rows: [Row],
   listed: [List<u8>],
 ) {
-  require index.is_right(), index.suits(counted, query), index.are_best(counted, query, rows)
+  require index.is_right(), index.suits(counts, query), index.are_best(counts, query, rows)
   require listed.size == rows.size and every at, row in rows { listed[at] == index.passage_of(row) }
   claim rules.lists_repeats(index.corpus, query, listed)
   claim rules.misses_none(index.corpus, query, listed)
@@ -353,7 +353,7 @@ proof fn best_rows_make_a_report(
 
   prove every row in rows { index.is_ranked(query, row) } by {
     row_has_a_passage(index, row)
-    qualify_alike(index, counted, query, row, index.passage_of(row))
+    qualify_alike(index, counts, query, row, index.passage_of(row))
   }
 
   prove every at in 1..rows.size {
@@ -374,8 +374,8 @@ proof fn best_rows_make_a_report(
         rules.may_leave_out(index.corpus, query, listed, passage)
       }
     } by {
-      row = Row { ..bare, documents: counted.of(bare.first_slot, bare.end()) }
-      qualify_alike(index, counted, query, row, passage)
+      row = Row { ..bare, documents: counts.tally.of(bare.first_slot, bare.end()) }
+      qualify_alike(index, counts, query, row, passage)
       left_out_alike(index, query, rows, listed, row)
     }
   }

@@ -22,18 +22,18 @@ spec fn has_gone_down_to(
   order: [u32],
   common: [u32],
   breaks: LeftBreaks,
-  tally: Tally,
+  counts: Counts,
   query: Query,
   kept: [Row],
   last: Row?,
 ) -> Bool {
   kept.size <= query.limit
     and (every row in kept {
-      qualifies(common, breaks, tally, query, row) and not is_after(query.measure, last, row)
+      qualifies(common, breaks, counts, query, row) and not is_after(query.measure, last, row)
     })
     and (every at in 1..kept.size { query.measure.ranks_above(kept[at - 1], kept[at]) })
     and every row: Row {
-      if qualifies(common, breaks, tally, query, row) and not is_after(query.measure, last, row) {
+      if qualifies(common, breaks, counts, query, row) and not is_after(query.measure, last, row) {
         kept.has(row) or is_overlapped(order, query.measure, kept, row)
       }
     }
@@ -45,7 +45,7 @@ spec fn is_next(
   order: [u32],
   common: [u32],
   breaks: LeftBreaks,
-  tally: Tally,
+  counts: Counts,
   query: Query,
   earlier: [Row],
   top: Row?,
@@ -54,14 +54,14 @@ spec fn is_next(
   batch: [Row],
 ) -> Bool {
   (every row in batch {
-    qualifies(common, breaks, tally, query, row)
+    qualifies(common, breaks, counts, query, row)
       and is_after(query.measure, top, row)
       and not is_beyond(query.measure, until, row)
   })
     and (until is not some(lowest) or is_after(query.measure, top, lowest))
     and (every at in 1..batch.size { query.measure.ranks_above(batch[at - 1], batch[at]) })
     and every row: Row {
-      if qualifies(common, breaks, tally, query, row) and is_after(query.measure, top, row) {
+      if qualifies(common, breaks, counts, query, row) and is_after(query.measure, top, row) {
         batch.has(row)
           or is_beyond(query.measure, until, row)
           or is_overlapped(order, query.measure, earlier, row)
@@ -84,7 +84,7 @@ proof fn one_further(
   order: [u32],
   common: [u32],
   breaks: LeftBreaks,
-  tally: Tally,
+  counts: Counts,
   query: Query,
   earlier: [Row],
   top: Row?,
@@ -95,21 +95,21 @@ proof fn one_further(
   before: [Row],
   after: [Row],
 ) {
-  require is_next(order, common, breaks, tally, query, earlier, top, until, size, batch),
+  require is_next(order, common, breaks, counts, query, earlier, top, until, size, batch),
     0 <= at < batch.size
   require earlier.is_prefix_of(before), before.size < query.limit
 
   spec last = if at == 0 { top } else { some(batch[at - 1]) }
   spec next = batch[at]
 
-  require has_gone_down_to(order, common, breaks, tally, query, before, last)
+  require has_gone_down_to(order, common, breaks, counts, query, before, last)
   require after
     == if (any each in before { overlap(order, each, next) }) { before } else { before + [next] }
 
-  claim has_gone_down_to(order, common, breaks, tally, query, after, next)
+  claim has_gone_down_to(order, common, breaks, counts, query, after, next)
 
   prove every row: Row {
-    if qualifies(common, breaks, tally, query, row) and not query.measure.ranks_above(next, row) {
+    if qualifies(common, breaks, counts, query, row) and not query.measure.ranks_above(next, row) {
       after.has(row) or is_overlapped(order, query.measure, after, row)
     }
   } by {
@@ -126,7 +126,7 @@ proof fn nothing_further(
   order: [u32],
   common: [u32],
   breaks: LeftBreaks,
-  tally: Tally,
+  counts: Counts,
   query: Query,
   earlier: [Row],
   top: Row?,
@@ -135,23 +135,23 @@ proof fn nothing_further(
   batch: [Row],
   kept: [Row],
 ) {
-  require is_next(order, common, breaks, tally, query, earlier, top, until, size, batch),
+  require is_next(order, common, breaks, counts, query, earlier, top, until, size, batch),
     batch.size < size
   require earlier.is_prefix_of(kept)
 
   spec last = if batch.size == 0 { top } else { some(batch[batch.size - 1]) }
 
-  require has_gone_down_to(order, common, breaks, tally, query, kept, last)
+  require has_gone_down_to(order, common, breaks, counts, query, kept, last)
 
-  claim until is none or has_gone_down_to(order, common, breaks, tally, query, kept, until)
+  claim until is none or has_gone_down_to(order, common, breaks, counts, query, kept, until)
   claim until is not none or every row: Row {
-    if qualifies(common, breaks, tally, query, row) {
+    if qualifies(common, breaks, counts, query, row) {
       kept.has(row) or is_overlapped(order, query.measure, kept, row)
     }
   }
 
   prove every row: Row {
-    if qualifies(common, breaks, tally, query, row) and not is_beyond(query.measure, until, row) {
+    if qualifies(common, breaks, counts, query, row) and not is_beyond(query.measure, until, row) {
       kept.has(row) or is_overlapped(order, query.measure, kept, row)
     }
   }
