@@ -14,6 +14,7 @@ data Options {
   count: Size = 5,          // how many of each to list
   min_length: Size = 20,    // leave out passages of fewer bytes
   min_documents: Size = 1,  // leave out passages that are in fewer files
+  min_letters: Size = 0,    // leave out passages with fewer letters, digits and non-ASCII bytes
   distinct: Bool,           // leave out passages that overlap one listed above them
 }
 
@@ -28,12 +29,12 @@ fn main() -> u8 {
   for path in paths { corpus.add(io.read(path)) }
 
   index = Index(corpus)
-  Options { count, min_length, min_documents, distinct, .. } = options
-  longest = index.longest_repeats(count, min_length, min_documents, distinct)
+  Options { count, min_length, min_documents, min_letters, distinct, .. } = options
+  longest = index.longest_repeats(count, min_length, min_documents, distinct, min_letters)
   print_report("Longest repeats", index, longest, paths)
-  most_repeated = index.most_repeated(count, min_length, min_documents, distinct)
+  most_repeated = index.most_repeated(count, min_length, min_documents, distinct, min_letters)
   print_report("Most repeated", index, most_repeated, paths)
-  most_widespread = index.most_widespread(count, min_length, min_documents, distinct)
+  most_widespread = index.most_widespread(count, min_length, min_documents, distinct, min_letters)
   print_report("Most widespread", index, most_widespread, paths)
   0
 }

@@ -38,6 +38,24 @@ Most widespread:
     at c.txt:0, c.txt:16, d.txt:0
 END
 
+# Each report would list dashes first without --min-letters.
+printf '%s' '---1---2---3ab4ab' > e.txt
+./repeats e.txt -n 1 --min-length 2 --min-letters 1 > actual.txt
+diff - actual.txt <<'END'
+Longest repeats:
+  2 bytes, 2 times in 1 document: "ab"
+    at e.txt:12, e.txt:15
+Most repeated:
+  2 bytes, 2 times in 1 document: "ab"
+    at e.txt:12, e.txt:15
+Most widespread:
+  2 bytes, 2 times in 1 document: "ab"
+    at e.txt:12, e.txt:15
+END
+
+# By default, it leaves nothing out.
+test "$(./repeats e.txt -n 1 --min-length 2 | grep -c '"--')" = 3
+
 status=0
 ./repeats missing.txt 2> error.txt || status=$?
 test "$status" = 1
