@@ -78,16 +78,18 @@ pub inline fn Sieve.offer(self, length: u32, first: u32, end: Size, edit found: 
   documents = @counts.tally.documents_in(first, end)
   row = Row { length, count: u32(end - first), first_slot: first, documents }
   if documents < found.query.min_documents { return }
-  is_wanted = match @scope {
-    :all => found.would_take(row)
+  is_in_scope = match @scope {
+    :all => true
     :sample(highest) => hash(row) <= highest
     :band(band) => band.has(found.query.measure, row)
-      and found.would_take(row)
-      and not band.cover.overlaps_at_a_glance(band.order, row)
   }
 
-  // The letters come last, since they're read from far away in memory.
-  if is_wanted and @counts.has_enough_letters(found.query, row) { found.offer(row) }
+  // The cheaper tests come first. Nothing covers a run with no letters, so a glance at each of its
+  // rows would be wasted.
+  if not is_in_scope or not found.would_take(row) { return }
+  if not @counts.has_enough_letters(found.query, row) { return }
+  if @scope is :band(band) and band.cover.overlaps_at_a_glance(band.order, row) { return }
+  found.offer(row)
 }
 
 inline fn hash(row: Row) -> u32 { (row.first_slot *% 0x85eb_ca6b +% row.length) *% 0x9e37_79b1 }
