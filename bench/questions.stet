@@ -1,5 +1,5 @@
 // Asks for reports of every kind, and checks them the slow way. It shares no code with the
-// package's counting of documents, or its search for overlaps.
+// package's counting of documents or letters, or its search for overlaps.
 
 import suffixes { Index, Repeat }
 import ./checks { Row, Wrong }
@@ -12,14 +12,15 @@ pub data Question {
   min_length: Size,
   min_documents: Size,
   distinct: Bool,
+  min_letters: Size,
 }
 
-pub fn every_kind(limit: Size, min_length: Size) -> List<Question> {
+pub fn every_kind(limit: Size, min_length: Size, min_letters: Size) -> List<Question> {
   var all = List<Question>()
   for distinct in [false, true] {
     for min_documents in [1, 2] {
       for report in Report.all {
-        all.push(Question { report, limit, min_length, min_documents, distinct })
+        all.push(Question { report, limit, min_length, min_documents, distinct, min_letters })
       }
     }
   }
@@ -29,18 +30,24 @@ pub fn every_kind(limit: Size, min_length: Size) -> List<Question> {
 
 pub fn Question.ask(self, index: Index) -> List<Repeat> {
   match @report {
-    :longest => index.longest_repeats(@limit, @min_length, @min_documents, @distinct)
-    :most_repeated => index.most_repeated(@limit, @min_length, @min_documents, @distinct)
-    :most_widespread => index.most_widespread(@limit, @min_length, @min_documents, @distinct)
+    :longest => index.longest_repeats(@limit, @min_length, @min_documents, @distinct, @min_letters)
+    :most_repeated =>
+      index.most_repeated(@limit, @min_length, @min_documents, @distinct, @min_letters)
+    :most_widespread =>
+      index.most_widespread(@limit, @min_length, @min_documents, @distinct, @min_letters)
   }
 }
 
 pub data Counted { row: Row, documents: Size }
 
-// Lists every repeat that's long enough, if the arrays are right.
-pub fn all_counted(index: Index, min_length: Size) -> List<Counted> {
-  rows = checks.all_repeats(index.corpus, index.order, index.common)
-    .filter(row => row.length >= min_length)
+// Lists every repeat that has enough bytes and letters, if the arrays are right.
+pub fn all_counted(index: Index, min_length: Size, min_letters: Size) -> List<Counted> {
+  letters = letters_before(index.corpus.text)
+  rows = checks.all_repeats(index.corpus, index.order, index.common).filter(row => {
+    start = index.order[row.first_slot]
+    row.length >= min_length and letters[start + row.length] - letters[start] >= min_letters
+  })
+
   if index.corpus.document_count() == 1 { return rows.map(row => Counted { row, documents: 1 }) }
 
   documents = index.order.map(position => u32(index.corpus.place(position).document))
@@ -55,6 +62,15 @@ pub fn all_counted(index: Index, min_length: Size) -> List<Counted> {
   }
 
   all
+}
+
+fn letters_before(text: [u8]) -> List<u32> {
+  var totals = List.filled(text.size + 1, u32(0))
+  for at, byte in text {
+    totals[at + 1] = totals[at] + u32(byte.is_letter() or byte.is_digit() or byte >= 128)
+  }
+
+  totals
 }
 
 // Fails unless `listed` is what going down the whole ranking gives.

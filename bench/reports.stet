@@ -13,6 +13,7 @@ data Options {
   shapes: List<Shape>,    // the shapes to try, or all but the worst cases if none is named
   limit: Size = 1000,     // how many repeats a report may list
   min_length: Size = 40,  // leave out passages of fewer bytes
+  min_letters: Size = 0,  // leave out passages of fewer letters
   only_distinct: Bool,    // skip the plain reports
   unchecked: Bool,        // skip the checks, which take longer than the work does
 }
@@ -21,16 +22,17 @@ Options is cli.Cli { bytes as "BYTES", shapes as "--shape" }
 
 fn main() -> u8 {
   options = cli.read<Options>("reports") catch e { return cli.report(e) }
+  Options { limit, min_length, min_letters, .. } = options
   usual = Shape.all.filter(shape => not shape.is_worst_case())
   for shape in if options.shapes.is_empty() { usual[..] } else { options.shapes[..] } {
     corpus = shape.corpus(options.bytes)
     started = Clock.monotonic()
     index = Index(corpus)
     indexing = Clock.monotonic() - started
-    all = if options.unchecked { [] } else { questions.all_counted(index, options.min_length) }
+    all = if options.unchecked { [] } else { questions.all_counted(index, min_length, min_letters) }
 
     var times = List<Int>()
-    for question in questions.every_kind(options.limit, options.min_length) {
+    for question in questions.every_kind(limit, min_length, min_letters) {
       if options.only_distinct and not question.distinct { continue }
       asked = Clock.monotonic()
       listed = question.ask(index)
