@@ -94,7 +94,7 @@ spec fn Index.could_report(self, repeat: Repeat) -> Bool {
   repeat.fingerprint == @fingerprint and repeats.is_row(@common, @left_breaks, repeat.row())
 }
 
-// Rules 5, 6 and 9 of NOTES.md.
+// Rules 5, 6, 9 and 11 of NOTES.md.
 spec fn Index.is_report(self, query: Query, found: [Repeat]) -> Bool {
   listed = found.map(repeat => @passage_of(repeat.row()))
   rules.lists_repeats(@corpus, query, listed)

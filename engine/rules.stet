@@ -157,11 +157,36 @@ pub spec fn ranks_above(documents: Corpus, measure: Measure, a: [u8], b: [u8]) -
   }
 }
 
-// It's a repeat that has the least length and the least number of documents.
+pub spec fn is_letter(byte: u8) -> Bool {
+  'A' <= byte <= 'Z' or 'a' <= byte <= 'z' or '0' <= byte <= '9' or byte >= 128
+}
+
+pub spec fn letter_count(passage: [u8]) -> Int { passage.count(byte => is_letter(byte)) }
+
+// It's a repeat that has the least length, and the least numbers of documents and of letters.
 pub spec fn qualifies(documents: Corpus, query: Query, passage: [u8]) -> Bool {
   is_repeat(documents, passage)
     and passage.size >= query.min_length
     and document_count(documents, passage) >= query.min_documents
+    and letter_count(passage) >= query.min_letters
+}
+
+// Asking for one letter is enough to be rid of every ruler and all indentation.
+pub proof fn decoration_never_qualifies(documents: Corpus, query: Query, passage: [u8]) {
+  require query.min_letters > 0
+  require every byte in passage {
+    byte is ' ' | '\t' | '\r' | '\n' | '#' | '-' | '=' | '_' | '*' | '/'
+  }
+
+  claim not qualifies(documents, query, passage)
+}
+
+// A caller who asks for no letters loses no repeat to them.
+pub proof fn letters_are_optional(documents: Corpus, query: Query, passage: [u8]) {
+  require query.min_letters == 0, is_repeat(documents, passage)
+  require passage.size >= query.min_length,
+    document_count(documents, passage) >= query.min_documents
+  claim qualifies(documents, query, passage)
 }
 
 // It lists only repeats that qualify, from the best down.

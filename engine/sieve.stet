@@ -29,14 +29,24 @@ inline fn Band.has(self, measure: Measure, row: Row) -> Bool {
   not is_beyond(measure, @until, row) and is_after(measure, @after, row)
 }
 
+pub spec fn Counts.is_lettered(self, query: Query, row: Row) -> Bool {
+  query.min_letters == 0
+    or (row.first_slot < @order.size
+      and @letters.of(@order[row.first_slot], row.length) >= query.min_letters)
+}
+
 inline fn Counts.has_enough_letters(self, query: Query, row: Row) -> Bool {
+  claim result == @is_lettered(query, row)
+
   query.min_letters == 0 or @letters.count(@order[row.first_slot], row.length) >= query.min_letters
 }
 
-// Whether a row has the number of documents that the tally gives, and that's enough.
+// Whether a row has the number of documents that the tally gives, and enough of those and of
+// letters.
 pub spec fn is_counted(counts: Counts, query: Query, row: Row) -> Bool {
   row.documents == counts.tally.of(row.first_slot, row.end())
     and row.documents >= query.min_documents
+    and counts.is_lettered(query, row)
 }
 
 // Whether a search may list a row.

@@ -253,13 +253,29 @@ proof fn counts_the_documents(index: Index, row: Row, passage: [u8]) {
   prove documents[first] == first and tally.has_any(index.corpus, positions, first)
 }
 
-// A tally is right if the query needs one, and otherwise gives each row one document.
-spec fn Index.suits(self, counts: Counts, query: Query) -> Bool {
-  if query.needs_documents() {
-    counts.tally.is_right(@corpus, @order, @common, query.min_length)
-  } else {
-    every row: Row { counts.tally.of(row.first_slot, row.end()) == 1 }
+proof fn counts_the_letters(index: Index, counts: Counts, query: Query, row: Row, passage: [u8]) {
+  require index.is_right(), index.suits(counts, query), index.stands_for(row, passage)
+  claim counts.is_lettered(query, row) == (rules.letter_count(passage) >= query.min_letters)
+
+  if query.min_letters > 0 {
+    position = index.order[row.first_slot]
+    prove index.begins(row.first_slot, passage)
+    rules.within_a_document(index.corpus, index.corpus.place(position).document)
+    prove passage == index.corpus.text[position..position + row.length]
+    letters.counts_a_stretch(counts.letters, index.corpus.text, position, row.length)
   }
+}
+
+// A tally is right if the query needs one, and otherwise gives each row one document. The letters
+// are right if the query asks for any.
+spec fn Index.suits(self, counts: Counts, query: Query) -> Bool {
+  counts.order == @order
+    and (query.min_letters == 0 or counts.letters.is_for(@corpus.text))
+    and if query.needs_documents() {
+      counts.tally.is_right(@corpus, @order, @common, query.min_length)
+    } else {
+      every row: Row { counts.tally.of(row.first_slot, row.end()) == 1 }
+    }
 }
 
 // Whether a row is that of a repeat that qualifies, with its documents if the query needs those.
@@ -280,6 +296,7 @@ proof fn qualify_alike(index: Index, counts: Counts, query: Query, row: Row, pas
 
   rows_are_repeats(index, row, passage)
   counts_the_documents(index, row, passage)
+  counts_the_letters(index, counts, query, row, passage)
 }
 
 proof fn ranked_alike(index: Index, query: Query, a: Row, b: Row) {
