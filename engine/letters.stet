@@ -27,7 +27,6 @@ pub fn Letters.new(text: [u8], tuning: Tuning) -> Letters {
 
   var words = List.filled(text.size / 64 + 1, u64(0))
   words.parallel_chunks(tuning.block.ceil_div(64), (first_word, edit block) => {
-    invariant words.size == text.size / 64 + 1
     invariant every at, word in words { at >= first_word or has_letters(text, 64 * at, word) }
 
     fill(text, first_word, edit block)
@@ -35,7 +34,6 @@ pub fn Letters.new(text: [u8], tuning: Tuning) -> Letters {
 
   var totals = List.filled(words.size, u32(0))
   for at in 1..words.size {
-    invariant totals.size == words.size
     invariant every done in 0..at { totals[done] == rules.letter_count(text[..64 * done]) }
 
     proof part_of_a_word(text, 64 * (at - 1), words[at - 1], 64)

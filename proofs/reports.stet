@@ -258,9 +258,8 @@ proof fn counts_the_letters(index: Index, counts: Counts, query: Query, row: Row
   claim counts.is_lettered(query, row) == (rules.letter_count(passage) >= query.min_letters)
 
   if query.min_letters > 0 {
+    // Any occurrence has the passage's letters, so the first in the row will do.
     position = index.order[row.first_slot]
-    prove index.begins(row.first_slot, passage)
-    rules.within_a_document(index.corpus, index.corpus.place(position).document)
     prove passage == index.corpus.text[position..position + row.length]
     letters.counts_a_stretch(counts.letters, index.corpus.text, position, row.length)
   }

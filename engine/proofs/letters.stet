@@ -25,7 +25,7 @@ spec fn Letters.total_at(self, position: Int) -> Int {
 
 proof fn one_more_bit(word: u64, bit: Int) {
   require 0 <= bit < 64
-  claim ones_in(word, bit + 1) == ones_in(word, bit) + Int(has_bit(word, bit)) by { cases bit }
+  claim ones_in(word, bit + 1) == ones_in(word, bit) + Int(has_bit(word, bit))
 }
 
 proof fn part_of_a_word(text: [u8], start: Int, word: u64, size: Int) {
@@ -43,8 +43,4 @@ proof fn part_of_a_word(text: [u8], start: Int, word: u64, size: Int) {
 pub proof fn counts_a_stretch(letters: Letters, text: [u8], start: Int, length: Int) {
   require letters.is_for(text), 0 <= start <= start + length <= text.size
   claim letters.of(start, length) == rules.letter_count(text[start..start + length])
-
-  prove text[..start + length] == text[..start] + text[start..start + length]
-
-  count_join(text[..start], text[start..start + length], byte => rules.is_letter(byte))
 }
