@@ -8,6 +8,7 @@ import ../engine/corpus { Corpus, max_size }
 import ../engine/doubling
 import ../engine/edges { Edges }
 import ../engine/enormous
+import ../engine/letters { Letters }
 import ../engine/neighbors
 import ../engine/places
 import ../engine/prefixes
@@ -21,6 +22,7 @@ const largest = Tuning { block: max_block }
 
 fn main() {
   sort_in_largest_blocks()
+  count_the_most_letters()
 
   full = largest_corpus()
   positions =
@@ -40,6 +42,18 @@ fn sort_in_largest_blocks() {
   bundled = doubling.sort(documents, largest)
   common = neighbors.common_lengths(Edges(documents, largest), bundled, largest)
   checks.arrays(documents, bundled.unpack(largest).order, common)
+}
+
+// Every byte but the first is a letter, so the totals come as near to 2^32 as they can.
+fn count_the_most_letters() {
+  var text = List.filled(max_size, u8('a'))
+  text[0] = ' '
+  all = Letters(text, largest)
+  for start in [0, 1, (1 << 31) - 1, 1 << 31, max_size - 100] {
+    for length in [1, 100, max_size - start] {
+      if all.count(start, length) != length - Int(start == 0) { fail Wrong { what: "letters" } }
+    }
+  }
 }
 
 // Zeros, with copies of a short document on both sides of 2^31 and at the very end.
