@@ -40,14 +40,14 @@ That lists one run of spaces, and the licence's line:
     4 bytes, 13 times in 3 documents
     15 bytes, 3 times in 3 documents
 
-Without `distinct`, it also lists runs of 5, 6, 7 and 8 spaces, and the licence with the spaces that follow it.
+Without `distinct`, it also lists runs of 5, 6, 7 and 8 spaces, and the licence with the spaces that follow it. To leave out indentation and rulers, ask for a least number of letters. With `min_letters: 1`, the report above lists just the licence's line.
 
 | Call | What it does |
 |-|-|
 | `Corpus.new()`, `corpus.add(bytes)`, `Corpus.of(bytes)` | Lays documents end to end in `corpus.text`. It fails with `TooLarge` if they'd reach 4 GiB. |
 | `suffixes.sort(corpus)` | Returns just the suffix array. A suffix ends with its document. |
 | `Index(corpus)` | Sorts and measures. `index.order` is the suffix array, and `index.common` has the bytes that each suffix shares with the one before. |
-| `index.longest_repeats(limit, min_length, min_documents, distinct)` | Lists the longest repeats. Ties go to the more repeated, and then to byte order. |
+| `index.longest_repeats(limit, min_length, min_documents, distinct, min_letters)` | Lists the longest repeats. Ties go to the more repeated, and then to byte order. |
 | `index.most_repeated(…)` | Lists the most repeated. Ties go to the longer, and then to byte order. Give a `min_length`, or you'll get single bytes. |
 | `index.most_widespread(…)` | Lists those in the most documents. Ties go to the more repeated, then to the longer, and then to byte order. |
 | `index.passage(repeat)`, `index.places(repeat)`, `index.document_count(repeat)` | Return a repeat's bytes, where it occurs, and in how many documents. The last two read every occurrence. They panic if it came from an index of other documents, which `index.has(repeat)` tells you. |
@@ -55,14 +55,16 @@ Without `distinct`, it also lists runs of 5, 6, 7 and 8 spaces, and the licence 
 
 A *repeat* lies within one document, occurs at least twice, counting overlaps, and can't be lengthened at either end without losing an occurrence.
 
-The three reports take the same arguments. A repeat *qualifies* if it has at least `min_length` bytes and is in at least `min_documents` documents, which are both 1 by default. With `distinct: true`, a report goes down the whole ranking of those, and keeps each unless an occurrence of it shares a byte with an occurrence of one that's already kept. `limit` counts those that are kept.
+The three reports take the same arguments. A repeat *qualifies* if it has at least `min_length` bytes, is in at least `min_documents` documents, and has at least `min_letters` letters. The defaults are 1, 1 and 0, which leave nothing out. With `distinct: true`, a report goes down the whole ranking of those, and keeps each unless an occurrence of it shares a byte with an occurrence of one that's already kept. `limit` counts those that are kept.
+
+A *letter* is a byte that's `A` to `Z`, `a` to `z`, `0` to `9`, or 128 or more. So `_` isn't one, and `é` in UTF-8 is two, while a ruler drawn with `─` is all letters. They may be anywhere in the passage, which is still listed whole.
 
 The work uses every core. To use fewer, set `STET_CORES`, or call `cores.at_most(n)` in your program.
 
 ## The demo
     stet build demo/main.stet -o tmp/repeats
     tmp/repeats README.md SPEC.md NOTES.md --count 3 --min-length 12
-    tmp/repeats engine/*.stet --distinct --min-documents 3
+    tmp/repeats engine/*.stet --distinct --min-documents 3 --min-letters 10
 
 It prints all three reports, and the options apply to each.
 
@@ -87,6 +89,8 @@ These are the slowest of the three reports on the same texts, with a limit of 1,
 | The genomes | 0.1 | 0.8 | 0.9 | 1.35 GB |
 | The lines of code | 0.3 | 0.8 | 1.0 | 1.4 GB |
 
+A `min_letters` above 0 adds about 0.03 s to those, and 3 bytes for every 16 of text until the report returns.
+
 On the repetitive and hostile texts that we've tried, a distinct report with no limit takes up to 3 or 4 times as long as indexing prose does. It stays within 20 bytes for each byte, besides the 8 that a corpus keeps for each document. A report that isn't distinct keeps up to 64 lists of `limit` repeats, so a huge limit costs time and memory: a million from 20 MB of runs can take 5 s and 0.7 GB.
 
 A Fibonacci word and one repeated byte each take 5 s to index. A report on the repeated byte takes 2 s, or 5 s if it's distinct, since one thread does the search, and each passage in it can have 100 million places. The slowest texts that we've found have very long repeats that are themselves made of short ones. A Fibonacci word with 100 typos takes about 5 times as long as prose, and two copies of a text of short runs take 6 times as long. To time your own machine:
@@ -105,7 +109,7 @@ A long repeat makes many groups that are one another shifted by a byte. They all
 
 The first round also finds the short shared lengths. neighbors.stet measures the long ones in linear time, and repeats.stet reads the repeats from those.
 
-tally.stet counts every repeat's documents in one pass. A distinct report (thinning.stet) searches for the ranking in batches, and tests each repeat against the bytes that are already covered (cover.stet), usually without reading many of its occurrences.
+tally.stet counts every repeat's documents in one pass, and letters.stet counts the letters of any repeat in a few steps. A distinct report (thinning.stet) searches for the ranking in batches, and tests each repeat against the bytes that are already covered (cover.stet), usually without reading many of its occurrences.
 
 ## What's proved, and what's tested
 In short, building the index is tested, and reading the reports from it is proved. engine/rules.stet states the rules, and the longer proofs are in proofs/ and engine/proofs/. A proof covers the calls that return, and takes it that a parallel loop gives a plain loop's result.
@@ -113,10 +117,11 @@ In short, building the index is tested, and reading the reports from it is prove
 **Proved,** for every input:
 - A corpus holds exactly the bytes that were added. A document is refused only if the total would reach 4 GiB, and that changes nothing.
 - An index holds the very corpus that it was given.
+- The count of letters in any stretch of a text is exact.
 - `place` gives the document and offset that a position is at, and `suffix` stops exactly at the end of that document.
 
 **Proved, if the index is right.** That means its order, its shared lengths, and its record of which neighbors come after the same byte. That it is right is only tested.
-- A report lists only passages of at least `min_length` bytes, in at least `min_documents` documents, that occur twice or more, each time within one document, and that would lose an occurrence if any byte were added at either end.
+- A report lists only passages of at least `min_length` bytes, with at least `min_letters` letters, in at least `min_documents` documents, that occur twice or more, each time within one document, and that would lose an occurrence if any byte were added at either end.
 - It has at most `limit` of them, once each, in the order that the table above gives.
 - It leaves out such a passage only if it's full and all that it lists rank higher, or if it's distinct and lists a higher one that shares a byte of the text with it.
 - No byte of the text belongs to two repeats of a distinct report.
@@ -136,9 +141,9 @@ In short, building the index is tested, and reading the reports from it is prove
 
 **Only tested:**
 - **The index.** It's compared with slow, obvious versions on generated and repetitive documents, with the work cut so small that short texts have enormous groups too. So are whole reports. Tested claims also check the first round's order and marks, the shape of the bundles, that the ranks are sound whenever a round reads them, and that a split leaves no enormous piece of differing keys.
-- **Real threads and large text.** On thirteen shapes of text, an independent check confirms both arrays in full, whole reports of up to 1,000 repeats, and the places of twenty. That runs on 20 MB, and on 3 MB at 1, 2, 3, 4 and 16 threads, where the reports must be identical. Distinct and widespread reports, and those with a least number of documents, are checked against going down the whole ranking, on 1 MB at those numbers of threads, and with no limit on smaller texts.
-- **The limits.** test/limits.sh sorts in blocks of the largest size, and runs single stages on positions around 2^31 and at the end of a 4 GiB corpus. It's skipped with less than 20 GB free. slow/huge.sh indexes and checks 2.2 GB, needs 24 GB, and is run by hand. Nothing indexes a whole 4 GiB, and no script counts documents or makes a distinct report on more than 100 MB.
-- **Speed.** On 20 MB, none of those thirteen shapes may take more than 2.5 times as long as prose on one thread, or 5 times on four. Three worst cases are checked and timed on four threads. A text made against the sample may take 3 times as long, and the two slowest texts 8 and 9 times. Four threads have to index at least twice as fast as one, which is skipped with fewer cores. On 100 MB of source, logs and genomes, no kind of report of 1,000 repeats may take longer than indexing did. On 20 MB of ten repetitive or hostile texts, no distinct report with no limit may take more than 6 times as long as indexing prose. Memory is only measured by hand.
+- **Real threads and large text.** On thirteen shapes of text, an independent check confirms both arrays in full, whole reports of up to 1,000 repeats, and the places of twenty. That runs on 20 MB, and on 3 MB at 1, 2, 3, 4 and 16 threads, where the reports must be identical. Distinct and widespread reports, and those with a least number of documents or letters, are checked against going down the whole ranking, on 1 MB at those numbers of threads, and with no limit on smaller texts.
+- **The limits.** test/limits.sh sorts in blocks of the largest size, and runs single stages, and the counting of letters, on positions around 2^31 and at the end of a 4 GiB corpus. It's skipped with less than 20 GB free. slow/huge.sh indexes and checks 2.2 GB, needs 24 GB, and is run by hand. Nothing indexes a whole 4 GiB, and no script counts documents or makes a distinct report on more than 100 MB.
+- **Speed.** On 20 MB, none of those thirteen shapes may take more than 2.5 times as long as prose on one thread, or 5 times on four. Three worst cases are checked and timed on four threads. A text made against the sample may take 3 times as long, and the two slowest texts 8 and 9 times. Four threads have to index at least twice as fast as one, which is skipped with fewer cores. On 100 MB of source, logs and genomes, no kind of report of 1,000 repeats may take longer than indexing did. On 20 MB of ten repetitive or hostile texts, no distinct report with no limit may take more than 6 times as long as indexing prose. slow/letter_speed.sh holds reports with a `min_letters` to those last two limits, and is run by hand. Memory is only measured by hand.
 - **That calls return,** and that a repeat works with another index of the same documents.
 
 **Checked at run time:** `passage`, `places` and `document_count` panic on a repeat from other documents, which they tell by SHA-256. Indexes and arithmetic that aren't proved are guarded, so they panic instead of going out of range.

@@ -164,6 +164,8 @@ test "the distinct report in README.md" {
   expect found.map(repeat => index.document_count(repeat)) == [3, 3]
   expect index.most_widespread(10, min_length: 4, min_documents: 2).map(repeat => repeat.length)
     == [4, 5, 6, 15, 7, 21, 8]
+  expect index.described(index.most_widespread(10, 4, 2, distinct: true, min_letters: 1))
+    == ["// MIT licence\n x3"]
 }
 
 fn Index.with_letters(self, measure: Measure, min_letters: Size, limit: Size = 10) -> List<Text> {
