@@ -112,7 +112,7 @@ The first round also finds the short shared lengths. neighbors.stet measures the
 tally.stet counts every repeat's documents in one pass, and letters.stet counts the letters of any repeat in a few steps. A distinct report (thinning.stet) searches for the ranking in batches, and tests each repeat against the bytes that are already covered (cover.stet), usually without reading many of its occurrences.
 
 ## What's proved, and what's tested
-In short, building the index is tested, and reading the reports from it is proved. engine/rules.stet states the rules, and the longer proofs are in proofs/ and engine/proofs/. A proof covers the calls that return, and takes it that a parallel loop gives a plain loop's result.
+In short, building the index is tested, and reading the reports from it is proved. engine/rules.stet states the rules, and the longer proofs are in proofs/ and engine/proofs/. The proofs are about the answers that calls return, so they don't rule out a panic or a long wait. They also assume that threads give the result that one thread would.
 
 **Proved,** for every input:
 - A corpus holds exactly the bytes that were added. A document is refused only if the total would reach 4 GiB, and that changes nothing.
@@ -120,20 +120,21 @@ In short, building the index is tested, and reading the reports from it is prove
 - The count of letters in any stretch of a text is exact.
 - `place` gives the document and offset that a position is at, and `suffix` stops exactly at the end of that document.
 
-**Proved, if the index is right.** That means its order, its shared lengths, and its record of which neighbors come after the same byte. That it is right is only tested.
-- A report lists only passages of at least `min_length` bytes, with at least `min_letters` letters, in at least `min_documents` documents, that occur twice or more, each time within one document, and that would lose an occurrence if any byte were added at either end.
-- It has at most `limit` of them, once each, in the order that the table above gives.
-- It leaves out such a passage only if it's full and all that it lists rank higher, or if it's distinct and lists a higher one that shares a byte of the text with it.
+**Proved, if the index is right.** An index is right if its order, its shared lengths, and its record of which neighbors come after the same byte are all exact. That much is only tested.
+- A report lists only repeats. Each occurs twice or more, never spans two documents, and would lose an occurrence if a byte were added at either end.
+- Each of them qualifies: it has at least `min_length` bytes and `min_letters` letters, and is in at least `min_documents` documents.
+- A report lists at most `limit` repeats, once each, ranked as the table of calls says.
+- A repeat that qualifies is left out only if the report is full of higher ones, or if the report is distinct and lists a higher one that overlaps it.
 - No byte of the text belongs to two repeats of a distinct report.
 - For a repeat that the index reported, `count` is how often its passage occurs, `document_count` is how many documents hold it, and `places` lists just those occurrences, once each and in order.
 
-**Proved of parts of the building.** These don't add up to a proof of the whole, since the code between them is only tested.
+**Proved of parts of the building.** These don't add up to a proof of the whole, since the code between them is only tested. Below, two suffixes are *tied* if they agree on all the bytes compared so far, and both go on. Ranks are *sound* if they never go against the true order, and only tied suffixes share one.
 
 | Part | What's proved | Where the proof stops |
 |-|-|-|
 | Prefixes | They hold a suffix's first 31 bytes, compare as those do, and give the exact length that two share, if they aren't tied. | Sorting them, in buckets.stet, splitters.stet and first_round.stet |
 | Items, marks and entries | Each reads back as it was packed, at any position and block size. Every position gets the right item. | Writing the marks, and finding the groups in them |
-| A round | If the ranks are sound, sorting a group by them keeps the true order and doubles the depth. Sound ranks never go against the true order, and only tied suffixes share one. | That the ranks are sound, and sorting and splitting the groups |
+| A round | If the ranks are sound, sorting a group by them keeps the true order, and compares twice as many bytes. | That the ranks are sound, and sorting and splitting the groups |
 | Bundles | Suffixes that come after the same byte keep their order with that byte in front, and share one byte more. Widths and distances are read correctly from a row of bits. | Forming the bundles, and filling in the followers |
 | Edges | The bitmap has just the edges of documents. Given two suffixes in order and a length that they do share, a comparison returns exactly what they share. | Choosing what to compare, and where to start |
 | Bins | The counting sort puts each item in its bin, and keeps their order. | Choosing the bins |
@@ -143,7 +144,7 @@ In short, building the index is tested, and reading the reports from it is prove
 - **The index.** It's compared with slow, obvious versions on generated and repetitive documents, with the work cut so small that short texts have enormous groups too. So are whole reports. Tested claims also check the first round's order and marks, the shape of the bundles, that the ranks are sound whenever a round reads them, and that a split leaves no enormous piece of differing keys.
 - **Real threads and large text.** On thirteen shapes of text, an independent check confirms both arrays in full, whole reports of up to 1,000 repeats, and the places of twenty. That runs on 20 MB, and on 3 MB at 1, 2, 3, 4 and 16 threads, where the reports must be identical. Distinct and widespread reports, and those with a least number of documents or letters, are checked against going down the whole ranking, on 1 MB at those numbers of threads, and with no limit on smaller texts.
 - **The limits.** test/limits.sh sorts in blocks of the largest size, and runs single stages, and the counting of letters, on positions around 2^31 and at the end of a 4 GiB corpus. It's skipped with less than 20 GB free. slow/huge.sh indexes and checks 2.2 GB, needs 24 GB, and is run by hand. Nothing indexes a whole 4 GiB, and no script counts documents or makes a distinct report on more than 100 MB.
-- **Speed.** On 20 MB, none of those thirteen shapes may take more than 2.5 times as long as prose on one thread, or 5 times on four. Three worst cases are checked and timed on four threads. A text made against the sample may take 3 times as long, and the two slowest texts 8 and 9 times. Four threads have to index at least twice as fast as one, which is skipped with fewer cores. On 100 MB of source, logs and genomes, no kind of report of 1,000 repeats may take longer than indexing did. On 20 MB of ten repetitive or hostile texts, no distinct report with no limit may take more than 6 times as long as indexing prose. slow/letter_speed.sh holds reports with a `min_letters` to those last two limits, and is run by hand. Memory is only measured by hand.
-- **That calls return,** and that a repeat works with another index of the same documents.
+- **Speed.** On 20 MB, none of those thirteen shapes may take more than 2.5 times as long as prose on one thread, or 5 times on four. Three worst cases are checked and timed on four threads. A text made against the sample may take 3 times as long, and the two slowest texts 8 and 9 times. Four threads have to index at least twice as fast as one, which is skipped with fewer cores. On 100 MB of source, logs and genomes, no kind of report of 1,000 repeats may take longer than indexing did. On 20 MB of ten repetitive or hostile texts, no distinct report with no limit may take more than 6 times as long as indexing prose. slow/letter_speed.sh holds reports with a `min_letters` to those last two limits, and is run by hand. No script limits the time of `places` or `document_count` on a long run, where calling them for every repeat of a report can take minutes. Memory is only measured by hand.
+- **The rest:** that calls return, that a repeat works with another index of the same documents, and what the demo prints.
 
-**Checked at run time:** `passage`, `places` and `document_count` panic on a repeat from other documents, which they tell by SHA-256. Indexes and arithmetic that aren't proved are guarded, so they panic instead of going out of range.
+**Checked at run time:** `passage`, `places` and `document_count` panic on a repeat from other documents, which they tell by SHA-256. Any list access or arithmetic that isn't proved safe is guarded, so it panics instead of going out of range.
