@@ -56,3 +56,44 @@ of a million.
 - **Should there be a way to get just the first few places?** `places` returns them all, at 16 bytes
   each. So the demo peaks at 29 bytes for each byte of the zeros above, even with its default
   options, to show three places of each repeat.
+
+## 2027-01-07, at 71ce2ba
+No new bug was found. The code hasn't changed since the review above, so its two bugs and three
+questions are still open. Times are on four cores.
+
+### What I tried
+- **The index, which is only tested.** A separate check agreed with the order, the shared lengths and
+  the record of which neighbors come after the same byte, on 20,000 generated corpora of up to 20 MB.
+  They nested runs, periods, copies and typos, were rich in the bytes 0 and 255, and had documents
+  that end at or beside 31, 62 and 124 bytes. That was in a scratch copy, so that 17,800 of them
+  could have the work cut small. About 3,000 ran without AVX-512. Three reports on each didn't panic.
+- **Large and repetitive at once.** Both arrays were right on 1.15 GB of zeros, and on 1.3 GB of
+  source, logs and genomes with whole copies in it. I didn't try 2^31 bytes or more.
+- **Other repetitive text.** Both arrays were right on 35 texts of 20 MB, such as the Thue-Morse,
+  Cantor and Zimin words, and ladders and grazed runs made against distinct reports. Indexing took
+  up to about 6 times as long as for prose, and a distinct report with no limit about 3 times as long
+  as indexing prose. Two copies of a text of runs peaked at up to 21 bytes for each byte at 20 MB,
+  and 20 at 100 MB. That's all about what NOTES.md and README.md say.
+- **Real and lifelike text.** On 100 MB of Go source, of C headers, of logs, and of genomes with a gap
+  of up to 33 million `N`, nine kinds of report of 1,000 repeats each took less time than indexing.
+- **As someone else's package.** A project that added it could be tested, run and released, and a
+  small test passed as JavaScript and as Wasm. Twelve callers at once, with their own indexes or
+  sharing one, got the same answers as they did in turn, and as under `cores.at_most(1)`.
+- **The demo** got 60,000 files, a missing file, a file in /proc, a name that isn't UTF-8, and
+  Japanese, Russian, Latin-1, UTF-16 and CR LF text. It refused 4 GiB, in one file and in two.
+
+### For the owner to decide
+- **Does the limit on a report's time cover a log with a hole?** A log that's truncated while it's
+  being written can begin with zeros. Take 80 MB of zeros and then 10 MB of log lines as one document,
+  and 10 MB of lines as another. In four runs `most_widespread(1000, 40)` took 5.4 to 9.5 s, and
+  longer than indexing in three of them. On 100 MB of ordinary logs it takes under 1 s. That strains
+  rule 7 and the last rule of NOTES.md. README.md does say that one thread searches a run.
+- **Should it be checked on more than four threads?** On this machine `STET_CORES=16` starts only
+  four. So test/threads.sh, run here, doesn't reach the 16 threads that README.md names, and the
+  review above probably didn't either. Nor could I, so rule 2 and the memory limit are untried there.
+- **Should the demo's previews tell passages apart?** The counts and places are right, but:
+  - A backslash and an `n` print just as a line break does. After
+    `printf 'C:\\new 1C:\\new,C:\new 2C:\new;' > a`, `--min-length 5` lists two repeats as `"C:\new"`.
+  - Every carriage return prints as `�`, so every line break of a Windows file has one.
+  - Only the first 60 bytes are shown. So with `--min-letters 10`, a line that's indented by 70
+    spaces still shows as nothing but spaces.
