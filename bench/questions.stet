@@ -1,7 +1,7 @@
 // Asks for reports of every kind, and checks them the slow way. It shares no code with the
 // package's counting of documents or letters, or its search for overlaps.
 
-import suffixes { Index, Repeat }
+import suffixes { Index, Place, Repeat }
 import ./checks { Row, Wrong }
 
 pub type Report = longest | most_repeated | most_widespread
@@ -35,6 +35,18 @@ pub fn Question.ask(self, index: Index) -> List<Repeat> {
       index.most_repeated(@limit, @min_length, @min_documents, @distinct, @min_letters)
     :most_widespread =>
       index.most_widespread(@limit, @min_length, @min_documents, @distinct, @min_letters)
+  }
+}
+
+// What the demo shows of each repeat in a report.
+pub data Details { documents: List<Size>, places: List<List<Place>> }
+
+const shown_places = 3
+
+pub fn Details.of(index: Index, listed: [Repeat]) -> Details {
+  Details {
+    documents: listed.map(repeat => index.document_count(repeat)),
+    places: listed.map(repeat => copy index.places(repeat).first_items(shown_places)),
   }
 }
 

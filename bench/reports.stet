@@ -4,7 +4,7 @@
 import cli
 import io
 import suffixes { Index, Repeat }
-import ./questions { Question }
+import ./questions { Details, Question }
 import ./shapes { Shape }
 
 // Times each report: plain and distinct, and with at least one and two documents.
@@ -15,6 +15,7 @@ data Options {
   min_length: Size = 40,  // leave out passages of fewer bytes
   min_letters: Size = 0,  // leave out passages of fewer letters
   only_distinct: Bool,    // skip the plain reports
+  details: Bool,          // time just the counts of documents and the first places of each report
   unchecked: Bool,        // skip the checks, which take longer than the work does
 }
 
@@ -34,8 +35,13 @@ fn main() -> u8 {
     var times = List<Int>()
     for question in questions.every_kind(limit, min_length, min_letters) {
       if options.only_distinct and not question.distinct { continue }
-      asked = Clock.monotonic()
+      var asked = Clock.monotonic()
       listed = question.ask(index)
+      if options.details {
+        asked = Clock.monotonic()
+        Console.print("{shape.name}, {title(question)}: {totals(Details.of(index, listed))}")
+      }
+
       times.push((Clock.monotonic() - asked).ms())
       Console.print("{shape.name}, {title(question)}: {summary(index, listed)}")
       if not options.unchecked { question.check(index, all, listed) }
@@ -58,4 +64,8 @@ fn title(question: Question) -> Text {
 fn summary(index: Index, listed: [Repeat]) -> Text {
   first = listed.first() else return "none"
   "{listed.size} listed, first {first.length} bytes, {first.count} times in {index.document_count(first)}"
+}
+
+fn totals(details: Details) -> Text {
+  "{details.documents.sum()} documents and {details.places.sum(places => places.size)} places in all"
 }
