@@ -4,10 +4,12 @@ pub module
 
 part proofs/reports
 
+import parallel
 import ./engine/corpus
 import ./engine/thinning
 import ./engine/cover
 import ./engine/doubling
+import ./engine/earliest
 import ./engine/edges { Edges }
 import ./engine/fingerprints { Fingerprint }
 import ./engine/left_breaks { LeftBreaks }
@@ -79,7 +81,7 @@ spec fn Index.is_right(self) -> Bool {
     }
 }
 
-spec fn Repeat.row(self) -> Row {
+fn Repeat.row(self) -> Row {
   Row { length: u32(@length), count: u32(@count), first_slot: u32(@first_slot) }
 }
 
@@ -241,8 +243,8 @@ fn Index.best(self, asked: Query) -> List<Repeat> {
   found
 }
 
-// Whether a repeat came from this index, or from another of the same documents. `passage`,
-// `places` and `document_count` panic on any other.
+// Whether a repeat came from this index, or from another of the same documents. The calls below
+// panic on any other.
 pub fn Index.has(self, repeat: Repeat) -> Bool { repeat.fingerprint == @fingerprint }
 
 // Returns a repeat's bytes.
@@ -271,7 +273,24 @@ pub fn Index.places(self, repeat: Repeat) -> List<Place> {
   places.in_order(@corpus, @order[repeat.first_slot..][..repeat.count], @tuning)
 }
 
-// Returns how many documents a repeat occurs in. Like `places`, it reads all of its occurrences.
+// Returns the first `limit` places of each repeat. Unlike calling `places` for each, it reads the
+// occurrences that they have in common only once.
+pub fn Index.first_places(self, listed: [Repeat], limit: Size) -> List<List<Place>> {
+  require listed.all(repeat => @has(repeat)), "a repeat is from an index of other documents"
+  claim result.size == listed.size
+  claim every at, repeat in listed {
+    if @is_right() and @could_report(repeat) {
+      all = rules.occurrences(@corpus, @passage_of(repeat.row()))
+      places.are_at(@corpus, result[at], all[..min(limit, all.size)])
+    }
+  }
+
+  firsts = earliest.in_each(@order, listed.map(repeat => repeat.row()), limit, @tuning)
+  parallel.map(firsts, positions => positions.map(position => @corpus.place(position)))
+}
+
+// Returns how many documents a repeat occurs in. Like `places`, it reads all of its occurrences, so
+// for a whole report use `document_counts`.
 pub fn Index.document_count(self, repeat: Repeat) -> Size {
   require @has(repeat), "the repeat is from an index of other documents"
   claim if @is_right() and @could_report(repeat) {
@@ -282,4 +301,24 @@ pub fn Index.document_count(self, repeat: Repeat) -> Size {
   }
 
   tally.count(@corpus, @order[repeat.first_slot..][..repeat.count])
+}
+
+// Returns how many documents each repeat occurs in. It takes about one pass over the index at most,
+// however often they occur.
+pub fn Index.document_counts(self, listed: [Repeat]) -> List<Size> {
+  require listed.all(repeat => @has(repeat)), "a repeat is from an index of other documents"
+  claim result.size == listed.size
+  claim every at, repeat in listed {
+    if @is_right() and @could_report(repeat) {
+      result[at] == rules.document_count(@corpus, @passage_of(repeat.row()))
+    }
+  }
+
+  if listed.sum(repeat => repeat.count) <= @order.size {
+    return parallel.map(listed, repeat => @document_count(repeat))
+  }
+
+  shortest = listed.min_by(repeat => repeat.length) else panic("the list has occurrences")
+  counted = Tally(@corpus, @order, @common, shortest.length, @tuning)
+  listed.map(repeat => Size(counted.documents_in(repeat.first_slot, repeat.row().end())))
 }

@@ -76,6 +76,25 @@ test "a document counts once, and equal documents count separately" {
   expect found.map(repeat => index.document_count(repeat)) == [1, 2]
 }
 
+test "a caller gets as many of the first places as they ask for" {
+  index = Index(corpus_of(["xabab", "", "abyab"]))
+  found = index.most_repeated(10, min_length: 2)
+  expect index.described(found) == ["ab x4"] and index.document_counts(found) == [2]
+
+  all = [(0, 1), (0, 3), (2, 0), (2, 3)].map(((document, offset)) => Place { document, offset })
+  expect index.first_places(found, 3) == [copy all[..3]]
+  expect index.first_places(found, each(10, 1 << 56)) == [all]
+  expect index.first_places(found, 0) == [[]]
+}
+
+test "the counts and first places may be for several reports at once, or for none" {
+  index = Index(corpus_of(["aaaab", "", "aab", "b"]))
+  found = index.longest_repeats(2) + index.most_repeated(9) + index.most_widespread(1)
+  expect index.document_counts(found) == found.map(repeat => index.document_count(repeat))
+  expect index.first_places(found, 2) == found.map(repeat => copy index.places(repeat)[..2])
+  expect index.document_counts([]).is_empty() and index.first_places([], 3).is_empty()
+}
+
 fn Index.report(
   self,
   measure: Measure,
@@ -241,13 +260,17 @@ test "every report of no text is empty" {
 }
 
 test "a repeat from other documents is refused, even if they have the same arrays or text" {
-  sim.allow_panics(3)
+  sim.allow_panics(5)
   repeat = Index(Corpus.of("banana")).longest_repeats(1)[0]
   other = Index(corpus_of(each("abcdefgh", "bazaza", "ban|ana", "|banana", "").split('|').list()))
   expect not other.has(repeat)
   expect tasks.isolated(() => other.passage(repeat).size) fails tasks.StopReport { .. }
   expect tasks.isolated(() => other.places(repeat)) fails tasks.StopReport { .. }
   expect tasks.isolated(() => other.document_count(repeat)) fails tasks.StopReport { .. }
+
+  mixed = other.most_repeated(9) + [repeat]
+  expect tasks.isolated(() => other.first_places(mixed, 0)) fails tasks.StopReport { .. }
+  expect tasks.isolated(() => other.document_counts(mixed)) fails tasks.StopReport { .. }
 }
 
 // These two texts have the same XXH64.
@@ -266,10 +289,14 @@ test "a repeat can be used with any index of the same documents" {
 }
 
 fn Index.in_full(self, found: [Repeat]) -> List<Found> {
-  found.map(repeat => {
-    places = @places(repeat).map(place => (Int(place.document), Int(place.offset)))
+  (document_counts, first_places) = (@document_counts(found), @first_places(found, 3))
+  List.filled_by(found.size, at => {
+    repeat = found[at]
+    all = @places(repeat)
+    places = all.map(place => (Int(place.document), Int(place.offset)))
     in_full = Found { passage: copy @passage(repeat), places }
-    expect @document_count(repeat) == in_full.document_count()
+    expect @document_count(repeat) == in_full.document_count() == document_counts[at]
+    expect first_places[at] == all.first_items(3)
     in_full
   })
 }

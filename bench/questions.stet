@@ -1,6 +1,7 @@
 // Asks for reports of every kind, and checks them the slow way. It shares no code with the
 // package's counting of documents or letters, or its search for overlaps.
 
+import sorted
 import suffixes { Index, Place, Repeat }
 import ./checks { Row, Wrong }
 
@@ -45,8 +46,8 @@ const shown_places = 3
 
 pub fn Details.of(index: Index, listed: [Repeat]) -> Details {
   Details {
-    documents: listed.map(repeat => index.document_count(repeat)),
-    places: listed.map(repeat => copy index.places(repeat).first_items(shown_places)),
+    documents: index.document_counts(listed),
+    places: index.first_places(listed, shown_places),
   }
 }
 
@@ -102,6 +103,16 @@ pub fn Question.check(self, index: Index, all: [Counted], listed: [Repeat]) {
   if listed.map(Row.of) != kept.map(it => it.row) { fail Wrong { what: "report" } }
   for at, repeat in listed.first_items(20) {
     if index.document_count(repeat) != kept[at].documents { fail Wrong { what: "documents" } }
+  }
+
+  details = Details.of(index, listed)
+  if details.documents != kept.map(it => it.documents) { fail Wrong { what: "documents" } }
+
+  // Reading the occurrences of them all would take quadratic time.
+  for at in 0..listed.size by listed.size / 5 + 1 {
+    positions = index.order[listed[at].first_slot..][..listed[at].count]
+    lowest = sorted.smallest(positions, shown_places, (a, b) => a < b)
+    checks.occurrences(index.corpus, lowest, details.places[at])
   }
 }
 

@@ -42,11 +42,13 @@ fn main() -> u8 {
 fn print_report(title: Str, index: Index, repeats: [Repeat], paths: [Path]) {
   Console.print("{title}:")
   if repeats.is_empty() { Console.print("  none") }
-  for repeat in repeats {
+  document_counts = index.document_counts(repeats)
+  first_places = index.first_places(repeats, shown_places)
+  for at, repeat in repeats {
     size = repeat.length.with_noun("byte", "bytes")
-    documents = index.document_count(repeat).with_noun("document", "documents")
+    documents = document_counts[at].with_noun("document", "documents")
     Console.print("  {size}, {repeat.count} times in {documents}: {preview(index.passage(repeat))}")
-    places = index.places(repeat).first_items(shown_places).map(place => {
+    places = first_places[at].map(place => {
       printf.replace_control_chars("{paths[place.document]}:{place.offset}")
     })
 

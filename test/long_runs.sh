@@ -16,11 +16,14 @@ repeats() {
 # Prints what a report says of the runs of each of some lengths, in a file of zeros.
 report() {
   echo "$1:"
-  seq "$3" "$4" "$5" | awk -v size="$2" '{
-    count = size - $1 + 1
-    printf "  %d bytes, %d times in 1 document\n", $1, count
-    printf "    at zeros:0, zeros:1%s%s\n", (count > 2 ? ", zeros:2" : ""), (count > 3 ? ", ..." : "")
-  }'
+  seq "$3" "$4" "$5" | awk -v size="$2" '
+    function commas(n) { return n < 1000 ? n : sprintf("%s,%03d", commas(int(n / 1000)), n % 1000) }
+    {
+      count = size - $1 + 1
+      printf "  %s bytes, %d times in 1 document\n", commas($1), count
+      print "    at zeros:0, zeros:1" (count > 2 ? ", zeros:2" : "") (count > 3 ? ", ..." : "")
+    }
+  '
 }
 
 head -c 20000000 /dev/zero > zeros
