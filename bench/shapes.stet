@@ -5,6 +5,7 @@ import suffixes { Corpus }
 import ./crafted
 import ./lifelike
 import ./overlaps
+import ./word_lists
 
 pub type Shape =
   | words
@@ -27,10 +28,13 @@ pub type Shape =
   | staircase
   | ladder
   | buried_run
+  | word_list
+  | four_letter_words
 
-// These are only tried if they're named, as test/worst_cases.sh and test/worst_reports.sh do.
+// These are only tried if they're named, as the scripts that time them do.
 pub fn Shape.is_worst_case(self) -> Bool {
   self is :crafted | :typos | :twin_runs | :grazed_runs | :staircase | :ladder | :buried_run
+    or self is :word_list | :four_letter_words
 }
 
 pub fn Shape.corpus(self, size: Size) -> Corpus {
@@ -66,6 +70,8 @@ pub fn Shape.corpus(self, size: Size) -> Corpus {
     :staircase => return overlaps.staircase(edit rng, size)
     :ladder => return overlaps.ladder(size)
     :buried_run => return overlaps.buried_run(edit rng, size)
+    :word_list => return word_lists.random_words(edit rng, size, 0, 8, letters: 26)
+    :four_letter_words => return word_lists.four_letter_words(size)
 
     // In these two, nearly every group is mixed after the first round, so bundles don't help.
     :typos => {
