@@ -30,11 +30,13 @@ pub type Shape =
   | buried_run
   | word_list
   | four_letter_words
+  | single_letters
+  | tally_marks
 
 // These are only tried if they're named, as the scripts that time them do.
 pub fn Shape.is_worst_case(self) -> Bool {
   self is :crafted | :typos | :twin_runs | :grazed_runs | :staircase | :ladder | :buried_run
-    or self is :word_list | :four_letter_words
+    or self is :word_list | :four_letter_words | :single_letters | :tally_marks
 }
 
 pub fn Shape.corpus(self, size: Size) -> Corpus {
@@ -72,6 +74,8 @@ pub fn Shape.corpus(self, size: Size) -> Corpus {
     :buried_run => return overlaps.buried_run(edit rng, size)
     :word_list => return word_lists.random_words(edit rng, size, 0, 8, letters: 26)
     :four_letter_words => return word_lists.four_letter_words(size)
+    :single_letters => return word_lists.random_words(edit rng, size, 0, 1, letters: 26)
+    :tally_marks => return word_lists.random_words(edit rng, size, 0, 8, letters: 1)
 
     // In these two, nearly every group is mixed after the first round, so bundles don't help.
     :typos => {

@@ -23,3 +23,9 @@ for letter in $(seq 97 106); do echo "1 703040 663510 $letter"; done | diff - "$
 
 is_quick "$work/listing" word_list 20000000 most_widespread --limit 10
 is_quick "$work/listing" word_list 20000000 most_repeated --limit 10 --min-documents 2
+
+# Every kind of report, on documents of several sizes and alphabets.
+stet build bench/reports.stet -o "$work/reports"
+for shape in word_list single_letters tally_marks tiny_documents source_lines; do
+  is_quick "$work/reports" 20000000 --unchecked --min-length 1 --shape $shape
+done
