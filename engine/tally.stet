@@ -10,8 +10,9 @@ part proofs/tally
 import parallel
 import sorted/numbers
 import ./corpus { Corpus }
+import ./owners { Owners }
 import ./ranking { Row }
-import ./tuning { Tuning }
+import ./tuning { Tuning, prefetch_distance }
 
 const max_parts = 64
 
@@ -116,7 +117,8 @@ pub fn Tally.new(
   if corpus.document_count() == 1 { return Tally.skipped() }
 
   // Each part needs room for every document, so with very many there are fewer parts.
-  part_size = max(order.size.ceil_div(max_parts), max(tuning.block, 2 * corpus.document_count()))
+  owners = Owners(corpus, tuning)
+  part_size = max(order.size.ceil_div(max_parts), max(tuning.block, owners.count))
   bounds = cut_between_rows(common, min_length, part_size)
   var totals = List.filled(order.size, u32(0))
   parallel.parts(edit totals, bounds, (part, edit charges) => {
@@ -124,7 +126,7 @@ pub fn Tally.new(
       and every slot in bounds[part]..totals.size { totals[slot] == 0 }
     invariant has_totals(corpus, order, common, min_length, 0, bounds[part], totals)
 
-    add_up_charges(corpus, order, common, min_length, bounds[part], edit charges)
+    add_up_charges(corpus, owners, order, common, min_length, bounds[part], edit charges)
   })
 
   Tally { totals }
@@ -160,6 +162,7 @@ fn cut_between_rows(common: [u32], min_length: Size, part_size: Size) -> List<In
 // Fills in the part that begins at slot `start`.
 fn add_up_charges(
   corpus: Corpus,
+  owners: Owners,
   order: [u32],
   common: [u32],
   min_length: Size,
@@ -172,12 +175,13 @@ fn add_up_charges(
     has_totals(corpus, order, common, min_length, start, start + totals.size, totals)
   }
 
-  charge(corpus, order, common, min_length, start, edit totals)
+  charge(corpus, owners, order, common, min_length, start, edit totals)
   add_up(edit totals)
 }
 
-fn charge(
+simd fn charge(
   corpus: Corpus,
+  owners: Owners,
   order: [u32],
   common: [u32],
   min_length: Size,
@@ -190,8 +194,8 @@ fn charge(
     has_charged(corpus, order, common, min_length, start, start + charges.size, charges)
   }
 
-  // For each document, this is just past the last slot that was from it, or else 0.
-  var seen_until = List.filled(corpus.document_count(), u32(0)), lows = List<u32>()
+  // For each owner, this is just past the last slot that was from it, or else 0.
+  var seen_until = List.filled(owners.count, u32(0)), lows = List<u32>()
 
   for slot in start..start + charges.size {
     invariant has_seen(corpus, order, common, min_length, start, slot, seen_until)
@@ -203,8 +207,13 @@ fn charge(
     push_low(common, start, slot, edit lows)
     if not is_in_a_row(common, slot, min_length) { continue }
 
-    document = corpus.document_at(order[slot])
-    from = replace(edit seen_until[document], u32(slot + 1))
+    if owners.has_table() and slot + prefetch_distance < order.size {
+      owners.prefetch(order[slot + prefetch_distance])
+      seen_until.prefetch(owners.at(order[slot + prefetch_distance / 2]))
+    }
+
+    spec document = corpus.document_at(order[slot])
+    from = replace(edit seen_until[owners.at(order[slot])], u32(slot + 1))
     spec var low = slot
     if from > 0 {
       lowest = lowest_in(common, start, lows, from, slot + 1)
