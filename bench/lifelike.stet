@@ -58,6 +58,15 @@ pub fn logs(edit rng: Rng, size: Size) -> Corpus {
   corpus
 }
 
+// Two logs. The first has a hole that's four fifths of the text, after some bytes of its lines.
+pub fn holed_log(edit rng: Rng, size: Size, filler: [u8], lines_before: Size) -> Corpus {
+  lines = logs(edit rng, size / 5).text
+  hole = filler.repeat(size * 4 / 5 / filler.size)
+  var corpus = Corpus.of(concat([lines[..lines_before], hole, lines[lines_before..size / 10]]))
+  corpus.add(lines[size / 10..])
+  corpus
+}
+
 // Twenty genomes, each of which differs from their ancestor in about one letter in a thousand.
 pub fn genomes(edit rng: Rng, size: Size) -> Corpus {
   ancestor = List.filled_by(size / 20, _ => u8(rng.below(4)))

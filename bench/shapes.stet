@@ -32,11 +32,13 @@ pub type Shape =
   | four_letter_words
   | single_letters
   | tally_marks
+  | holed_log
 
 // These are only tried if they're named, as the scripts that time them do.
 pub fn Shape.is_worst_case(self) -> Bool {
   self is :crafted | :typos | :twin_runs | :grazed_runs | :staircase | :ladder | :buried_run
     or self is :word_list | :four_letter_words | :single_letters | :tally_marks
+    or self is :holed_log
 }
 
 pub fn Shape.corpus(self, size: Size) -> Corpus {
@@ -67,6 +69,7 @@ pub fn Shape.corpus(self, size: Size) -> Corpus {
     :logs => return lifelike.logs(edit rng, size)
     :genomes => return lifelike.genomes(edit rng, size)
     :source_lines => return lifelike.source_lines(edit rng, size)
+    :holed_log => return lifelike.holed_log(edit rng, size, [0], lines_before: 0)
     :crafted => corpus.add(crafted.text(size))
     :grazed_runs => return overlaps.grazed_runs(size)
     :staircase => return overlaps.staircase(edit rng, size)
