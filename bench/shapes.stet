@@ -33,12 +33,14 @@ pub type Shape =
   | single_letters
   | tally_marks
   | holed_log
+  | erased_log
+  | striped_log
 
 // These are only tried if they're named, as the scripts that time them do.
 pub fn Shape.is_worst_case(self) -> Bool {
   self is :crafted | :typos | :twin_runs | :grazed_runs | :staircase | :ladder | :buried_run
     or self is :word_list | :four_letter_words | :single_letters | :tally_marks
-    or self is :holed_log
+    or self is :holed_log | :erased_log | :striped_log
 }
 
 pub fn Shape.corpus(self, size: Size) -> Corpus {
@@ -70,6 +72,8 @@ pub fn Shape.corpus(self, size: Size) -> Corpus {
     :genomes => return lifelike.genomes(edit rng, size)
     :source_lines => return lifelike.source_lines(edit rng, size)
     :holed_log => return lifelike.holed_log(edit rng, size, [0], lines_before: 0)
+    :erased_log => return lifelike.holed_log(edit rng, size, [255], lines_before: size / 20)
+    :striped_log => return lifelike.holed_log(edit rng, size, "FREE", lines_before: size / 10)
     :crafted => corpus.add(crafted.text(size))
     :grazed_runs => return overlaps.grazed_runs(size)
     :staircase => return overlaps.staircase(edit rng, size)

@@ -33,3 +33,11 @@ diff - "$work/first.txt" <<'END'
 40 79999961 1 0
 41 79999960 1 0
 END
+
+# Every kind of report. The hole may come first or last in the text and in byte order, and may have a
+# pattern or be the whole text.
+stet build bench/reports.stet -o "$work/reports"
+ordinary=$(ms_to_index_logs 30000000)
+for shape in holed_log erased_log striped_log run; do
+  is_quick "$work/reports" 30000000 --unchecked --shape $shape
+done
