@@ -80,6 +80,12 @@ pub fn Bits.remove(edit self, member: Size) {
   if @words[at] == 0 and edit @busy is some(busy) { busy.remove(at) }
 }
 
+pub inline fn Bits.contains(self, number: Size) -> Bool {
+  claim result == @has(number)
+
+  ((@words[number / 64] >> (number % 64)) & 1) == 1
+}
+
 pub fn Bits.first_in(self, start: Size, end: Size) -> Size? {
   claim if result is some(first) { start <= first < end and @has(first) }
   claim every number in start..(result else end) { not @has(number) }
@@ -89,6 +95,7 @@ pub fn Bits.first_in(self, start: Size, end: Size) -> Size? {
   first = if bits != 0 {
     start + masks.first_set_bit(bits)
   } else {
+    if (end - 1) / 64 == start / 64 { return none }
     at = try (try @busy).first_in(start / 64 + 1, end.ceil_div(64))
     64 * at + masks.first_set_bit(@words[at])
   }

@@ -8,7 +8,7 @@ test "it agrees with a list of flags, with up to four levels" (seed: u8) {
     start = rng.below(size)
     end = min(start + rng.below(1 << rng.below(20)), size)
     first = flags[start..end].find(1).map(at => start + at)
-    expect bits.first_in(start, end) == first
+    expect bits.first_in(start, end) == first and bits.contains(start) == (flags[start] == 1)
     if first is some(member) {
       bits.remove(member)
       flags[member] = 0

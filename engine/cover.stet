@@ -86,7 +86,7 @@ fn Cover.waste(edit self, order: [u32], steps: Int) {
   }
 }
 
-// The occurrences may overlap each other, and in text order each byte is only visited once.
+// The occurrences may overlap each other. In text order, those that do are added as one range.
 fn Cover.add(edit self, take positions: List<u32>, length: Size) {
   claim every byte: Int {
     @has(byte)
@@ -95,7 +95,7 @@ fn Cover.add(edit self, take positions: List<u32>, length: Size) {
   }
 
   numbers.sort_u32s(edit positions)
-  var done = 0
+  var start = 0, done = 0
   for at, position in positions {
     invariant done == if at == 0 { 0 } else { positions[at - 1] + length }
     invariant every byte: Int {
@@ -105,13 +105,21 @@ fn Cover.add(edit self, take positions: List<u32>, length: Size) {
     }
 
     end = position + length
-    @bytes.add_range(max(position, done), end)
+    if position > done { @bytes.add_range(replace(edit start, position), done) }
     if not @slots.is_empty() {
       for slot in @slots[max(position - length, done)..end] { @suspects.add_range(slot, slot + 1) }
     }
 
     done = end
   }
+
+  @bytes.add_range(start, done)
+}
+
+pub fn Cover.has_all(self, positions: [u32]) -> Bool {
+  claim result == every position in positions { @has(position) }
+
+  positions.all(position => @bytes.contains(position))
 }
 
 // Returns true only if an occurrence has a byte that's covered. It takes a few steps, and may miss.

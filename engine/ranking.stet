@@ -47,11 +47,17 @@ pub spec fn Query.accounts_for(self, listed: [Row], row: Row) -> Bool {
 }
 
 // The heap has the worst repeat on top.
+//
+// A run offers millions of repeats that are each better than the last, and each would sink through
+// the whole heap. So they wait in `streak` for as long as that goes on. Once it has `limit` of
+// them, each takes the place of the oldest, which is the one after `newest`, going round.
 pub type Shortlist {
   pub readonly query: Query,
   // Nothing shorter than this can get on the list any more.
   pub readonly length_to_reach: Size,
   kept: Heap<Row> = Heap(),
+  streak: List<Row> = [],
+  newest: Size = 0,
 }
   claim @kept.size <= @query.limit
   claim is_heap(@kept.items(), (a, b) => @query.measure.ranks_above(b, a))
@@ -110,6 +116,26 @@ pub inline fn Shortlist.offer(edit self, repeat: Row) {
     if row == repeat or (old self).accounts_for(row) { @accounts_for(row) }
   }
 
+  if repeat.length < @length_to_reach or @query.limit == 0 { return }
+  if @streak.get(@newest) is some(last) and not @query.measure.ranks_above(repeat, last) {
+    @end_streak()
+  }
+
+  if @streak.size < @query.limit {
+    @newest = @streak.size
+    @streak.push(repeat)
+  } else {
+    @newest = if @newest + 1 < @streak.size { @newest + 1 } else { 0 }
+    @streak[@newest] = repeat
+  }
+}
+
+fn Shortlist.end_streak(edit self) {
+  for at in 0..@streak.size { @keep(@streak[at]) }
+  @streak.clear()
+}
+
+inline fn Shortlist.keep(edit self, repeat: Row) {
   if repeat.length < @length_to_reach { return }
   measure = @query.measure
   if @kept.size < @query.limit {
@@ -131,8 +157,10 @@ pub fn Shortlist.merge(edit self, other: Shortlist) {
   for at, repeat in other.kept.unordered() {
     invariant every row in @rows() { other.rows()[..at].has(row) or (old self).rows().has(row) }
 
-    @offer(repeat)
+    @keep(repeat)
   }
+
+  for repeat in other.streak { @keep(repeat) }
 
   prove every row: Row {
     if other.accounts_for(row) { @accounts_for(row) }
@@ -156,6 +184,7 @@ pub fn Shortlist.best_first(take self) -> List<Row> {
   claim is_permutation(result, (old self).rows())
   claim every at in 1..result.size { (old @query).measure.ranks_above(result[at - 1], result[at]) }
 
+  @end_streak()
   measure = @query.measure
   var repeats = (take @kept).into_list()
   repeats.sort_with((a, b) => measure.ranks_above(a, b))

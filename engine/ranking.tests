@@ -24,3 +24,19 @@ test "two merged lists keep what sorting everything would" (
 
   expect left.best_first() == all.first_items(limit)
 }
+
+test "a list keeps the best of streaks that are shorter or longer than it is" (
+  limit: Small,
+  streaks: List<(Small, Small, Small)>,
+) {
+  var found = Shortlist(Query { measure: :most_repeated, limit, min_length: 1 }), all = List<Row>()
+  for (start, step, size) in streaks {
+    for at in 0..3 * size {
+      repeat = Row { length: 1, count: 5 * start + step * u32(at), first_slot: u32(all.size) }
+      found.offer(repeat)
+      all.push(repeat)
+    }
+  }
+
+  expect found.best_first() == all.sorted_by(it => -Int(it.count)).first_items(limit)
+}

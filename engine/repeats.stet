@@ -122,7 +122,7 @@ simd fn skim(
 
     // What was skipped since the last stretch has no slot with both a break and enough bytes.
     proof nothing_to_find(common, breaks, sieve, found, done, first)
-    if slot - first >= found.count_to_reach() {
+    if slot - first >= found.count_to_reach() and not sieve.is_all_covered(first, slot) {
       search(common, breaks, sieve, first, slot, edit open, edit found)
     }
 

@@ -63,6 +63,20 @@ pub spec fn Sieve.wants(self, query: Query, row: Row) -> Bool {
   }
 }
 
+// Whether the suffixes in `first..end` all start on a covered byte, as those of a run do once one
+// of its repeats is kept. That's far quicker to see than glancing at each of their rows.
+pub inline fn Sieve.is_all_covered(self, first: Size, end: Size) -> Bool {
+  claim if result {
+    every query: Query {
+      every row: Row {
+        if row.length > 0 and first <= row.first_slot < row.end() <= end { not @wants(query, row) }
+      }
+    }
+  }
+
+  @scope is :band(band) and band.cover.has_all(band.order[first..end])
+}
+
 pub spec fn is_at(row: Row, length: Int, first: Int, end: Int) -> Bool {
   row.length == length and row.first_slot == first and row.end() == end
 }
