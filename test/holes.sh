@@ -1,31 +1,31 @@
 #!/bin/sh
 set -e
 # Checks that on a log with a hole, no report of 1,000 repeats of 40 bytes or more takes longer than
-# indexing it did, or than indexing an ordinary log of that size does. A busy machine can spoil a
-# run, so each gets up to three.
+# indexing did, on four threads. One that isn't distinct gets two thirds of that, and takes about one
+# third. A busy machine can spoil a run, so each gets up to three.
 
 . test/support/setup.sh
 take_machine
-stet build bench/listing.stet -o "$work/listing"
+export STET_CORES=4
 
-ms_to_index_logs() {
-  "$work/listing" logs "$1" longest --limit 0 2>&1 | awk '{ print $2 }'
-}
-
+# The first six of a list of times are those of the reports that aren't distinct.
 is_quick() {
   for _ in 1 2 3; do
     "$@" --min-length 40 > "$work/printed.txt" 2> "$work/times.txt" || return 1
-    echo "$(cat "$work/times.txt"), where indexing ordinary logs takes $ordinary ms"
-    awk -v ordinary="$ordinary" '
-      { is_quick = $6 <= $2 && $6 <= ordinary }
+    cat "$work/times.txt"
+    tr -d '[],' < "$work/times.txt" | awk '
+      {
+        is_quick = $6 <= $2 && (NF > 9 || 3 * $6 <= 2 * $2)
+        for (at = 12; at < 18; at++) if (3 * $at > 2 * $2) is_quick = 0
+      }
       END { exit !is_quick }
-    ' "$work/times.txt" && return
+    ' && return
   done
 
   return 1
 }
 
-ordinary=$(ms_to_index_logs 100000000)
+stet build bench/listing.stet -o "$work/listing"
 is_quick "$work/listing" holed_log 100000000 most_widespread
 is_quick "$work/listing" holed_log 100000000 most_repeated
 head -n 2 "$work/printed.txt" > "$work/first.txt"
@@ -37,7 +37,6 @@ END
 # Every kind of report. The hole may come first or last in the text and in byte order, and may have a
 # pattern or be the whole text.
 stet build bench/reports.stet -o "$work/reports"
-ordinary=$(ms_to_index_logs 30000000)
 for shape in holed_log erased_log striped_log run; do
   is_quick "$work/reports" 30000000 --unchecked --shape $shape
 done

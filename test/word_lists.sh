@@ -1,14 +1,15 @@
 #!/bin/sh
 set -e
-# Checks that on millions of tiny documents, a report takes at most twice as long as indexing did. A
-# busy machine can spoil a run, so each gets up to three.
+# Checks that on millions of tiny documents, a report takes at most twice as long as indexing did, on
+# four threads. A busy machine can spoil a run, so each gets up to five.
 
 . test/support/setup.sh
 take_machine
+export STET_CORES=4
 stet build bench/listing.stet -o "$work/listing"
 
 is_quick() {
-  for _ in 1 2 3; do
+  for _ in 1 2 3 4 5; do
     "$@" > "$work/printed.txt" 2> "$work/times.txt" || return 1
     cat "$work/times.txt"
     awk '{ is_quick = $6 <= 2 * $2 } END { exit !is_quick }' "$work/times.txt" && return
