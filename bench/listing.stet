@@ -16,6 +16,7 @@ data Options {
   min_length: Size = 1,     // leave out passages of fewer bytes
   min_documents: Size = 1,  // leave out passages that are in fewer documents
   distinct: Bool,           // leave out passages that overlap one listed above them
+  only_size: Bool,          // print just how many repeats it has
 }
 
 Options is cli.Cli { shape as "SHAPE", bytes as "BYTES", report as "REPORT" }
@@ -31,6 +32,11 @@ fn main() -> u8 {
     Question { report, limit, min_length, min_documents, distinct, min_letters: 0 }.ask(index)
   (indexing, reporting) = (indexed - started, Clock.monotonic() - indexed)
   io.print_error("{options.shape.name}: {indexing.ms()} ms to index, {reporting.ms()} ms to report")
+
+  if options.only_size {
+    Console.print("{listed.size}")
+    return 0
+  }
 
   for at, documents in index.document_counts(listed) {
     Console.print(

@@ -35,12 +35,13 @@ pub type Shape =
   | holed_log
   | erased_log
   | striped_log
+  | even_runs
 
 // These are only tried if they're named, as the scripts that time them do.
 pub fn Shape.is_worst_case(self) -> Bool {
   self is :crafted | :typos | :twin_runs | :grazed_runs | :staircase | :ladder | :buried_run
     or self is :word_list | :four_letter_words | :single_letters | :tally_marks
-    or self is :holed_log | :erased_log | :striped_log
+    or self is :holed_log | :erased_log | :striped_log | :even_runs
 }
 
 pub fn Shape.corpus(self, size: Size) -> Corpus {
@@ -67,6 +68,7 @@ pub fn Shape.corpus(self, size: Size) -> Corpus {
     :tiny_documents => while corpus.text.size < size {
       corpus.add(List.filled_by(rng.below(16), _ => u8(rng.below(2))))
     }
+    :even_runs => for run in 0..64 { corpus.add(List.filled(size / 64, u8(64 + run))) }
     :source_tree => return lifelike.source_tree(edit rng, size)
     :logs => return lifelike.logs(edit rng, size)
     :genomes => return lifelike.genomes(edit rng, size)

@@ -17,3 +17,17 @@ printf 'to be or not to be' > "$work/a.txt"
 peak=$(peak_bytes "$work/repeats" "$work/zeros" "$work/a.txt")
 echo "the demo on 20 MB of zeros: $peak bytes"
 test "$peak" -le 400000000
+
+# A report may peak as high as at a limit of 1,000, plus 200 bytes for each repeat that it lists.
+stet build bench/listing.stet -o "$work/listing"
+is_small() {
+  limit=$1
+  shift
+  small=$(peak_bytes "$work/listing" "$@" --only-size --limit 1000)
+  large=$(peak_bytes "$work/listing" "$@" --only-size --limit "$limit")
+  listed=$(cat "$work/printed.txt")
+  echo "$*: $small bytes at a limit of 1000, and $large for $listed repeats"
+  test "$large" -le $((small + 200 * listed))
+}
+
+is_small 300000 even_runs 20000000 most_repeated
