@@ -31,3 +31,12 @@ is_small() {
 }
 
 is_small 300000 even_runs 20000000 most_repeated
+
+# These texts have repeats in every part of the array, or in a few long runs.
+for shape in even_runs ladder holed_log source_lines word_list genomes; do
+  for report in longest most_repeated most_widespread; do
+    for limit in 100000 900000; do
+      is_small $limit $shape 20000000 $report
+    done
+  done
+done
