@@ -225,7 +225,8 @@ fn Index.best(self, asked: Query) -> List<Repeat> {
   rows = if query.distinct {
     thinning.best(@order, @common, @left_breaks, counts, query, @tuning)
   } else {
-    repeats.best(@common, @left_breaks, Sieve { counts }, query, @tuning.block)
+    min_part = max(@tuning.block, repeats.part_for_limit(@order.size, query.limit))
+    repeats.best(@common, @left_breaks, Sieve { counts }, query, min_part)
   }
 
   found = rows.map(row => Repeat {

@@ -146,47 +146,16 @@ inline fn Shortlist.keep(edit self, repeat: Row) {
   }
 }
 
-pub fn Shortlist.merge(edit self, other: Shortlist) {
-  proved require other.query == @query and every row in other.rows() { @is_new(row) }
-  claim @query == old @query
-  claim every row in @rows() { other.rows().has(row) or (old self).rows().has(row) }
-  claim every row: Row {
-    if other.accounts_for(row) or (old self).accounts_for(row) { @accounts_for(row) }
-  }
-
-  for at, repeat in other.kept.unordered() {
-    invariant every row in @rows() { other.rows()[..at].has(row) or (old self).rows().has(row) }
-
-    @keep(repeat)
-  }
-
-  for repeat in other.streak { @keep(repeat) }
-
-  prove every row: Row {
-    if other.accounts_for(row) { @accounts_for(row) }
-  } by {
-    accounting_is_transitive(self, other, row)
-  }
-}
-
-// If a list accounts for all of another's rows, it does for those that the other left out.
-proof fn accounting_is_transitive(list: Shortlist, other: Shortlist, row: Row) {
-  require list.query == other.query and other.accounts_for(row)
-  require every kept in other.rows() { list.accounts_for(kept) }
-  claim list.accounts_for(row)
-
-  if other.rows().all(kept => list.rows().has(kept)) {
-    pigeonhole(other.rows(), kept => kept, list.rows())
-  }
-}
-
 pub fn Shortlist.best_first(take self) -> List<Row> {
-  claim is_permutation(result, (old self).rows())
-  claim every at in 1..result.size { (old @query).measure.ranks_above(result[at - 1], result[at]) }
-
   @end_streak()
-  measure = @query.measure
-  var repeats = (take @kept).into_list()
-  repeats.sort_with((a, b) => measure.ranks_above(a, b))
-  repeats
+  @streak = []
+  @query.best_of((take @kept).into_list())
+}
+
+// Returns up to `limit` of the rows, from the best down. It's quick if they're in a few sorted
+// runs.
+pub fn Query.best_of(self, take rows: List<Row>) -> List<Row> {
+  rows.sort_with((a, b) => @measure.ranks_above(a, b))
+  rows.truncate(@limit)
+  rows
 }

@@ -15,14 +15,13 @@ test "two merged lists keep what sorting everything would" (
     if length >= min_length { all.push(repeat) }
   }
 
-  left.merge(right)
   all.sort_by(it => match measure {
     :longest => (0, -Int(it.length), -Int(it.count))
     :most_repeated => (0, -Int(it.count), -Int(it.length))
     :most_widespread => (-Int(it.documents), -Int(it.count), -Int(it.length))
   })
 
-  expect left.best_first() == all.first_items(limit)
+  expect query.best_of(left.best_first() + right.best_first()) == all.first_items(limit)
 }
 
 test "a list keeps the best of streaks that are shorter or longer than it is" (

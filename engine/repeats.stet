@@ -12,8 +12,12 @@ import ./left_breaks { LeftBreaks }
 import ./ranking { Query, Row, Shortlist }
 import ./sieve { Sieve, is_at }
 
-// A search is cut into this many parts, each with a shortlist of its own.
+// A search is cut into up to this many parts, each with a shortlist of its own.
 const search_parts = 64
+
+// The shortlists of a report have room for this many times its limit, and for `spare_rows` more.
+const least_parts = 4
+const spare_rows = 64_000
 
 // Whether a row is that of a repeat, going by the arrays alone.
 pub spec fn is_row(common: [u32], breaks: LeftBreaks, row: Row) -> Bool {
@@ -24,6 +28,12 @@ pub spec fn is_row(common: [u32], breaks: LeftBreaks, row: Row) -> Bool {
     and (every slot in first + 1..end { common[slot] >= row.length })
     and (any slot in first + 1..end { common[slot] == row.length })
     and any slot in first + 1..end { breaks.is_set(slot) }
+}
+
+// Returns how many slots a part should have at least. More parts would share the work better, but
+// each may keep `limit` repeats.
+pub fn part_for_limit(slots: Size, limit: Size) -> Size {
+  slots.ceil_div(least_parts + spare_rows / max(limit, 1))
 }
 
 // Returns the best repeats, from the best down. A thread takes at least `min_part` slots at a time.
@@ -48,17 +58,16 @@ pub fn best(
   part_size = max(common.size.ceil_div(search_parts), min_part)
   parts = parallel.filled_by(common.size.ceil_div(part_size), part => {
     start = part * part_size
-    best_in(common, breaks, sieve, query, start, min(start + part_size, common.size))
+    best_in(common, breaks, sieve, query, start, min(start + part_size, common.size)).best_first()
   })
 
-  var found = Shortlist(query)
-  for part, later in parts {
-    invariant has_best_of(common, breaks, sieve, 0, min(part * part_size, common.size), found)
-
-    found.merge(later)
+  var found = List<Row>()
+  for later in take parts {
+    found.append(later)
+    if found.size > query.limit { found = query.best_of(found) }
   }
 
-  found.best_first()
+  query.best_of(found)
 }
 
 // No repeat that's long enough crosses a slot that shares less, so a search can start at one. This
