@@ -56,6 +56,20 @@ END
 # By default, it leaves nothing out.
 test "$(./repeats e.txt -n 1 --min-length 2 | grep -c '"--')" = 3
 
+printf 'a\\n\r\n\000\377\303\251' | tee f.txt > g.txt
+./repeats f.txt g.txt --min-length 9 > actual.txt
+diff - actual.txt <<'END'
+Longest repeats:
+  9 bytes, 2 times in 2 documents: "a\\n\r\n\x00\xffé"
+    at f.txt:0, g.txt:0
+Most repeated:
+  9 bytes, 2 times in 2 documents: "a\\n\r\n\x00\xffé"
+    at f.txt:0, g.txt:0
+Most widespread:
+  9 bytes, 2 times in 2 documents: "a\\n\r\n\x00\xffé"
+    at f.txt:0, g.txt:0
+END
+
 status=0
 ./repeats missing.txt 2> error.txt || status=$?
 test "$status" = 1
