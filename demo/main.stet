@@ -61,6 +61,28 @@ fn print_report(title: Str, index: Index, repeats: [Repeat], paths: [Path]) {
 // Returns the start of a passage, as one line that's safe to print.
 fn preview(passage: [u8]) -> Text {
   shown = passage.first_items(shown_bytes).trim_partial_char()
-  start = shown.utf8_lossy().replace("\n", "\\n").replace("\t", "\\t")
-  "\"{printf.replace_control_chars(start)}\"{if passage.size > shown.size { "..." } else { "" }}"
+  var line = "\"", at = 0
+  while at < shown.size {
+    if shown.decode_char(at) is some((char, size))
+        and char != '\\'
+        and not char.is_unsafe_to_print() {
+      line.push_char(char)
+      at += size
+    } else {
+      line.add(escape(shown[at]))
+      at += 1
+    }
+  }
+
+  "{line}\"{if passage.size > shown.size { "..." } else { "" }}"
+}
+
+fn escape(byte: u8) -> Text {
+  match byte {
+    '\\' => `\\`
+    '\n' => `\n`
+    '\r' => `\r`
+    '\t' => `\t`
+    else => "\\x{byte.hex(2)}"
+  }
 }

@@ -1,4 +1,9 @@
 expect preview("one\ntwo") == `"one\ntwo"`
+expect preview(concat(["a\\n\r\n", [0, 255], "é"])) == `"a\\n\r\n\x00\xffé"`
+expect preview([0xe2, 0x80, 0xae, 0x7f, '\t']) == `"\xe2\x80\xae\x7f\t"`
+expect preview(`"�"`) == `""�""`
+expect preview(" ".repeat(70) + "word") == "\"{" ".repeat(60)}\"..."
+expect preview(List.filled(61, u8(0))) == "\"{`\x00`.repeat(60)}\"..."
 expect preview("x".repeat(61)) == "\"{"x".repeat(60)}\"..."
 expect not preview([27, '[', '2', 'J']).has(27)
 expect preview("x" + "é".repeat(30)) == "\"x{"é".repeat(29)}\"..."
