@@ -287,7 +287,18 @@ pub fn Index.first_places(self, listed: [Repeat], limit: Size) -> List<List<Plac
   }
 
   firsts = earliest.in_each(@order, listed.map(repeat => repeat.row()), limit, @tuning)
-  parallel.map(firsts, positions => positions.map(position => @corpus.place(position)))
+  found = parallel.map(firsts, positions => positions.map(position => @corpus.place(position)))
+  prove every at, repeat in listed {
+    if @is_right() and @could_report(repeat) {
+      all = rules.occurrences(@corpus, @passage_of(repeat.row()))
+      places.are_at(@corpus, found[at], all[..min(limit, all.size)])
+    }
+  } by {
+    row_has_the_occurrences(self, repeat.row())
+    places.ascending_is_among(@order[repeat.first_slot..][..repeat.count], 0, @order.size)
+  }
+
+  found
 }
 
 // Returns how many documents a repeat occurs in. Like `places`, it reads all of its occurrences, so
@@ -321,5 +332,16 @@ pub fn Index.document_counts(self, listed: [Repeat]) -> List<Size> {
 
   shortest = listed.min_by(repeat => repeat.length) else panic("the list has occurrences")
   counted = Tally(@corpus, @order, @common, shortest.length, @tuning)
-  listed.map(repeat => Size(counted.documents_in(repeat.first_slot, repeat.row().end())))
+  found = listed.map(repeat => Size(counted.documents_in(repeat.first_slot, repeat.row().end())))
+  prove every at, repeat in listed {
+    if @is_right() and @could_report(repeat) {
+      found[at] == rules.document_count(@corpus, @passage_of(repeat.row()))
+    }
+  } by {
+    prove tally.is_span(@common, repeat.row()) and repeat.length >= shortest.length
+    row_has_a_passage(self, repeat.row())
+    counts_the_documents(self, repeat.row(), @passage_of(repeat.row()))
+  }
+
+  found
 }

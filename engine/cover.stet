@@ -98,8 +98,9 @@ fn Cover.add(edit self, take positions: List<u32>, length: Size) {
   var start = 0, done = 0
   for at, position in positions {
     invariant done == if at == 0 { 0 } else { positions[at - 1] + length }
+    invariant 0 <= start <= if at == 0 { 0 } else { positions[at - 1] }
     invariant every byte: Int {
-      @has(byte)
+      (@has(byte) or start <= byte < done)
         == ((old self).has(byte)
           or any earlier in 0..at { positions[earlier] <= byte < positions[earlier] + length })
     }

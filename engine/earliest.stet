@@ -3,9 +3,14 @@
 // In a run, each row holds the next, and reading them all would take quadratic time. So the inner
 // rows go first, and an outer one takes their answers in place of reading their slots again.
 
+part proofs/earliest
+
 import sorted/numbers
 import ./ranking { Row }
 import ./tuning { Tuning }
+
+// Sorting takes less time for each position in a short list.
+const largest_chunk = 1024
 
 pub spec fn lowest_of(positions: [u32], limit: Int) -> [u32] {
   numbers.sorted_copy(positions)[..max(min(limit, positions.size), 0)]
@@ -13,28 +18,49 @@ pub spec fn lowest_of(positions: [u32], limit: Int) -> [u32] {
 
 // Returns the lowest `limit` positions of each row, in order.
 pub fn in_each(order: [u32], rows: [Row], limit: Size, tuning: Tuning) -> List<List<u32>> {
+  require every row in rows { row.end() <= order.size }
   claim result.size == rows.size and every at, row in rows {
-    row.end() <= order.size and result[at] == lowest_of(order[row.first_slot..row.end()], limit)
+    result[at] == lowest_of(order[row.first_slot..row.end()], limit)
   }
 
   // `outermost` has the finished rows that no other finished row holds, from left to right.
   var found = List.filled(rows.size, List<u32>()), outermost = List<Int>()
-  for at in rows.sorted_indexes((a, b) => (a.end(), a.count) < (b.end(), b.count)) {
-    first = Int(rows[at].first_slot)
-    var lowest = List<u32>(), from = rows[at].end()
+  inner_first = rows.sorted_indexes((a, b) => (a.end(), a.count) < (b.end(), b.count))
+  for done, at in inner_first {
+    invariant found.size == rows.size
+    invariant every each in 0..done { is_done(order, rows, limit, found, inner_first[each]) }
+    invariant every each in outermost { is_done(order, rows, limit, found, each) }
+
+    (first, end) = (Int(rows[at].first_slot), rows[at].end())
+    var lowest = List<u32>(), from = end
     while outermost.last() is some(inner)
         and first <= rows[inner].first_slot
         and rows[inner].end() <= from {
-      add(edit lowest, order[rows[inner].end()..from], limit, tuning)
+      invariant every each in outermost { is_done(order, rows, limit, found, each) }
+      invariant first <= from <= end and stands_for(lowest, order[from..end], limit)
+
+      (inner_start, inner_end) = (Int(rows[inner].first_slot), rows[inner].end())
+      add(edit lowest, order[inner_end..from], limit, tuning)
+      proof below_adds_up(order, inner_end, from, end)
+      prove stands_for(lowest, order[inner_end..end], limit)
       add(edit lowest, found[inner], limit, tuning)
-      from = rows[inner].first_slot
+      proof below_adds_up(order, inner_start, inner_end, end)
+      proof lowest_stand_for_all(order[inner_start..inner_end], limit)
+      prove stands_for(found[inner], order[inner_start..inner_end], limit)
+      from = inner_start
       _ = outermost.pop()
     }
 
     add(edit lowest, order[first..from], limit, tuning)
+    proof below_adds_up(order, first, from, end)
+    proof have_the_same_lowest(lowest, order[first..end], limit)
     trim(edit lowest, limit)
     found[at] = copy lowest[..]
     outermost.push(at)
+  }
+
+  prove every at in 0..rows.size { is_done(order, rows, limit, found, at) } by {
+    prove inner_first.has(at)
   }
 
   found
@@ -42,13 +68,31 @@ pub fn in_each(order: [u32], rows: [Row], limit: Size, tuning: Tuning) -> List<L
 
 // It only trims once that would drop half of the list, so that a large limit takes few sorts.
 fn add(edit lowest: List<u32>, positions: [u32], limit: Size, tuning: Tuning) {
-  for chunk in positions.chunks(min(tuning.batch(), 1024)) {
-    lowest.extend(chunk)
+  claim has_added(old lowest, positions, limit, lowest)
+
+  var done = 0
+  while done < positions.size {
+    invariant 0 <= done <= positions.size
+      and has_added(old lowest, positions[..done], limit, lowest)
+
+    end = min(done + min(tuning.batch(), largest_chunk), positions.size)
+    spec before = lowest
+    lowest.extend(positions[done..end])
+    proof below_adds_up(positions, 0, done, end)
+    prove every bound: Int {
+      below(lowest, bound) == below(before, bound) + below(positions[done..end], bound)
+    }
+
+    prove has_added(old lowest, positions[..end], limit, lowest)
+    proof lowest_stand_for_all(lowest, limit)
     if lowest.size / 2 > limit { trim(edit lowest, limit) }
+    done = end
   }
 }
 
 fn trim(edit lowest: List<u32>, limit: Size) {
+  claim lowest == lowest_of(old lowest, limit)
+
   numbers.sort_u32s(edit lowest)
   lowest.truncate(limit)
 }

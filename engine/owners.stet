@@ -1,6 +1,8 @@
 // Tells quickly which positions are in the same document. Among millions of tiny documents, looking
 // one up in the corpus takes many reads that miss the cache, so this has a table that takes one.
 
+part proofs/owners
+
 import ./corpus { Corpus }
 import ./tuning { Tuning }
 
@@ -9,26 +11,55 @@ const large_document = 512
 
 // Each document that has any bytes has a number of its own below `count`. With a table, that's how
 // many documents have their last byte before its first.
-pub type Owners { corpus: read Corpus, table: List<Stretch>, pub readonly count: Size }
+pub type Owners { pub readonly corpus: read Corpus, table: List<Stretch>, pub readonly count: Size }
 
 // `lasts` has a bit for each of 32 positions, which is set at the last byte of a document.
 data Stretch { first_owner: u32, lasts: u32 }
 
+pub spec fn Owners.of(self, position: Int) -> Int {
+  if not (0 <= position < @corpus.text.size) { return -1 }
+  if @table.size == 0 { @corpus.document_at(position) } else { owner_in(@table, position) }
+}
+
+// Two positions have the same owner just if they're in the same document.
+pub spec fn Owners.is_right(self) -> Bool {
+  every a in 0..@corpus.text.size {
+    every b in 0..@corpus.text.size {
+      (@of(a) == @of(b)) == (@corpus.document_at(a) == @corpus.document_at(b))
+    }
+  }
+}
+
 pub fn Owners.new(corpus: Corpus, tuning: Tuning) -> Owners {
+  claim identical(result.corpus, corpus) and result.is_right()
+
   if corpus.document_count() <= corpus.text.size / min(tuning.block, large_document) {
     return Owners { corpus, table: [], count: corpus.document_count() }
   }
 
   var table = List.filled(corpus.text.size.ceil_div(32), Stretch { first_owner: 0, lasts: 0 })
   for document in 0..corpus.document_count() {
+    invariant has_lasts(corpus, document, table)
+
     last = corpus.end_of(document) - 1
     if last >= 0 { table[last / 32].lasts |= u32(1) << (last % 32) }
   }
 
   var count: u32 = 0
-  for edit stretch in table {
-    stretch.first_owner = count
-    count += u32(stretch.lasts.count_ones())
+  for at in 0..table.size {
+    invariant has_lasts(corpus, corpus.document_count(), table) and has_totals(table, at)
+    invariant at == 0 or count == table[at - 1].first_owner + table[at - 1].lasts.count_ones()
+
+    table[at].first_owner = count
+    count += u32(table[at].lasts.count_ones())
+  }
+
+  prove every a in 0..corpus.text.size {
+    every b in 0..corpus.text.size {
+      (owner_in(table, a) == owner_in(table, b)) == (corpus.document_at(a) == corpus.document_at(b))
+    }
+  } by {
+    owners_rise_with_documents(corpus, table, min(a, b), max(a, b))
   }
 
   Owners { corpus, table, count }
@@ -38,6 +69,9 @@ pub inline fn Owners.has_table(self) -> Bool { not @table.is_empty() }
 
 // Returns the number of the document that holds a position.
 pub inline fn Owners.at(self, position: Size) -> Size {
+  require position < @corpus.text.size
+  claim result == @of(position)
+
   if not @has_table() { return @corpus.document_at(position) }
   stretch = @table[position / 32]
   Int(stretch.first_owner) + (stretch.lasts & ~(u32.max_value() <<% (position % 32))).count_ones()

@@ -58,11 +58,21 @@ pub fn best(
   part_size = max(common.size.ceil_div(search_parts), min_part)
   parts = parallel.filled_by(common.size.ceil_div(part_size), part => {
     start = part * part_size
-    best_in(common, breaks, sieve, query, start, min(start + part_size, common.size)).best_first()
+    best_in(common, breaks, sieve, query, start, min(start + part_size, common.size))
   })
 
   var found = List<Row>()
-  for later in take parts {
+  for part, later in take parts {
+    invariant has_best_of(
+      common,
+      breaks,
+      sieve,
+      query,
+      0,
+      min(part * part_size, common.size),
+      found,
+    )
+
     found.append(later)
     if found.size > query.limit { found = query.best_of(found) }
   }
@@ -79,18 +89,18 @@ fn best_in(
   query: Query,
   start: Size,
   end: Size,
-) -> Shortlist {
+) -> List<Row> {
   require query.min_length > 0, start <= end <= common.size
-  claim result.query == query and has_best_of(common, breaks, sieve, start, end, result)
+  claim has_best_of(common, breaks, sieve, query, start, end, result)
 
+  min_length = u32.of(query.min_length) else return []
   var found = Shortlist(query)
-  min_length = u32.of(query.min_length) else return found
   first = next_below(common[..end], start, min_length)
   if first < end {
     skim(common, breaks, sieve, first, next_below(common, end, min_length), edit found)
   }
 
-  found
+  found.best_first()
 }
 
 // Searches those stretches of `start..end` that could have a repeat for the list. Such a stretch

@@ -126,7 +126,7 @@ pub fn Tally.new(
       and every slot in bounds[part]..totals.size { totals[slot] == 0 }
     invariant has_totals(corpus, order, common, min_length, 0, bounds[part], totals)
 
-    add_up_charges(corpus, owners, order, common, min_length, bounds[part], edit charges)
+    add_up_charges(owners, order, common, min_length, bounds[part], edit charges)
   })
 
   Tally { totals }
@@ -161,7 +161,6 @@ fn cut_between_rows(common: [u32], min_length: Size, part_size: Size) -> List<In
 
 // Fills in the part that begins at slot `start`.
 fn add_up_charges(
-  corpus: Corpus,
   owners: Owners,
   order: [u32],
   common: [u32],
@@ -170,17 +169,18 @@ fn add_up_charges(
   edit totals: [u32],
 ) {
   require order.size == common.size, start + totals.size <= common.size
+  proved require owners.is_right()
+  spec corpus = owners.corpus
   spec was_clear = every total in old totals { total == 0 }
   claim if was_clear {
     has_totals(corpus, order, common, min_length, start, start + totals.size, totals)
   }
 
-  charge(corpus, owners, order, common, min_length, start, edit totals)
+  charge(owners, order, common, min_length, start, edit totals)
   add_up(edit totals)
 }
 
 simd fn charge(
-  corpus: Corpus,
   owners: Owners,
   order: [u32],
   common: [u32],
@@ -189,6 +189,8 @@ simd fn charge(
   edit charges: [u32],
 ) {
   require order.size == common.size, start + charges.size <= common.size
+  proved require owners.is_right()
+  spec corpus = owners.corpus
   spec was_clear = every each in old charges { each == 0 }
   claim if was_clear {
     has_charged(corpus, order, common, min_length, start, start + charges.size, charges)
@@ -198,7 +200,7 @@ simd fn charge(
   var seen_until = List.filled(owners.count, u32(0)), lows = List<u32>()
 
   for slot in start..start + charges.size {
-    invariant has_seen(corpus, order, common, min_length, start, slot, seen_until)
+    invariant has_seen(owners, order, common, min_length, start, slot, seen_until)
     invariant if was_clear {
       has_charged(corpus, order, common, min_length, start, slot, charges)
     }
@@ -212,7 +214,6 @@ simd fn charge(
       seen_until.prefetch(owners.at(order[slot + prefetch_distance / 2]))
     }
 
-    spec document = corpus.document_at(order[slot])
     from = replace(edit seen_until[owners.at(order[slot])], u32(slot + 1))
     spec var low = slot
     if from > 0 {
@@ -222,9 +223,7 @@ simd fn charge(
     }
 
     proof if was_clear {
-      one_more_charge(
-        corpus, order, common, min_length, start, slot, seen, document, low, before, charges,
-      )
+      one_more_charge(owners, order, common, min_length, start, slot, seen, low, before, charges)
     }
   }
 }

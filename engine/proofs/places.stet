@@ -84,11 +84,11 @@ proof fn rising_are_among(rising: [u32], from: Int, to: Int) {
   } else if from < to {}
 }
 
-spec fn ascending(positions: [u32]) -> [Int] {
+pub spec fn ascending(positions: [u32]) -> [Int] {
   numbers.sorted_copy(positions).map(position => Int(position))
 }
 
-proof fn ascending_is_among(positions: [u32], from: Int, to: Int) {
+pub proof fn ascending_is_among(positions: [u32], from: Int, to: Int) {
   require are_distinct_in(positions, from, to)
   claim among(positions, from, to) == ascending(positions)
   claim among(positions, from, to).size == positions.size

@@ -86,18 +86,23 @@ spec fn has_best_of(
   common: [u32],
   breaks: LeftBreaks,
   sieve: Sieve,
+  query: Query,
   start: Int,
   end: Int,
-  found: Shortlist,
+  found: [Row],
 ) -> Bool {
-  from = cut_from(common, start, found.query.min_length)
-  to = cut_from(common, end, found.query.min_length)
-  (every row in found.rows() {
-    is_row(common, breaks, row) and sieve.allows(found.query, row) and ends_in(row, from, to)
-  })
+  from = cut_from(common, start, query.min_length)
+  to = cut_from(common, end, query.min_length)
+  found.all_distinct(row => row.key())
+    and (every row in found {
+      is_row(common, breaks, row)
+        and row.length >= query.min_length
+        and sieve.allows(query, row)
+        and ends_in(row, from, to)
+    })
     and every row: Row {
-      if is_row(common, breaks, row) and sieve.wants(found.query, row) and ends_in(row, from, to) {
-        found.accounts_for(row)
+      if is_row(common, breaks, row) and sieve.wants(query, row) and ends_in(row, from, to) {
+        query.has_enough_for(found, row)
       }
     }
 }

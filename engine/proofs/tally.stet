@@ -111,7 +111,7 @@ spec fn has_long_match(common: [u32], slot: Int, min_length: Int) -> Bool {
 }
 
 spec fn has_seen(
-  corpus: Corpus,
+  owners: Owners,
   order: [u32],
   common: [u32],
   min_length: Int,
@@ -120,13 +120,12 @@ spec fn has_seen(
   seen_until: [u32],
 ) -> Bool {
   0 <= start <= done <= order.size
-    and seen_until.size == corpus.document_count()
-    and (every document, until in seen_until {
-      until == 0 or (start < until <= done and is_in(corpus, order[until - 1], document))
+    and (every owner, until in seen_until {
+      until == 0 or (start < until <= done and owners.of(order[until - 1]) == owner)
     })
-    and every document, until in seen_until {
+    and every owner, until in seen_until {
       every slot in max(start, until)..done {
-        not (has_long_match(common, slot, min_length) and is_in(corpus, order[slot], document))
+        not (has_long_match(common, slot, min_length) and owners.of(order[slot]) == owner)
       }
     }
 }
@@ -156,29 +155,36 @@ proof fn charged_between(common: [u32], row: Row, from: Int, slot: Int, low: Int
 }
 
 proof fn one_more_charge(
-  corpus: Corpus,
+  owners: Owners,
   order: [u32],
   common: [u32],
   min_length: Int,
   start: Int,
   slot: Int,
   seen_until: [u32],
-  document: Int,
   low: Int,
   before: [u32],
   after: [u32],
 ) {
-  require order.size == common.size, 0 <= slot < order.size, is_in(corpus, order[slot], document)
-  require has_seen(corpus, order, common, min_length, start, slot, seen_until)
+  spec corpus = owners.corpus
+
+  require order.size == common.size, 0 <= slot < order.size, owners.is_right()
+  require 0 <= owners.of(order[slot]) < seen_until.size
+  require has_seen(owners, order, common, min_length, start, slot, seen_until)
   require has_charged(corpus, order, common, min_length, start, slot, before)
 
-  spec from = seen_until[document]
+  spec from = seen_until[owners.of(order[slot])]
 
   require is_raised(before, after, low - start, Int(from > 0))
   require from == 0
     or (from <= low <= slot and every each in from..slot + 1 { common[low] <= common[each] })
 
   claim has_charged(corpus, order, common, min_length, start, slot + 1, after)
+
+  document = corpus.document_at(order[slot])
+  prove every position in order {
+    is_in(corpus, position, document) == (owners.of(position) == owners.of(order[slot]))
+  }
 
   prove every row: Row {
     if is_within(common, min_length, start, start + after.size, row) {
