@@ -338,7 +338,6 @@ pub fn Index.document_counts(self, listed: [Repeat]) -> List<Size> {
       found[at] == rules.document_count(@corpus, @passage_of(repeat.row()))
     }
   } by {
-    prove tally.is_span(@common, repeat.row()) and repeat.length >= shortest.length
     row_has_a_passage(self, repeat.row())
     counts_the_documents(self, repeat.row(), @passage_of(repeat.row()))
   }

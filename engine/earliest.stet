@@ -27,7 +27,6 @@ pub fn in_each(order: [u32], rows: [Row], limit: Size, tuning: Tuning) -> List<L
   var found = List.filled(rows.size, List<u32>()), outermost = List<Int>()
   inner_first = rows.sorted_indexes((a, b) => (a.end(), a.count) < (b.end(), b.count))
   for done, at in inner_first {
-    invariant found.size == rows.size
     invariant every each in 0..done { is_done(order, rows, limit, found, inner_first[each]) }
     invariant every each in outermost { is_done(order, rows, limit, found, each) }
 
@@ -41,26 +40,17 @@ pub fn in_each(order: [u32], rows: [Row], limit: Size, tuning: Tuning) -> List<L
 
       (inner_start, inner_end) = (Int(rows[inner].first_slot), rows[inner].end())
       add(edit lowest, order[inner_end..from], limit, tuning)
-      proof below_adds_up(order, inner_end, from, end)
-      prove stands_for(lowest, order[inner_end..end], limit)
       add(edit lowest, found[inner], limit, tuning)
-      proof below_adds_up(order, inner_start, inner_end, end)
       proof lowest_stand_for_all(order[inner_start..inner_end], limit)
-      prove stands_for(found[inner], order[inner_start..inner_end], limit)
       from = inner_start
       _ = outermost.pop()
     }
 
     add(edit lowest, order[first..from], limit, tuning)
-    proof below_adds_up(order, first, from, end)
     proof have_the_same_lowest(lowest, order[first..end], limit)
     trim(edit lowest, limit)
     found[at] = copy lowest[..]
     outermost.push(at)
-  }
-
-  prove every at in 0..rows.size { is_done(order, rows, limit, found, at) } by {
-    prove inner_first.has(at)
   }
 
   found
@@ -76,14 +66,7 @@ fn add(edit lowest: List<u32>, positions: [u32], limit: Size, tuning: Tuning) {
       and has_added(old lowest, positions[..done], limit, lowest)
 
     end = min(done + min(tuning.batch(), largest_chunk), positions.size)
-    spec before = lowest
     lowest.extend(positions[done..end])
-    proof below_adds_up(positions, 0, done, end)
-    prove every bound: Int {
-      below(lowest, bound) == below(before, bound) + below(positions[done..end], bound)
-    }
-
-    prove has_added(old lowest, positions[..end], limit, lowest)
     proof lowest_stand_for_all(lowest, limit)
     if lowest.size / 2 > limit { trim(edit lowest, limit) }
     done = end

@@ -164,8 +164,6 @@ fn Shortlist.end_streak(edit self) {
 
   var ended = replace(edit @streak, [])
   for at, repeat in ended {
-    invariant @streak.is_empty() and @query == old @query
-    invariant @length_to_reach >= old @length_to_reach
     invariant every row in @rows() { (old @kept).items().has(row) or ended[..at].has(row) }
     invariant every row: Row {
       if ended[..at].has(row) or @query.accounts_for((old @kept).items(), row) {

@@ -30,17 +30,6 @@ spec fn is_done(order: [u32], rows: [Row], limit: Int, found: [List<u32>], at: I
     and found[at] == lowest_of(order[rows[at].first_slot..rows[at].end()], limit)
 }
 
-proof fn below_adds_up(positions: [u32], from: Int, middle: Int, to: Int) {
-  require 0 <= from <= middle <= to <= positions.size
-  claim every bound: Int {
-    below(positions[from..to], bound)
-      == below(positions[from..middle], bound) + below(positions[middle..to], bound)
-  } by {
-    prove positions[from..to] == positions[from..middle] + positions[middle..to]
-    count_join(positions[from..middle], positions[middle..to], position => position < bound)
-  }
-}
-
 proof fn those_below_come_first(rising: [u32], bound: Int) {
   require is_rising(rising)
   decreases rising.size
@@ -58,9 +47,6 @@ proof fn lowest_stand_for_all(positions: [u32], limit: Size) {
   prove every bound: Int { below(lowest, bound) == min(limit, below(positions, bound)) } by {
     those_below_come_first(all, bound)
     those_below_come_first(lowest, bound)
-    prove below(all, bound) == below(positions, bound)
-    at = min(below(all, bound), below(lowest, bound))
-    if at < lowest.size { prove lowest[at] == all[at] }
   }
 }
 
@@ -71,7 +57,6 @@ proof fn have_the_same_lowest(kept: [u32], all: [u32], limit: Size) {
   (a, b) = (lowest_of(kept, limit), lowest_of(all, limit))
   lowest_stand_for_all(kept, limit)
   lowest_stand_for_all(all, limit)
-  prove every bound: Int { below(a, bound) == below(b, bound) }
   prove below(a, 1 << 32) == a.size and below(b, 1 << 32) == b.size
   prove every at in 0..a.size { a[at] == b[at] } by {
     those_below_come_first(a, max(a[at], b[at]))

@@ -39,7 +39,6 @@ spec fn owner_in(table: [Stretch], position: Int) -> Int {
 proof fn one_more_bit(word: u32, bit: Int) {
   require 0 <= bit < 32
   claim ones_in(word, bit + 1) == ones_in(word, bit) + Int(has_bit(word, bit))
-  claim ones_in(word, 0) == 0
 }
 
 proof fn owners_rise_with_documents(corpus: Corpus, table: [Stretch], low: Int, high: Int) {
@@ -55,11 +54,7 @@ proof fn owners_rise_with_documents(corpus: Corpus, table: [Stretch], low: Int, 
   if low < high {
     owners_rise_with_documents(corpus, table, low, high - 1)
     one_more_bit(table[(high - 1) / 32].lasts, (high - 1) % 32)
-    one_more_bit(table[high / 32].lasts, 0)
     ends_here = is_last(corpus, corpus.document_count(), high - 1)
     prove has_bit(table[(high - 1) / 32].lasts, (high - 1) % 32) == ends_here
-    prove owner_in(table, high) == owner_in(table, high - 1) + Int(ends_here)
-    prove ends_here == (corpus.document_at(high - 1) != corpus.document_at(high))
-    prove corpus.document_at(low) <= corpus.document_at(high - 1) <= corpus.document_at(high)
   }
 }
