@@ -7,6 +7,7 @@ import suffixes { Corpus, Index, Repeat }
 
 const shown_bytes = 60
 const shown_places = 3
+const hex_digits = "0123456789abcdef".char_list()
 
 // Finds the passages that repeat in some files.
 data Options {
@@ -69,7 +70,7 @@ fn preview(passage: [u8]) -> Text {
       line.push_char(char)
       at += size
     } else {
-      line.add(escape(shown[at]))
+      add_escape(edit line, shown[at])
       at += 1
     }
   }
@@ -77,12 +78,12 @@ fn preview(passage: [u8]) -> Text {
   "{line}\"{if passage.size > shown.size { "..." } else { "" }}"
 }
 
-fn escape(byte: u8) -> Text {
+fn add_escape(edit line: Text, byte: u8) {
   match byte {
-    '\\' => `\\`
-    '\n' => `\n`
-    '\r' => `\r`
-    '\t' => `\t`
-    else => "\\x{byte.hex(2)}"
+    '\\' => line.add(`\\`)
+    '\n' => line.add(`\n`)
+    '\r' => line.add(`\r`)
+    '\t' => line.add(`\t`)
+    else => line.add("\\x{hex_digits[byte / 16]}{hex_digits[byte % 16]}")
   }
 }
