@@ -1,8 +1,8 @@
 #!/bin/sh
 set -e
 # Checks that on a log with a hole, no report of 1,000 repeats of 40 bytes or more takes longer than
-# indexing did, on four threads. One that isn't distinct gets two thirds of that, and takes about one
-# third. A busy machine can spoil a run, so each gets up to three.
+# indexing did, on four threads. One that isn't distinct gets two thirds of that, and takes about
+# one third. A busy machine can spoil a run, so each gets up to three.
 
 . test/support/setup.sh
 take_machine
@@ -34,8 +34,8 @@ diff - "$work/first.txt" <<'END'
 41 79999960 1 0
 END
 
-# Every kind of report. The hole may come first or last in the text and in byte order, and may have a
-# pattern or be the whole text.
+# Every kind of report. The hole may come first or last in the text and in byte order, and may have
+# a pattern or be the whole text.
 stet build bench/reports.stet -o "$work/reports"
 for shape in holed_log erased_log striped_log run; do
   is_quick "$work/reports" 30000000 --unchecked --shape $shape

@@ -1,7 +1,7 @@
 #!/bin/sh
 set -e
-# Checks that on millions of tiny documents, a report takes at most twice as long as indexing did, on
-# four threads. A busy machine can spoil a run, so each gets up to five.
+# Checks that on millions of tiny documents, a report takes at most twice as long as indexing did,
+# on four threads. A busy machine can spoil a run, so each gets up to five.
 
 . test/support/setup.sh
 take_machine
