@@ -150,7 +150,7 @@ In short, building the index is tested, and reading the reports from it is prove
 - **The index.** It's compared with slow, obvious versions on generated and repetitive documents, with the work cut so small that short texts have enormous groups too. So are whole reports. Tested claims also check the first round's order and marks, the shape of the bundles, that the ranks are sound whenever a round reads them, and that a split leaves no enormous piece of differing keys.
 - **Real threads and large text.** On thirteen shapes of text, an independent check confirms both arrays in full, whole reports of up to 1,000 repeats, and the places of twenty. That runs on 20 MB, and on 3 MB at 1, 2, 3 and 4 threads, where the reports must be identical. The scripts also ask for 16, but get no more threads than the machine has cores, and have only been run on four. Distinct and widespread reports, and those with a least number of documents or letters, are checked against going down the whole ranking, on 1 MB at those numbers of threads, and with no limit on smaller texts. So are their counts of documents, and the first places of up to five repeats in each.
 - **The limits.** test/limits.sh sorts in blocks of the largest size, and runs single stages, and the counting of letters, on positions around 2^31 and at the end of a 4 GiB corpus. It's skipped with less than 20 GB free. slow/huge.sh indexes and checks 2.2 GB, needs 24 GB, and is run by hand. Nothing indexes a whole 4 GiB, and no script counts documents or makes a distinct report on more than 100 MB.
-- **Speed.** On 20 MB, none of those thirteen shapes may take more than 2.5 times as long as prose on one thread, or 5 times on four. Three worst cases are checked and timed on four threads. A text made against the sample may take 3 times as long, and the two slowest texts 8 and 9 times. Four threads have to index at least twice as fast as one, which is skipped with fewer cores. On 100 MB of source, logs and genomes, no kind of report of 1,000 repeats may take longer than indexing did. On 20 MB of ten repetitive or hostile texts, no distinct report with no limit may take more than 6 times as long as indexing prose. slow/letter_speed.sh holds reports with a `min_letters` to those last two limits, and is run by hand. On four kinds of hole, no report of 1,000 may take longer than indexing did, and on five kinds of tiny document, none may take over twice as long. On 20 MB of eight repetitive or hostile texts, `document_counts` and `first_places` for a report of up to 100,000 may take twice as long as indexing prose, and the demo gets 10 s for a long run. No script limits the time of `places` or `document_count`, and on a long run, calling them for every repeat of a report can take minutes. slow/memory.sh checks the peaks of the demo and of large reports that aren't distinct, and is run by hand.
+- **Speed.** On 20 MB, none of those thirteen shapes may take more than 2.5 times as long as prose on one thread, or 5 times on four. Three worst cases are checked and timed on four threads. A text made against the sample may take 3 times as long, and the two slowest texts 8 and 9 times. Four threads have to index at least twice as fast as one, which is skipped with fewer cores. On 100 MB of source, logs and genomes, no kind of report of 1,000 repeats may take longer than indexing did. On 20 MB of ten repetitive or hostile texts, no distinct report with no limit may take more than 6 times as long as indexing prose. slow/letter_speed.sh holds reports with a `min_letters` to those last two limits, and is run by hand. On four kinds of hole, no report of 1,000 may take longer than indexing did, and on five kinds of tiny document, none may take over twice as long. On 10 MB of eight repetitive or hostile texts, `document_counts` and `first_places` for a report of up to 100,000 may take twice as long as indexing prose, and the demo gets 10 s for a long run. No script limits the time of `places` or `document_count`, and on a long run, calling them for every repeat of a report can take minutes. slow/memory.sh checks the peaks of the demo and of large reports that aren't distinct, and is run by hand.
 - **The rest:** that calls return, that a repeat works with another index of the same documents, and what the demo prints, including that a preview can be read back as its bytes.
 
 **Checked at run time:** `passage`, `places`, `first_places`, `document_count` and `document_counts` panic on a repeat from other documents, which they tell by SHA-256. Any list access or arithmetic that isn't proved safe is guarded, so it panics instead of going out of range.

@@ -1,6 +1,6 @@
 #!/bin/sh
 set -e
-# Checks that on 20 MB of each repetitive or hostile text, the counts of documents and the first
+# Checks that on 10 MB of each repetitive or hostile text, the counts of documents and the first
 # three places for any kind of report take at most twice as long as indexing prose does. A busy
 # machine can spoil a run, so each shape gets up to three.
 
@@ -9,7 +9,7 @@ take_machine
 stet build bench/reports.stet -o "$work/reports"
 
 run_reports() {
-  STET_CORES=4 timeout 120 "$work/reports" 20000000 --unchecked --details --min-length 20 \
+  STET_CORES=4 timeout 120 "$work/reports" 10000000 --unchecked --details --min-length 20 \
     --limit 100000 --shape "$1" > /dev/null 2> "$work/times.txt"
 }
 

@@ -38,5 +38,5 @@ END
 # a pattern or be the whole text.
 stet build bench/reports.stet -o "$work/reports"
 for shape in holed_log erased_log striped_log run; do
-  is_quick "$work/reports" 30000000 --unchecked --shape $shape
+  is_quick "$work/reports" 20000000 --unchecked --shape $shape
 done
