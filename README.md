@@ -97,9 +97,9 @@ A `min_letters` above 0 adds about 0.03 s to those, and 3 bytes for every 16 of 
 
 On the repetitive and hostile texts that we've tried, a distinct report with no limit takes up to 3 or 4 times as long as indexing prose does. It stays within 20 bytes for each byte, besides the 8 that a corpus keeps for each document. A report that isn't distinct takes at most 200 bytes more for each repeat than at a limit of 1,000. To keep to that, a large limit is searched on as few as four threads. A million repeats can take 2 s from 20 MB of DNA, and 5 s from as much of runs.
 
-On 20 MB in five million tiny documents, a report of 1,000 that counts documents takes about half as long as indexing did, or up to 1.8 times as long if it's distinct. `document_counts` takes at most about as long as a report that counts documents, and as much memory. `first_places` reads each occurrence once, however many of the repeats share it.
+On 20 MB in five million tiny documents, a report of 1,000 that counts documents takes about half as long as indexing did, or up to 1.5 times as long if it's distinct. `document_counts` takes at most about as long as a report that counts documents, and as much memory. `first_places` reads each occurrence once, however many of the repeats share it.
 
-A Fibonacci word and one repeated byte each take 5 s to index. One thread searches a run, so a report on the repeated byte, or on a log that's mostly a hole, takes up to 40% as long as indexing it did, or about 60% if it's distinct. The slowest texts that we've found have very long repeats that are themselves made of short ones. A Fibonacci word with 100 typos takes about 5 times as long as prose, and two copies of a text of short runs take 6 times as long. To time your own machine:
+A Fibonacci word and one repeated byte each take 5 s to index. One thread searches a run, so a report on the repeated byte, or on a log that's mostly a hole, takes up to about half as long as indexing it did, or 80% if it's distinct. The slowest texts that we've found have very long repeats that are themselves made of short ones. A Fibonacci word with 100 typos takes about 5 times as long as prose, and two copies of a text of short runs take 6 times as long. To time your own machine:
 
     stet build bench/load.stet -o tmp/load
     tmp/load source_tree    # or logs, genomes or source_lines

@@ -86,6 +86,8 @@ pub inline fn Bits.contains(self, number: Size) -> Bool {
   ((@words[number / 64] >> (number % 64)) & 1) == 1
 }
 
+pub inline fn Bits.prefetch(self, number: Size) { @words.prefetch(number / 64) }
+
 pub fn Bits.first_in(self, start: Size, end: Size) -> Size? {
   claim if result is some(first) { start <= first < end and @has(first) }
   claim every number in start..(result else end) { not @has(number) }

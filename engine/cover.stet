@@ -14,9 +14,13 @@
 import sorted/numbers
 import ./bits { Bits }
 import ./ranking { Row }
+import ./tuning { prefetch_distance }
 
 // A glance reads this many slots at each end of a row.
 const glance = 4
+
+// A repeat of up to this many bytes overlaps itself too little for sorting its occurrences to pay.
+const short = 8
 
 pub type Cover {
   // The positions that are covered. The other fields only save time, and no answer depends on them.
@@ -70,7 +74,7 @@ pub fn Cover.add_if_clear(edit self, order: [u32], row: Row) -> Bool {
     return false
   }
 
-  @add(copy order[row.first_slot..row.end()], row.length)
+  @add(order[row.first_slot..row.end()], row.length)
   true
 }
 
@@ -86,35 +90,55 @@ fn Cover.waste(edit self, order: [u32], steps: Int) {
   }
 }
 
-// The occurrences may overlap each other. In text order, those that do are added as one range.
-fn Cover.add(edit self, take positions: List<u32>, length: Size) {
-  claim every byte: Int {
-    @has(byte)
-      == ((old self).has(byte)
-        or any position in old positions { position <= byte < position + length })
+// The occurrences may overlap each other, and in text order each byte is only visited once.
+fn Cover.add(edit self, positions: [u32], length: Size) {
+  claim has_added(old @bytes, positions, length, @bytes)
+
+  if length <= short and @slots.is_empty() {
+    add_ranges(edit @bytes, positions, length)
+    return
   }
 
-  numbers.sort_u32s(edit positions)
-  var start = 0, done = 0
+  var rising = copy positions, done = 0
+  numbers.sort_u32s(edit rising)
+  add_ranges(edit @bytes, rising, length)
+  if @slots.is_empty() { return }
+  for position in rising {
+    end = position + length
+    for slot in @slots[max(position - length, done)..end] { @suspects.add_range(slot, slot + 1) }
+    done = end
+  }
+}
+
+spec fn has_added(before: Bits, positions: [u32], length: Int, after: Bits) -> Bool {
+  every byte: Int {
+    after.has(byte)
+      == (before.has(byte) or any position in positions { position <= byte < position + length })
+  }
+}
+
+// Occurrences that follow each other in a run are added as one range.
+fn add_ranges(edit bytes: Bits, positions: [u32], length: Size) {
+  claim has_added(old bytes, positions, length, bytes)
+
+  var start: Size = 0, end: Size = 0
   for at, position in positions {
-    invariant done == if at == 0 { 0 } else { positions[at - 1] + length }
-    invariant 0 <= start <= if at == 0 { 0 } else { positions[at - 1] }
-    invariant every byte: Int {
-      (@has(byte) or start <= byte < done)
-        == ((old self).has(byte)
+    invariant start <= end and every byte: Int {
+      (bytes.has(byte) or start <= byte < end)
+        == ((old bytes).has(byte)
           or any earlier in 0..at { positions[earlier] <= byte < positions[earlier] + length })
     }
 
-    end = position + length
-    if position > done { @bytes.add_range(replace(edit start, position), done) }
-    if not @slots.is_empty() {
-      for slot in @slots[max(position - length, done)..end] { @suspects.add_range(slot, slot + 1) }
+    if position > end or position + length < start {
+      if positions.get(at + prefetch_distance) is some(ahead) { bytes.prefetch(ahead) }
+      bytes.add_range(start, end)
+      (start, end) = (position, position + length)
+    } else {
+      (start, end) = (min(start, position), max(end, position + length))
     }
-
-    done = end
   }
 
-  @bytes.add_range(start, done)
+  bytes.add_range(start, end)
 }
 
 pub fn Cover.has_all(self, positions: [u32]) -> Bool {
@@ -141,6 +165,11 @@ inline fn Cover.find_overlap(self, order: [u32], row: Row, depth: Size) -> Size?
 
   for step in 0..min(depth, (Int(row.count) + 1) / 2) {
     (low, high) = (row.first_slot + step, row.end() - 1 - step)
+    if step >= glance and low + prefetch_distance < high {
+      @bytes.prefetch(order[low + prefetch_distance])
+      @bytes.prefetch(order[high - prefetch_distance])
+    }
+
     if @overlaps_at(order, row, low) { return low }
     if @overlaps_at(order, row, high) { return high }
   }
