@@ -48,7 +48,7 @@ Without `distinct`, it also lists runs of 5, 6, 7 and 8 spaces, and the licence 
 | Call | What it does |
 |-|-|
 | `Corpus.new()`, `corpus.add(bytes)`, `Corpus.of(bytes)` | Lays documents end to end in `corpus.text`. It fails with `TooLarge` if they'd reach 4 GiB. |
-| `suffixes.sort(corpus)` | Returns just the suffix array. A suffix ends with its document. |
+| `suffixes.sort(corpus)` | Returns just the suffix array. A suffix ends with its document, and equal ones go in document order. |
 | `Index(corpus)` | Sorts and measures. `index.order` is the suffix array, and `index.common` has the bytes that each suffix shares with the one before. |
 | `index.longest_repeats(limit, min_length, min_documents, distinct, min_letters)` | Lists the longest repeats. Ties go to the more repeated, and then to byte order. |
 | `index.most_repeated(…)` | Lists the most repeated. Ties go to the longer, and then to byte order. Give a `min_length`, or you'll get single bytes. |
@@ -70,7 +70,7 @@ The work uses every core, and never more threads than that. To use fewer, set `S
     tmp/repeats README.md SPEC.md NOTES.md --count 3 --min-length 12
     tmp/repeats engine/*.stet --distinct --min-documents 3 --min-letters 10
 
-It prints all three reports, and the options apply to each. A preview shows a passage's first 60 bytes. A backslash, a line break, a carriage return and a tab print as `\\`, `\n`, `\r` and `\t`. Any other byte that isn't UTF-8, or is part of a control character or a direction mark, prints in hex, as in `\x00`.
+It prints all three reports, and the options apply to each. A preview shows a passage's first 60 bytes, even if they're all spaces. It leaves out a last character that's cut off, even by the end of the passage, so Latin-1 `café` shows as `"caf"...`. A backslash, a line break, a carriage return and a tab print as `\\`, `\n`, `\r` and `\t`. Any other byte that isn't UTF-8, or is part of a control character or a direction mark, prints in hex, as in `\x00`.
 
 ## Speed
 These are seconds on four cores of a shared 2.1 GHz Xeon with AVX-512, where times vary by a quarter from run to run. The whole job adds 100 MB of documents, indexes them, and lists the 100 longest and the 100 most repeated passages of 40 bytes or more, with their places.
@@ -95,7 +95,7 @@ These are the slowest of the three reports on the same texts, with a limit of 1,
 
 A `min_letters` above 0 adds about 0.03 s to those, and 3 bytes for every 16 of text until the report returns.
 
-On the repetitive and hostile texts that we've tried, a distinct report with no limit takes up to 3 or 4 times as long as indexing prose does. It stays within 20 bytes for each byte, besides the 8 that a corpus keeps for each document. A report that isn't distinct takes at most 200 bytes more for each repeat than at a limit of 1,000. To keep to that, a large limit is searched on as few as four threads. A million repeats can take 2 s from 20 MB of DNA, and 5 s from as much of runs.
+On the repetitive and hostile texts that we've tried, a distinct report with no limit takes up to 3 or 4 times as long as indexing prose does. It stays within 20 bytes for each byte, besides the 8 that a corpus keeps for each document. Below a million repeats, a report takes at most 200 bytes more for each repeat than at a limit of 1,000. To keep to that, a large limit is searched on as few as four threads. A distinct report is excused from the 200 bytes, since its time comes first. A million repeats can take 2 s from 20 MB of DNA, and 5 s from as much of runs.
 
 On 20 MB in five million tiny documents, a report of 1,000 that counts documents takes about half as long as indexing did, or up to 1.5 times as long if it's distinct. `document_counts` takes at most about as long as a report that counts documents, and as much memory. `first_places` reads each occurrence once, however many of the repeats share it.
 

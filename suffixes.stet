@@ -96,7 +96,8 @@ spec fn Index.could_report(self, repeat: Repeat) -> Bool {
   repeat.fingerprint == @fingerprint and repeats.is_row(@common, @left_breaks, repeat.row())
 }
 
-// Rules 5, 6, 9 and 11 of NOTES.md.
+// It lists only repeats that qualify, from the best down, and leaves none out without a reason. If
+// it's distinct, no two of them overlap.
 spec fn Index.is_report(self, query: Query, found: [Repeat]) -> Bool {
   listed = found.map(repeat => @passage_of(repeat.row()))
   rules.lists_repeats(@corpus, query, listed)

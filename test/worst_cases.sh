@@ -30,6 +30,6 @@ is_within() {
 
 is_within crafted 3
 
-# These take about 5 and 6 times as long. See the first question in NOTES.md.
+# In these, the long repeats are made of short ones. They take about 5 and 6 times as long.
 is_within typos 8
 is_within twin_runs 9
