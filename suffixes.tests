@@ -95,6 +95,26 @@ test "the counts and first places may be for several reports at once, or for non
   expect index.document_counts([]).is_empty() and index.first_places([], 3).is_empty()
 }
 
+test "each report ranks the same documents in its own way" {
+  index = Index(corpus_of(["mississippi", "", "missing", "sip"]))
+  expect index.described(index.longest_repeats(10, 2)) == ["missi x2", "issi x3", "sip x2", "si x4"]
+  expect index.described(index.most_widespread(10, 2)) == ["si x4", "issi x3", "missi x2", "sip x2"]
+  expect index.described(index.longest_repeats(10, 2, distinct: true)) == ["missi x2", "sip x2"]
+  expect index.described(index.most_widespread(10, 2, distinct: true)) == ["si x4"]
+}
+
+test "the counts and first places follow a list in any order, even with a repeat twice" {
+  index = Index(corpus_of(["mississippi", "", "missing", "sip"]))
+  longest = index.longest_repeats(10, 2)
+  found = [2, 0, 1, 3, 3].map(at => longest[at])
+  expect index.described(found) == ["sip x2", "missi x2", "issi x3", "si x4", "si x4"]
+  expect index.document_counts(found) == [2, 2, 2, 3, 3]
+
+  firsts = index.first_places(found, 2)
+  expect firsts.map(places => places.map(it => "{it.document}:{it.offset}").join(" "))
+    == ["0:6 3:0", "0:0 2:0", "0:1 0:4", "0:3 0:6", "0:3 0:6"]
+}
+
 fn Index.report(
   self,
   measure: Measure,

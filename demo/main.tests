@@ -7,6 +7,7 @@ expect preview(List.filled(61, u8(0))) == "\"{`\x00`.repeat(60)}\"..."
 expect preview("x".repeat(61)) == "\"{"x".repeat(60)}\"..."
 expect not preview([27, '[', '2', 'J']).has(27)
 expect preview("x" + "é".repeat(30)) == "\"x{"é".repeat(29)}\"..."
+expect preview(concat(["caf", [233]])) == `"caf"...`
 
 // Joined in any order, these make escapes, their look-alikes, and whole and broken characters.
 table Piece   | bytes: List<u8> {

@@ -7,6 +7,22 @@ share_machine
 stet build demo/main.stet -o "$work/repeats"
 cd "$work"
 
+# Expects all three reports in actual.txt to have just these lines.
+each_report_has() {
+  for title in "Longest repeats" "Most repeated" "Most widespread"; do
+    printf '%s\n' "$title:" "$@"
+  done | diff - actual.txt
+}
+
+# Expects the demo to exit with a status, and to print nothing on standard output.
+exits_with() {
+  expected=$1 status=0
+  shift
+  ./repeats "$@" > actual.txt 2> error.txt || status=$?
+  test "$status" = "$expected"
+  test ! -s actual.txt
+}
+
 printf 'to be or not to be' > a.txt
 printf 'let it be' > b.txt
 ./repeats a.txt b.txt -n 1 --min-length 3 > actual.txt
@@ -41,36 +57,56 @@ END
 # Each report would list dashes first without --min-letters.
 printf '%s' '---1---2---3ab4ab' > e.txt
 ./repeats e.txt -n 1 --min-length 2 --min-letters 1 > actual.txt
-diff - actual.txt <<'END'
-Longest repeats:
-  2 bytes, 2 times in 1 document: "ab"
-    at e.txt:12, e.txt:15
-Most repeated:
-  2 bytes, 2 times in 1 document: "ab"
-    at e.txt:12, e.txt:15
-Most widespread:
-  2 bytes, 2 times in 1 document: "ab"
-    at e.txt:12, e.txt:15
-END
+each_report_has '  2 bytes, 2 times in 1 document: "ab"' '    at e.txt:12, e.txt:15'
 
 # By default, it leaves nothing out.
 test "$(./repeats e.txt -n 1 --min-length 2 | grep -c '"--')" = 3
 
 printf 'a\\n\r\n\000\377\303\251' | tee f.txt > g.txt
 ./repeats f.txt g.txt --min-length 9 > actual.txt
+each_report_has '  9 bytes, 2 times in 2 documents: "a\\n\r\n\x00\xffé"' '    at f.txt:0, g.txt:0'
+
+# The last byte starts a character that the end of the passage cuts off.
+printf 'caf\351' | tee f.txt > g.txt
+./repeats f.txt g.txt --min-length 4 > actual.txt
+each_report_has '  4 bytes, 2 times in 2 documents: "caf"...' '    at f.txt:0, g.txt:0'
+
+# Each byte of this ruler is a letter.
+printf '───' | tee f.txt > g.txt
+./repeats f.txt g.txt --min-length 1 --min-letters 9 > actual.txt
+each_report_has '  9 bytes, 2 times in 2 documents: "───"' '    at f.txt:0, g.txt:0'
+./repeats f.txt g.txt --min-length 1 --min-letters 10 > actual.txt
+each_report_has '  none'
+
+: > empty.txt
+./repeats d.txt empty.txt --min-length 1 > actual.txt
+each_report_has '  none'
+./repeats a.txt -n 0 --min-length 1 > actual.txt
+each_report_has '  none'
+
+# A file that's named twice is two documents.
+./repeats a.txt a.txt --min-length 5 > actual.txt
 diff - actual.txt <<'END'
 Longest repeats:
-  9 bytes, 2 times in 2 documents: "a\\n\r\n\x00\xffé"
-    at f.txt:0, g.txt:0
+  18 bytes, 2 times in 2 documents: "to be or not to be"
+    at a.txt:0, a.txt:0
+  5 bytes, 4 times in 2 documents: "to be"
+    at a.txt:0, a.txt:13, a.txt:0, ...
 Most repeated:
-  9 bytes, 2 times in 2 documents: "a\\n\r\n\x00\xffé"
-    at f.txt:0, g.txt:0
+  5 bytes, 4 times in 2 documents: "to be"
+    at a.txt:0, a.txt:13, a.txt:0, ...
+  18 bytes, 2 times in 2 documents: "to be or not to be"
+    at a.txt:0, a.txt:0
 Most widespread:
-  9 bytes, 2 times in 2 documents: "a\\n\r\n\x00\xffé"
-    at f.txt:0, g.txt:0
+  5 bytes, 4 times in 2 documents: "to be"
+    at a.txt:0, a.txt:13, a.txt:0, ...
+  18 bytes, 2 times in 2 documents: "to be or not to be"
+    at a.txt:0, a.txt:0
 END
 
-status=0
-./repeats missing.txt 2> error.txt || status=$?
-test "$status" = 1
+exits_with 1 missing.txt
 grep -q missing.txt error.txt
+exits_with 2
+grep -q FILE error.txt
+exits_with 2 a.txt -n -1
+grep -q -e --count error.txt
