@@ -1,11 +1,9 @@
-// Lists one report on a generated text. The repeats go to standard output and the times to standard
-// error.
+// Times and lists one report on a generated text.
 
 import cli
-import io
-import suffixes { Index }
 import ./questions { Question, Report }
 import ./shapes { Shape }
+import ./trials { Trial }
 
 // Lists each repeat's length, its counts of occurrences and documents, and its first byte.
 data Options {
@@ -24,15 +22,10 @@ Options is cli.Cli { shape as "SHAPE", bytes as "BYTES", report as "REPORT" }
 fn main() -> u8 {
   options = cli.read<Options>("listing") catch e { return cli.report(e) }
   Options { report, limit, min_length, min_documents, distinct, .. } = options
-  corpus = options.shape.corpus(options.bytes)
-  started = Clock.monotonic()
-  index = Index(corpus)
-  indexed = Clock.monotonic()
-  listed =
-    Question { report, limit, min_length, min_documents, distinct, min_letters: 0 }.ask(index)
-  (indexing, reporting) = (indexed - started, Clock.monotonic() - indexed)
-  io.print_error("{options.shape.name}: {indexing.ms()} ms to index, {reporting.ms()} ms to report")
-
+  question = Question { report, limit, min_length, min_documents, distinct, min_letters: 0 }
+  trial = Trial(options.shape, options.bytes)
+  index = trial.index
+  listed = trial.time("report/{question.name()}", () => question.ask(index))
   if options.only_size {
     Console.print("{listed.size}")
     return 0

@@ -29,6 +29,13 @@ pub fn every_kind(limit: Size, min_length: Size, min_letters: Size) -> List<Ques
   all
 }
 
+pub fn Question.kind(self) -> Str {
+  if @distinct { "distinct" } else { "plain" }
+}
+
+// This goes in the name of a time.
+pub fn Question.name(self) -> Text { "{@kind()}/{@report.name}_in_{@min_documents}" }
+
 pub fn Question.ask(self, index: Index) -> List<Repeat> {
   match @report {
     :longest => index.longest_repeats(@limit, @min_length, @min_documents, @distinct, @min_letters)

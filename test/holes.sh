@@ -2,41 +2,33 @@
 set -e
 # Checks that on a log with a hole, no report of 1,000 repeats of 40 bytes or more takes longer than
 # indexing did, on four threads. One that isn't distinct gets two thirds of that, and takes about
-# one third. A busy machine can spoil a run, so each gets up to three.
+# one third.
 
-. test/support/setup.sh
-take_machine
+. test/support/timing.sh
 export STET_CORES=4
+stet build bench/listing.stet -o "$work/listing"
+stet build bench/reports.stet -o "$work/reports"
 
-# The first six of a list of times are those of the reports that aren't distinct.
-is_quick() {
-  for _ in 1 2 3; do
-    "$@" --min-length 40 > "$work/printed.txt" 2> "$work/times.txt" || return 1
-    cat "$work/times.txt"
-    tr -d '[],' < "$work/times.txt" | awk '
-      {
-        is_quick = $6 <= $2 && (NF > 9 || 3 * $6 <= 2 * $2)
-        for (at = 12; at < 18; at++) if (3 * $at > 2 * $2) is_quick = 0
-      }
-      END { exit !is_quick }
-    ' && return
-  done
-
-  return 1
+one_report_keeps_up() {
+  measure "$work/listing" holed_log 100000000 "$1" --min-length 40
+  takes_at_most holed_log/report 2/3 "$(ms holed_log/index)"
 }
 
-stet build bench/listing.stet -o "$work/listing"
-is_quick "$work/listing" holed_log 100000000 most_widespread
-is_quick "$work/listing" holed_log 100000000 most_repeated
+retry 3 one_report_keeps_up most_widespread
+retry 3 one_report_keeps_up most_repeated
 head -n 2 "$work/printed.txt" > "$work/first.txt"
 diff - "$work/first.txt" <<'END'
 40 79999961 1 0
 41 79999960 1 0
 END
 
-# Every kind of report. The hole may come first or last in the text and in byte order, and may have
-# a pattern or be the whole text.
-stet build bench/reports.stet -o "$work/reports"
-for shape in holed_log erased_log striped_log run; do
-  is_quick "$work/reports" 20000000 --unchecked --shape $shape
-done
+every_report_keeps_up() {
+  measure "$work/reports" 20000000 --unchecked --min-length 40 --shape "$1"
+  indexing=$(ms "$1/index")
+  takes_at_most "$1/report/plain" 2/3 "$indexing" &&
+    takes_at_most "$1/report/distinct" 1 "$indexing"
+}
+
+# The hole may come first or last in the text and in byte order, and may have a pattern or be the
+# whole text.
+for shape in holed_log erased_log striped_log run; do retry 3 every_report_keeps_up $shape; done
