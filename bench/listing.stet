@@ -23,8 +23,8 @@ fn main() -> u8 {
   options = cli.read<Options>("listing") catch e { return cli.report(e) }
   Options { report, limit, min_length, min_documents, distinct, .. } = options
   question = Question { report, limit, min_length, min_documents, distinct, min_letters: 0 }
-  trial = Trial(options.shape, options.bytes)
-  index = trial.index
+  var trial = Trial(options.shape)
+  index = trial.build_index(options.bytes)
   listed = trial.time("report/{question.name()}", () => question.ask(index))
   if options.only_size {
     Console.print("{listed.size}")

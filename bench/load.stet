@@ -1,11 +1,11 @@
 // Times a caller's whole job: it adds the documents, indexes them, and asks for the 100 longest and
-// the 100 most repeated passages of 40 bytes or more, with their bytes and places. A digest of the
-// answers goes to standard output and the times to standard error.
+// the 100 most repeated passages of 40 bytes or more, with their bytes and places. It prints a
+// digest of the answers.
 
 import cli
-import io
 import suffixes { Corpus, Index, Repeat }
 import ./shapes { Shape }
+import ./trials { Trial }
 
 // Times adding, indexing and reporting on one shape of text.
 data Options {
@@ -17,36 +17,29 @@ Options is cli.Cli { shape as "SHAPE" }
 
 fn main() -> u8 {
   options = cli.read<Options>("load") catch e { return cli.report(e) }
-  (corpus, adding) = add_again(options.shape.corpus(options.bytes))
-  started = Clock.monotonic()
-  index = Index(corpus)
-  indexed = Clock.monotonic()
-  found = index.longest_repeats(100, min_length: 40) + index.most_repeated(100, min_length: 40)
-  searched = Clock.monotonic()
-  Console.print("{found.sum(repeat => repeat.count)} places, digest {digest(index, found).hex(16)}")
-  finished = Clock.monotonic()
+  var trial = Trial(options.shape)
+  corpus = add_again(options.shape.corpus(options.bytes), edit trial)
+  index = trial.index(corpus)
+  found = trial.time("search", () => {
+    index.longest_repeats(100, min_length: 40) + index.most_repeated(100, min_length: 40)
+  })
 
-  parts = [
-    "add {adding.ms()}",
-    "index {(indexed - started).ms()}",
-    "search {(searched - indexed).ms()}",
-    "places {(finished - searched).ms()}",
-  ]
-
-  title = "{options.shape.name}, {index.corpus.document_count()} documents"
-  io.print_error("{title}: {(finished - started + adding).ms()} ms ({parts.join(", ")})")
+  hash = trial.time("places", () => digest(index, found))
+  trial.print_total()
+  Console.print("{found.sum(repeat => repeat.count)} places, digest {hash.hex(16)}")
   0
 }
 
 // Copies the documents to a new corpus, so that the time leaves out generating them.
-fn add_again(take generated: Corpus) -> (Corpus, Duration) {
-  started = Clock.monotonic()
-  var corpus = Corpus.new()
-  for document in 0..generated.document_count() {
-    corpus.add(generated.text[generated.start_of(document)..generated.end_of(document)])
-  }
+fn add_again(take generated: Corpus, edit trial: Trial) -> Corpus {
+  trial.time("add", () => {
+    var corpus = Corpus.new()
+    for document in 0..generated.document_count() {
+      corpus.add(generated.text[generated.start_of(document)..generated.end_of(document)])
+    }
 
-  (corpus, Clock.monotonic() - started)
+    corpus
+  })
 }
 
 fn digest(index: Index, found: [Repeat]) -> u64 {

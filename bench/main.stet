@@ -1,11 +1,9 @@
-// Times the package on generated texts, and checks its answers. The reports go to standard output
-// and the times to standard error, so that runs can be compared.
+// Times the package on generated texts, and checks its answers.
 
 import cli
-import io
-import suffixes
 import ./checks
 import ./shapes { Shape }
+import ./trials { Trial }
 
 // Times indexing and searching on each shape of text.
 data Options {
@@ -22,16 +20,12 @@ fn main() -> u8 {
   options = cli.read<Options>("bench") catch e { return cli.report(e) }
   usual = Shape.all.filter(shape => not shape.is_worst_case())
   for shape in if options.shapes.is_empty() { usual[..] } else { options.shapes[..] } {
-    corpus = shape.corpus(options.megabytes * 1_000_000)
-    started = Clock.monotonic()
-    index = suffixes.Index(corpus)
-    indexed = Clock.monotonic()
-    longest = index.longest_repeats(10)
-    most_repeated = index.most_repeated(10, min_length: 12)
-    searched = Clock.monotonic()
-    io.print_error(
-      "{shape.name}: {(indexed - started).ms()} ms to index, {(searched - indexed).ms()} ms to search"
-    )
+    var trial = Trial(shape)
+    index = trial.build_index(options.megabytes * 1_000_000)
+    longest = trial.time("search/longest", () => index.longest_repeats(10))
+    most_repeated =
+      trial.time("search/most_repeated", () => index.most_repeated(10, min_length: 12))
+    trial.print_total()
 
     Console.print("{shape.name}: {longest} {most_repeated}")
     if not options.unchecked { checks.everything(index, longest + most_repeated) }

@@ -32,8 +32,8 @@ fn main() -> u8 {
 
 fn try_reports(shape: Shape, options: Options) {
   Options { limit, min_length, min_letters, .. } = options
-  trial = Trial(shape, options.bytes)
-  index = trial.index
+  var trial = Trial(shape)
+  index = trial.build_index(options.bytes)
   all = if options.unchecked { [] } else { questions.all_counted(index, min_length, min_letters) }
   for question in questions.every_kind(limit, min_length, min_letters) {
     if options.only_distinct and not question.distinct { continue }

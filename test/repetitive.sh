@@ -1,31 +1,21 @@
 #!/bin/sh
 set -e
 # Checks that no shape of text is much slower than prose, on 20 MB. The slowest takes about 1.5
-# times as long on one thread, and 3 times on four. A busy machine can spoil a run, so each shape's
-# best of up to three counts.
+# times as long on one thread, and 3 times on four.
 
-. test/support/setup.sh
-take_machine
+. test/support/timing.sh
 stet build bench/main.stet -o "$work/bench"
 
-is_within() {
-  threads=$1 limit=$2
-  for _ in 1 2 3; do
-    STET_CORES=$threads "$work/bench" 20 --unchecked > /dev/null 2>> "$work/$threads.txt"
-    awk -v threads="$threads" -v limit="$limit" '
-      !($1 in best) || $2 + $6 < best[$1] { best[$1] = $2 + $6 }
-      END {
-        slowest = "words:"
-        for (shape in best) if (best[shape] > best[slowest]) slowest = shape
-        ratio = best[slowest] / best["words:"]
-        printf "%s %.1f times as long as prose, with STET_CORES=%d\n", slowest, ratio, threads
-        exit !(NR % 13 == 0 && ratio <= limit)
-      }
-    ' "$work/$threads.txt" && return
+shapes_keep_up() {
+  threads=$1 factor=$2
+  echo "threads: $threads"
+  measure env STET_CORES="$threads" "$work/bench" 20 --unchecked
+  keep_best_times
+  test "$(wc -l < "$work/printed.txt")" -eq 13 || exit 1
+  for shape in $(cut -d : -f 1 "$work/printed.txt"); do
+    takes_at_most $shape/total "$factor" "$(ms words/total)" || return
   done
-
-  return 1
 }
 
-is_within 1 2.5
-is_within 4 5
+retry 3 shapes_keep_up 1 2.5
+retry 3 shapes_keep_up 4 5

@@ -7,29 +7,23 @@ set -e
 # that slow each other down. It's about 3 times as fast, and has to be twice as fast in one of five
 # tries.
 
-. test/support/setup.sh
+. test/support/timing.sh
 if [ "$(nproc 2> /dev/null || getconf _NPROCESSORS_ONLN)" -lt 4 ]; then
   skip "it needs four cores"
 fi
 
-take_machine
 stet build bench/main.stet -o "$work/bench"
 
-ms_to_index() {
-  STET_CORES=$2 "$work/bench" 20 --shape "$1" --unchecked 2>&1 > /dev/null | awk '{ print $2 }'
+index_on() { STET_CORES=$1 "$work/bench" 20 --unchecked --shape "$2"; }
+
+threads_share() {
+  for _ in 1 2 3; do index_on 1 "$1" > /dev/null 2>&1 & done
+  measure index_on 1 "$1"
+  on_one_thread=$(ms "$1/index")
+  wait
+
+  measure index_on 4 "$1"
+  takes_at_most "$1/index" 1/2 "$on_one_thread"
 }
 
-is_shared() {
-  for _ in 1 2 3 4 5; do
-    for _ in 1 2 3; do ms_to_index "$1" 1 > /dev/null & done
-    alone=$(ms_to_index "$1" 1)
-    wait
-    together=$(ms_to_index "$1" 4)
-    echo "$1: $alone ms on one thread, and $together ms on four"
-    if [ $((2 * together)) -le "$alone" ]; then return; fi
-  done
-
-  return 1
-}
-
-for shape in noise run fibonacci; do is_shared $shape; done
+for shape in noise run fibonacci; do retry 5 threads_share $shape; done

@@ -26,6 +26,13 @@ ms() {
   }
 }
 
+# keep_best_times
+# Replaces each time with its best in any try of this check so far.
+keep_best_times() {
+  cat "$work/times.txt" >> "$work/tries.txt"
+  sort -k 2,2n "$work/tries.txt" | awk '!seen[$1]++' > "$work/times.txt"
+}
+
 # takes_at_most NAME FACTOR MS
 # Tests that a time is at most FACTOR times MS. The factor may be like 2, 2.5 or 2/3.
 takes_at_most() {
@@ -40,6 +47,7 @@ takes_at_most() {
 retry() {
   tries=$1
   shift
+  : > "$work/tries.txt"
   for _ in $(seq "$tries"); do "$@" && return; done
   echo "too slow in $tries tries: $*" >&2
   return 1
