@@ -1,12 +1,10 @@
 #!/bin/sh
 set -e
-# Runs the demo on long runs of one byte, where it has to end within 10 s, and checks a large
-# report on many runs.
+# Runs the demo on long runs of one byte, where it has to end within 10 s.
 
 . test/support/setup.sh
 take_machine
 stet build demo/main.stet -o "$work/repeats"
-stet build bench/listing.stet -o "$work/listing"
 cd "$work"
 
 # Leaves out the previews.
@@ -44,9 +42,3 @@ repeats zeros -n 1000000
   report "Most repeated" 100000 20 1 99999
   report "Most widespread" 100000 20 1 99999
 } | cmp - actual.txt
-
-# Each of 64 documents is a run of its own byte, from "@" on. slow/memory.sh measures this report.
-./listing even_runs 20000000 most_repeated --limit 300000 > listed.txt
-test "$(wc -l < listed.txt)" -eq 300000
-test "$(head -n 1 listed.txt)" = "1 312500 1 64"
-test "$(tail -n 1 listed.txt)" = "4688 307813 1 95"
