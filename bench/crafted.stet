@@ -1,5 +1,6 @@
 // Makes a text against the first round's sample, as someone who had read the code could.
 
+import suffixes { Corpus }
 import ../engine/splitters { Splitters }
 import ../engine/tuning { Tuning }
 
@@ -8,7 +9,7 @@ const record: List<u8> = [255, 254, 254, 0, 0, 0, 0, 0]
 
 // The records that a split samples get a lower number than all that it doesn't. So those others all
 // land in its last piece, where the next split is treated in the same way.
-pub fn text(size: Size) -> List<u8> {
+pub fn against_the_sample(size: Size) -> Corpus {
   tuning = Tuning.for_size(size)
   var bytes = record.repeat(size / record.size)
   var pile = List.filled_by(size / record.size, at => u32(at * record.size)), number = 0
@@ -26,7 +27,7 @@ pub fn text(size: Size) -> List<u8> {
     number += 1
   }
 
-  bytes
+  Corpus.of(bytes)
 }
 
 // Returns which of `count` items are sampled, in order.

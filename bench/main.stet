@@ -8,7 +8,7 @@ import ./trials { Trial }
 // Times indexing and searching on each shape of text.
 data Options {
   megabytes: Megabytes,
-  shapes: List<Shape>,  // the shapes to try, or all but the worst cases if none is named
+  shapes: List<Shape>,  // the shapes to try, or the default ones if none is named
   unchecked: Bool,      // skip the checks, which take longer than the work does
 }
 
@@ -18,8 +18,7 @@ Options is cli.Cli { megabytes as "MEGABYTES", shapes as "--shape" }
 
 fn main() -> u8 {
   options = cli.read<Options>("bench") catch e { return cli.report(e) }
-  usual = Shape.all.filter(shape => not shape.is_worst_case())
-  for shape in if options.shapes.is_empty() { usual[..] } else { options.shapes[..] } {
+  for shape in shapes.named_or_default(options.shapes) {
     var trial = Trial(shape)
     index = trial.build_index(options.megabytes * 1_000_000)
     longest = trial.time("search/longest", () => index.longest_repeats(10))

@@ -9,7 +9,7 @@ import ./trials { Trial }
 // Times each report: plain and distinct, and with at least one and two documents.
 data Options {
   bytes: Size,
-  shapes: List<Shape>,    // the shapes to try, or all but the worst cases if none is named
+  shapes: List<Shape>,    // the shapes to try, or the default ones if none is named
   limit: Size = 1000,     // how many repeats a report may list
   min_length: Size = 40,  // leave out passages of fewer bytes
   min_letters: Size = 0,  // leave out passages of fewer letters
@@ -22,10 +22,7 @@ Options is cli.Cli { bytes as "BYTES", shapes as "--shape" }
 
 fn main() -> u8 {
   options = cli.read<Options>("reports") catch e { return cli.report(e) }
-  usual = Shape.all.filter(shape => not shape.is_worst_case())
-  for shape in if options.shapes.is_empty() { usual[..] } else { options.shapes[..] } {
-    try_reports(shape, options)
-  }
+  for shape in shapes.named_or_default(options.shapes) { try_reports(shape, options) }
 
   0
 }

@@ -4,134 +4,82 @@ import random
 import suffixes { Corpus }
 import ./crafted
 import ./lifelike
+import ./ordinary
 import ./overlaps
+import ./repetitive
 import ./word_lists
 
-pub type Shape =
-  | words
-  | noise
-  | dna
-  | run
-  | period
-  | fibonacci
-  | twins
-  | revisions
-  | tiny_documents
-  | source_tree
-  | logs
-  | genomes
-  | source_lines
-  | crafted
-  | typos
-  | twin_runs
-  | grazed_runs
-  | staircase
-  | ladder
-  | buried_run
-  | word_list
-  | four_letter_words
-  | single_letters
-  | tally_marks
-  | holed_log
-  | erased_log
-  | striped_log
-  | even_runs
+// A program that's given no shapes tries the default ones. The others are for particular scripts.
+pub table Shape     | is_default: Bool {
+  words             | true
+  noise             | true
+  dna               | true
+  run               | true
+  period            | true
+  fibonacci         | true
+  twins             | true
+  revisions         | true
+  tiny_documents    | true
+  source_tree       | true
+  logs              | true
+  genomes           | true
+  source_lines      | true
+  crafted           | false
+  typos             | false
+  twin_runs         | false
+  grazed_runs       | false
+  staircase         | false
+  ladder            | false
+  buried_run        | false
+  word_list         | false
+  four_letter_words | false
+  single_letters    | false
+  tally_marks       | false
+  holed_log         | false
+  erased_log        | false
+  striped_log       | false
+  even_runs         | false
+}
 
-// These are only tried if they're named, as the scripts that time them do.
-pub fn Shape.is_worst_case(self) -> Bool {
-  self is :crafted | :typos | :twin_runs | :grazed_runs | :staircase | :ladder | :buried_run
-    or self is :word_list | :four_letter_words | :single_letters | :tally_marks
-    or self is :holed_log | :erased_log | :striped_log | :even_runs
+pub fn named_or_default(named: [Shape]) -> List<Shape> {
+  if named.is_empty() { Shape.all.filter(shape => shape.is_default) } else { copy named }
 }
 
 pub fn Shape.corpus(self, size: Size) -> Corpus {
-  var rng = random.new(1), corpus = Corpus.new()
+  var rng = random.new(1)
   match self {
-    :words => corpus.add(words(edit rng, size))
-    :noise => corpus.add(rng.bytes(size))
-    :dna => corpus.add(List.filled_by(size, _ => "ACGT"[rng.below(4)]))
-    :run => corpus.add(List.filled(size, u8('a')))
-    :period => corpus.add(rng.bytes(1000).repeat(size.ceil_div(1000))[..size])
-    :fibonacci => corpus.add(fibonacci(size))
-    :twins => {
-      text = words(edit rng, size / 2)
-      corpus.add(text)
-      corpus.add(text)
-    }
-    :revisions => {
-      var text = words(edit rng, size.ceil_div(100))
-      while corpus.text.size < size {
-        corpus.add(text)
-        for _ in 0..10 { text[rng.below(text.size)] = u8(rng.below(256)) }
-      }
-    }
-    :tiny_documents => while corpus.text.size < size {
-      corpus.add(List.filled_by(rng.below(16), _ => u8(rng.below(2))))
-    }
-    :even_runs => for run in 0..64 { corpus.add(List.filled(size / 64, u8(64 + run))) }
-    :source_tree => return lifelike.source_tree(edit rng, size)
-    :logs => return lifelike.logs(edit rng, size)
-    :genomes => return lifelike.genomes(edit rng, size)
-    :source_lines => return lifelike.source_lines(edit rng, size)
-    :holed_log => return lifelike.holed_log(edit rng, size, [0], lines_before: 0)
-    :erased_log => return lifelike.holed_log(edit rng, size, [255], lines_before: size / 20)
-    :striped_log => return lifelike.holed_log(edit rng, size, "FREE", lines_before: size / 10)
-    :crafted => corpus.add(crafted.text(size))
-    :grazed_runs => return overlaps.grazed_runs(size)
-    :staircase => return overlaps.staircase(edit rng, size)
-    :ladder => return overlaps.ladder(size)
-    :buried_run => return overlaps.buried_run(edit rng, size)
-    :word_list => return word_lists.random_words(edit rng, size, 0, 8, letters: 26)
-    :four_letter_words => return word_lists.four_letter_words(size)
-    :single_letters => return word_lists.random_words(edit rng, size, 0, 1, letters: 26)
-    :tally_marks => return word_lists.random_words(edit rng, size, 0, 8, letters: 1)
+    :words => ordinary.words(edit rng, size)
+    :noise => ordinary.noise(edit rng, size)
+    :dna => ordinary.dna(edit rng, size)
 
-    // In these two, nearly every group is mixed after the first round, so bundles don't help.
-    :typos => {
-      var text = fibonacci(size)
-      for _ in 0..100 { text[rng.below(text.size)] = u8(rng.below(256)) }
-      corpus.add(text)
-    }
-    :twin_runs => {
-      var text = List<u8>()
-      while text.size < size / 2 {
-        text.grow_by(rng.below(100), 'a')
-        text.push('b')
-      }
+    :run => repetitive.run(size)
+    :even_runs => repetitive.even_runs(size)
+    :period => repetitive.period(edit rng, size)
+    :fibonacci => repetitive.fibonacci(size)
+    :twins => repetitive.twins(edit rng, size)
+    :revisions => repetitive.revisions(edit rng, size)
+    :typos => repetitive.typos(edit rng, size)
+    :twin_runs => repetitive.twin_runs(edit rng, size)
 
-      corpus.add(text)
-      corpus.add(text)
-    }
+    :source_tree => lifelike.source_tree(edit rng, size)
+    :source_lines => lifelike.source_lines(edit rng, size)
+    :genomes => lifelike.genomes(edit rng, size)
+    :logs => lifelike.logs(edit rng, size)
+    :holed_log => lifelike.holed_log(edit rng, size, [0], lines_before: 0)
+    :erased_log => lifelike.holed_log(edit rng, size, [255], lines_before: size / 20)
+    :striped_log => lifelike.holed_log(edit rng, size, "FREE", lines_before: size / 10)
+
+    :tiny_documents => word_lists.tiny_documents(edit rng, size)
+    :four_letter_words => word_lists.four_letter_words(size)
+    :word_list => word_lists.random_words(edit rng, size, 0, 8, letters: 26)
+    :single_letters => word_lists.random_words(edit rng, size, 0, 1, letters: 26)
+    :tally_marks => word_lists.random_words(edit rng, size, 0, 8, letters: 1)
+
+    :grazed_runs => overlaps.grazed_runs(size)
+    :staircase => overlaps.staircase(edit rng, size)
+    :ladder => overlaps.ladder(size)
+    :buried_run => overlaps.buried_run(edit rng, size)
+
+    :crafted => crafted.against_the_sample(size)
   }
-
-  corpus
-}
-
-// A few of the words are very common and most are rare, as in real prose.
-fn words(edit rng: random.Rng, size: Size) -> List<u8> {
-  vocabulary = List.filled_by(1 << 16, _ => {
-    List.filled_by(rng.between(2, 9), _ => u8('a' + rng.below(26)))
-  })
-
-  var text = List<u8>()
-  while text.size < size {
-    text.extend(vocabulary[rng.below(2 << rng.below(16))])
-    text.push(' ')
-  }
-
-  text.truncate(size)
-  text
-}
-
-fn fibonacci(size: Size) -> List<u8> {
-  var text = copy "ab".bytes, last_size = 1
-  while text.size < size {
-    // Each Fibonacci word is the last one, and then the one before that, which is its prefix.
-    shorter = copy text[..last_size]
-    last_size = text.size
-    text.append(shorter)
-  }
-
-  text.truncate(size)
-  text
 }

@@ -19,6 +19,16 @@ pub fn random_words(
   corpus
 }
 
+// Each document has up to 15 of the bytes 0 and 1.
+pub fn tiny_documents(edit rng: Rng, size: Size) -> Corpus {
+  var corpus = Corpus.new()
+  while corpus.text.size < size {
+    corpus.add(List.filled_by(rng.below(16), _ => u8(rng.below(2))))
+  }
+
+  corpus
+}
+
 // Every word of four letters in order, over and over.
 pub fn four_letter_words(size: Size) -> Corpus {
   var corpus = Corpus.new()
