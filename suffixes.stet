@@ -6,7 +6,6 @@ part proofs/reports
 
 import parallel
 import ./engine/corpus
-import ./engine/thinning
 import ./engine/cover
 import ./engine/doubling
 import ./engine/earliest
@@ -16,11 +15,13 @@ import ./engine/left_breaks { LeftBreaks }
 import ./engine/letters { Letters }
 import ./engine/neighbors
 import ./engine/places
-import ./engine/ranking { Query, Row }
+import ./engine/queries { Query }
 import ./engine/repeats
+import ./engine/rows { Row }
 import ./engine/rules
 import ./engine/sieve { Counts, Sieve }
 import ./engine/tally { Tally }
+import ./engine/thinning
 import ./engine/tuning { Tuning }
 
 // The documents to be indexed. Start with `Corpus.new()` and `add` each, or use `Corpus.of(text)`.

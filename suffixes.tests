@@ -2,7 +2,7 @@ import random
 import sim
 import tasks
 import ./engine/plain { Found }
-import ./engine/ranking { Measure }
+import ./engine/queries { Measure }
 import ./engine/samples { Letter, TinyTuning }
 
 fn corpus_of(documents: [Str]) -> Corpus {

@@ -13,7 +13,7 @@
 
 import sorted/numbers
 import ./bits { Bits }
-import ./ranking { Row }
+import ./rows { Row }
 import ./tuning { prefetch_distance }
 
 // A glance reads this many slots at each end of a row.

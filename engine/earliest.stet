@@ -6,7 +6,7 @@
 part proofs/earliest
 
 import sorted/numbers
-import ./ranking { Row }
+import ./rows { Row }
 import ./tuning { Tuning }
 
 // Sorting takes less time for each position in a short list.

@@ -9,7 +9,10 @@ part proofs/repeats
 import masks
 import parallel
 import ./left_breaks { LeftBreaks }
-import ./ranking { Query, Row, Shortlist }
+import ./queries { Query }
+import ./ranking
+import ./rows { Row }
+import ./shortlist { Shortlist }
 import ./sieve { Sieve, is_at }
 
 // A search is cut into up to this many parts, each with a shortlist of its own.
@@ -74,10 +77,10 @@ pub fn best(
     )
 
     found.append(later)
-    if found.size > query.limit { found = query.best_of(found) }
+    if found.size > query.limit { found = ranking.best_of(query, found) }
   }
 
-  query.best_of(found)
+  ranking.best_of(query, found)
 }
 
 // No repeat that's long enough crosses a slot that shares less, so a search can start at one. This

@@ -1,7 +1,7 @@
 // The rules of NOTES.md, in words that claims can use. None of this runs in a program.
 
 import ./corpus { Corpus }
-import ./ranking { Measure, Query }
+import ./queries { Measure, Query }
 
 // The bytes from a position to the end of its document.
 pub spec fn suffix(documents: Corpus, position: Int) -> [u8] {

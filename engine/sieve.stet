@@ -2,7 +2,9 @@
 
 import ./cover { Cover }
 import ./letters { Letters }
-import ./ranking { Measure, Query, Row, Shortlist }
+import ./queries { Measure, Query }
+import ./rows { Row }
+import ./shortlist { Shortlist }
 import ./tally { Tally }
 
 pub data Sieve { counts: Counts, scope: Scope = :all }

@@ -11,7 +11,7 @@ import parallel
 import sorted/numbers
 import ./corpus { Corpus }
 import ./owners { Owners }
-import ./ranking { Row }
+import ./rows { Row }
 import ./tuning { Tuning, prefetch_distance }
 
 const max_parts = 64

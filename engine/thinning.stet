@@ -9,8 +9,9 @@ part proofs/thinning
 
 import ./cover { Cover, covers }
 import ./left_breaks { LeftBreaks }
-import ./ranking { Measure, Query, Row }
+import ./queries { Measure, Query }
 import ./repeats
+import ./rows { Row }
 import ./sieve { Band, Counts, Sieve, is_after, is_beyond, is_counted }
 import ./tuning { Tuning }
 

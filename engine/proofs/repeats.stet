@@ -102,7 +102,7 @@ spec fn has_best_of(
     })
     and every row: Row {
       if is_row(common, breaks, row) and sieve.wants(query, row) and ends_in(row, from, to) {
-        query.has_enough_for(found, row)
+        ranking.has_enough_for(query, found, row)
       }
     }
 }

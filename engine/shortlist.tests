@@ -1,3 +1,5 @@
+import ./queries { Measure }
+
 type Small = u32 where it <= 4
 
 test "two merged lists keep what sorting everything would" (
@@ -10,9 +12,9 @@ test "two merged lists keep what sorting everything would" (
   var left = Shortlist(query), right = Shortlist(query)
   var all = List<Row>()
   for first_slot, (length, count, documents, goes_left) in offers {
-    repeat = Row { length, count, first_slot: u32(first_slot), documents }
-    if goes_left { left.offer(repeat) } else { right.offer(repeat) }
-    if length >= min_length { all.push(repeat) }
+    row = Row { length, count, first_slot: u32(first_slot), documents }
+    if goes_left { left.offer(row) } else { right.offer(row) }
+    if length >= min_length { all.push(row) }
   }
 
   all.sort_by(it => match measure {
@@ -21,7 +23,7 @@ test "two merged lists keep what sorting everything would" (
     :most_widespread => (-Int(it.documents), -Int(it.count), -Int(it.length))
   })
 
-  expect query.best_of(left.best_first() + right.best_first()) == all.first_items(limit)
+  expect ranking.best_of(query, left.best_first() + right.best_first()) == all.first_items(limit)
 }
 
 test "a list keeps the best of streaks that are shorter or longer than it is" (
@@ -31,9 +33,9 @@ test "a list keeps the best of streaks that are shorter or longer than it is" (
   var found = Shortlist(Query { measure: :most_repeated, limit, min_length: 1 }), all = List<Row>()
   for (start, step, size) in streaks {
     for at in 0..3 * size {
-      repeat = Row { length: 1, count: 5 * start + step * u32(at), first_slot: u32(all.size) }
-      found.offer(repeat)
-      all.push(repeat)
+      row = Row { length: 1, count: 5 * start + step * u32(at), first_slot: u32(all.size) }
+      found.offer(row)
+      all.push(row)
     }
   }
 
