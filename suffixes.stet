@@ -227,8 +227,7 @@ fn Index.best(self, asked: Query) -> List<Repeat> {
   rows = if query.distinct {
     thinning.best(@order, @common, @left_breaks, counts, query, @tuning)
   } else {
-    min_part = max(@tuning.block, repeats.part_for_limit(@order.size, query.limit))
-    repeats.best(@common, @left_breaks, Sieve { counts }, query, min_part)
+    repeats.best(@common, @left_breaks, Sieve { counts }, query, @tuning)
   }
 
   found = rows.map(row => Repeat {

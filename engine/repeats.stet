@@ -12,15 +12,10 @@ import ./left_breaks { LeftBreaks }
 import ./queries { Query }
 import ./ranking
 import ./rows { Row }
+import ./search_parts
 import ./shortlist { Shortlist }
 import ./sieve { Sieve, is_at }
-
-// A search is cut into up to this many parts, each with a shortlist of its own.
-const search_parts = 64
-
-// The shortlists of a report have room for this many times its limit, and for `spare_rows` more.
-const least_parts = 4
-const spare_rows = 64_000
+import ./tuning { Tuning }
 
 // Whether a row is that of a repeat, going by the arrays alone.
 pub spec fn is_row(common: [u32], breaks: LeftBreaks, row: Row) -> Bool {
@@ -33,21 +28,15 @@ pub spec fn is_row(common: [u32], breaks: LeftBreaks, row: Row) -> Bool {
     and any slot in first + 1..end { breaks.is_set(slot) }
 }
 
-// Returns how many slots a part should have at least. More parts would share the work better, but
-// each may keep `limit` repeats.
-pub fn part_for_limit(slots: Size, limit: Size) -> Size {
-  slots.ceil_div(least_parts + spare_rows / max(limit, 1))
-}
-
-// Returns the best repeats, from the best down. A thread takes at least `min_part` slots at a time.
+// Returns the best repeats, from the best down.
 pub fn best(
   common: [u32],
   breaks: LeftBreaks,
   sieve: Sieve,
   query: Query,
-  min_part: Size,
+  tuning: Tuning,
 ) -> List<Row> {
-  require min_part > 0, query.min_length > 0, common.is_empty() or common[0] == 0
+  require query.min_length > 0, common.is_empty() or common[0] == 0
   claim result.size <= query.limit
   claim every row in result {
     is_row(common, breaks, row) and row.length >= query.min_length and sieve.allows(query, row)
@@ -58,7 +47,7 @@ pub fn best(
     if is_row(common, breaks, row) and sieve.wants(query, row) { query.accounts_for(result, row) }
   }
 
-  part_size = max(common.size.ceil_div(search_parts), min_part)
+  part_size = search_parts.size(common.size, sieve.scope, query.limit, tuning)
   parts = parallel.filled_by(common.size.ceil_div(part_size), part => {
     start = part * part_size
     best_in(common, breaks, sieve, query, start, min(start + part_size, common.size))

@@ -18,10 +18,6 @@ import ./tuning { Tuning }
 // Each batch is this many times as large as the last.
 const growth = 8
 
-// Each part of a search has its own shortlist. With parts of this many slots for each repeat in the
-// batch, those take at most four bytes for each byte of text, even if the sample misleads.
-const slots_per_repeat = 4
-
 // Whether a row is that of a repeat with the least length, documents and letters.
 pub spec fn qualifies(
   common: [u32],
@@ -78,8 +74,7 @@ pub fn best(
 
     until = sample.advance(order, cover, query.measure, last, batch_size / 2)
     sieve = Sieve { counts, scope: :band(Band { after: last, until, cover, order }) }
-    min_part = max(tuning.block, slots_per_repeat * batch_size)
-    batch = repeats.best(common, breaks, sieve, Query { ..query, limit: batch_size }, min_part)
+    batch = repeats.best(common, breaks, sieve, Query { ..query, limit: batch_size }, tuning)
     spec (earlier, top) = (kept, last)
     prove is_next(order, common, breaks, counts, query, earlier, top, until, batch_size, batch) by {
       overlaps_what_was_kept(order, kept, cover)
@@ -141,8 +136,7 @@ fn Sample.new(
 ) -> Sample {
   spacing = min(tuning.block.ceil_div(16), 256)
   sieve = Sieve { counts, scope: :sample(u32.max_value() / u32(spacing)) }
-  rows =
-    repeats.best(common, breaks, sieve, Query { ..query, limit: 2 * tuning.block }, tuning.block)
+  rows = repeats.best(common, breaks, sieve, Query { ..query, limit: 2 * tuning.block }, tuning)
   Sample { rows, spacing }
 }
 
