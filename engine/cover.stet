@@ -26,12 +26,15 @@ pub type Cover {
   // The positions that are covered. The other fields only save time, and no answer depends on them.
   bytes: Bits,
   suspects: Bits,
-  // How much more reading may be wasted before every slot is a suspect, or none if there's no
-  // limit.
-  patience: Int?,
-  // The slot of each position, once that has happened.
-  slots: List<u32> = [],
+  patience: Patience,
 }
+
+// How much more reading may be wasted before every slot is a suspect.
+pub type Patience =
+  | endless
+  | steps_left(Int)
+  // It holds the slot of each position, to find those that a kept repeat comes within reach of.
+  | run_out(List<u32>)
 
 pub spec fn Cover.has(self, byte: Int) -> Bool { @bytes.has(byte) }
 
@@ -50,7 +53,7 @@ spec fn Cover.is_clear_at(self, order: [u32], row: Row, slot: Int) -> Bool {
   0 <= slot < order.size and every byte in order[slot]..order[slot] + row.length { not @has(byte) }
 }
 
-pub fn Cover.new(size: Size, patience: Int?) -> Cover {
+pub fn Cover.new(size: Size, take patience: Patience) -> Cover {
   claim every byte: Int { not result.has(byte) }
 
   Cover { bytes: Bits(size), suspects: Bits(size), patience }
@@ -81,31 +84,48 @@ pub fn Cover.add_if_clear(edit self, order: [u32], row: Row) -> Bool {
 fn Cover.waste(edit self, order: [u32], steps: Int) {
   claim identical(@bytes, old @bytes)
 
-  left = (@patience else return) - steps
-  @patience = if left >= 0 { left } else { none }
-  if left < 0 {
-    @suspects.add_range(0, order.size)
-    @slots = List.filled(order.size, u32(0))
-    for slot, position in order { @slots[position] = u32(slot) }
+  :steps_left(left) = @patience else return
+  if steps <= left {
+    @patience = :steps_left(left - steps)
+    return
   }
+
+  @suspects.add_range(0, order.size)
+  var slots = List.filled(order.size, u32(0))
+  for slot, position in order { slots[position] = u32(slot) }
+  @patience = :run_out(slots)
 }
 
 // The occurrences may overlap each other, and in text order each byte is only visited once.
 fn Cover.add(edit self, positions: [u32], length: Size) {
   claim has_added(old @bytes, positions, length, @bytes)
 
-  if length <= short and @slots.is_empty() {
-    add_ranges(edit @bytes, positions, length)
-    return
+  match @patience {
+    :endless | :steps_left(_) => if length <= short {
+      add_ranges(edit @bytes, positions, length)
+    } else {
+      add_ranges(edit @bytes, in_text_order(positions), length)
+    }
+    :run_out(slots) => {
+      rising = in_text_order(positions)
+      add_ranges(edit @bytes, rising, length)
+      suspect_within_reach(edit @suspects, slots, rising, length)
+    }
   }
+}
 
-  var rising = copy positions, done = 0
+fn in_text_order(positions: [u32]) -> List<u32> {
+  var rising = copy positions
   numbers.sort_u32s(edit rising)
-  add_ranges(edit @bytes, rising, length)
-  if @slots.is_empty() { return }
+  rising
+}
+
+// Suspects each slot where a repeat of up to `length` bytes could overlap one of the occurrences.
+fn suspect_within_reach(edit suspects: Bits, slots: [u32], rising: [u32], length: Size) {
+  var done = 0
   for position in rising {
     end = position + length
-    for slot in @slots[max(position - length, done)..end] { @suspects.add_range(slot, slot + 1) }
+    for slot in slots[max(position - length, done)..end] { suspects.add_range(slot, slot + 1) }
     done = end
   }
 }

@@ -1,16 +1,14 @@
 import random
 
 // Any rows will do, in any order, since only the speed depends on those.
-test "it agrees with a flag for each byte, however soon it loses patience" (
-  seed: u8,
-  patience: u8?,
-) {
+test "it agrees with a flag for each byte, however soon it loses patience" (seed: u8, limit: u8?) {
   var rng = random.new(seed)
   var order = List.filled_by(700, position => u32(position))
 
   // No row has the last positions, so each occurrence fits in the text.
   rng.shuffle(edit order[..600])
-  var cover = Cover(700, patience.map(steps => steps % 8)), covered = List.filled(700, false)
+  patience: Patience = if limit is some(steps) { :steps_left(steps % 8) } else { :endless }
+  var cover = Cover(700, patience), covered = List.filled(700, false)
   for _ in 0..60 {
     (length, count) = (rng.between(1, 2 << rng.below(6)), rng.between(2, 2 << rng.below(5)))
     row = Row { length: u32(length), count: u32(count), first_slot: u32(rng.below(600 - count)) }

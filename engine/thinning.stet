@@ -7,7 +7,7 @@
 
 part proofs/thinning
 
-import ./cover { Cover, covers }
+import ./cover { Cover, Patience, covers }
 import ./left_breaks { LeftBreaks }
 import ./queries { Measure, Query }
 import ./repeats
@@ -66,7 +66,13 @@ pub fn best(
     }
   }
 
-  patience = if query.measure is :longest { some(64 * tuning.block) } else { none }
+  // Only when the longest go first can reading be wasted, as cover.stet explains.
+  patience: Patience = if query.measure is :longest {
+    :steps_left(64 * tuning.block)
+  } else {
+    :endless
+  }
+
   var kept = List<Row>(), cover = Cover(order.size, patience), last: Row? = none
   var sample = Sample(common, breaks, counts, query, tuning), batch_size: Size = 2 * tuning.batch()
   while kept.size < query.limit {
