@@ -218,7 +218,7 @@ fn Index.best(self, asked: Query) -> List<Repeat> {
   counted = if query.needs_documents() {
     Tally(@corpus, @order, @common, query.min_length, @tuning)
   } else {
-    Tally.skipped()
+    Tally.not_counted
   }
 
   lettering = if query.min_letters > 0 { Letters(@corpus.text, @tuning) } else { Letters.skipped() }
@@ -327,6 +327,8 @@ pub fn Index.document_counts(self, listed: [Repeat]) -> List<Size> {
     }
   }
 
+  // A tally takes a pass over every slot, and 4 bytes for each. Reading the occurrences is cheaper
+  // until they outnumber the slots, which repeats that hold each other can do many times over.
   if listed.sum(repeat => repeat.count) <= @order.size {
     return parallel.map(listed, repeat => @document_count(repeat))
   }

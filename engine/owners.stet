@@ -4,21 +4,23 @@
 part proofs/owners
 
 import ./corpus { Corpus }
-import ./tuning { Tuning }
+import ./tuning { Tuning, prefetch_distance }
 
-// If the documents have this many bytes on average, the corpus is quicker than the table.
-const large_document = 512
+// Each document that has any bytes has a number of its own below `count`.
+pub type Owners { pub readonly corpus: read Corpus, lookup: Lookup, pub readonly count: Size }
 
-// Each document that has any bytes has a number of its own below `count`. With a table, that's how
-// many documents have their last byte before its first.
-pub type Owners { pub readonly corpus: read Corpus, table: List<Stretch>, pub readonly count: Size }
+// In a table, a document's number is how many have their last byte before its first.
+type Lookup = in_corpus | in_table(List<Stretch>)
 
 // `lasts` has a bit for each of 32 positions, which is set at the last byte of a document.
 data Stretch { first_owner: u32, lasts: u32 }
 
 pub spec fn Owners.of(self, position: Int) -> Int {
   if not (0 <= position < @corpus.text.size) { return -1 }
-  if @table.size == 0 { @corpus.document_at(position) } else { owner_in(@table, position) }
+  match @lookup {
+    :in_corpus => @corpus.document_at(position)
+    :in_table(table) => owner_in(table, position)
+  }
 }
 
 // Two positions have the same owner just if they're in the same document.
@@ -33,8 +35,9 @@ pub spec fn Owners.is_right(self) -> Bool {
 pub fn Owners.new(corpus: Corpus, tuning: Tuning) -> Owners {
   claim identical(result.corpus, corpus) and result.is_right()
 
-  if corpus.document_count() <= corpus.text.size / min(tuning.block, large_document) {
-    return Owners { corpus, table: [], count: corpus.document_count() }
+  // Where the documents are large on average, the corpus is quicker than a table.
+  if corpus.document_count() <= corpus.text.size / tuning.large_document() {
+    return Owners { corpus, lookup: :in_corpus, count: corpus.document_count() }
   }
 
   var table = List.filled(corpus.text.size.ceil_div(32), Stretch { first_owner: 0, lasts: 0 })
@@ -62,19 +65,31 @@ pub fn Owners.new(corpus: Corpus, tuning: Tuning) -> Owners {
     owners_rise_with_documents(corpus, table, min(a, b), max(a, b))
   }
 
-  Owners { corpus, table, count }
+  Owners { corpus, lookup: :in_table(table), count }
 }
-
-pub inline fn Owners.has_table(self) -> Bool { not @table.is_empty() }
 
 // Returns the number of the document that holds a position.
 pub inline fn Owners.at(self, position: Size) -> Size {
   require position < @corpus.text.size
   claim result == @of(position)
 
-  if not @has_table() { return @corpus.document_at(position) }
-  stretch = @table[position / 32]
-  Int(stretch.first_owner) + (stretch.lasts & ~(u32.max_value() <<% (position % 32))).count_ones()
+  match @lookup {
+    :in_corpus => @corpus.document_at(position)
+    :in_table(table) => {
+      stretch = table[position / 32]
+      Int(stretch.first_owner)
+        + (stretch.lasts & ~(u32.max_value() <<% (position % 32))).count_ones()
+    }
+  }
 }
 
-pub inline fn Owners.prefetch(self, position: Size) { @table.prefetch(position / 32) }
+// Helps a loop that has got to `slot`, and that reads `by_owner` at each suffix's owner. It asks
+// for a later slot's stretch, and then for the entry of one whose stretch has had time to arrive.
+// With large documents there are few owners, and looking one up twice would cost more than it
+// saved.
+pub inline fn Owners.prefetch_ahead(self, order: [u32], slot: Size, by_owner: [u32]) {
+  if @lookup is :in_table(table) and slot + prefetch_distance < order.size {
+    table.prefetch(order[slot + prefetch_distance] / 32)
+    by_owner.prefetch(@at(order[slot + prefetch_distance / 2]))
+  }
+}

@@ -12,7 +12,7 @@ import sorted/numbers
 import ./corpus { Corpus }
 import ./owners { Owners }
 import ./rows { Row }
-import ./tuning { Tuning, prefetch_distance }
+import ./tuning { Tuning }
 
 const max_parts = 64
 
@@ -73,11 +73,18 @@ pub spec fn is_span(common: [u32], row: Row) -> Bool {
     and every slot in row.first_slot + 1..row.end() { common[slot] >= row.length }
 }
 
-// `totals` has a running total of the charges, which starts again in each thread's part.
-pub type Tally { totals: List<u32> }
+pub type Tally =
+  // The query has no use for documents, so every row is given one and they all tie.
+  | not_counted
+  | one_document
+  // A running total of the charges, which starts again in each thread's part.
+  | charged(List<u32>)
 
 pub spec fn Tally.of(self, first: Int, end: Int) -> u32 {
-  if @totals.size == 0 { 1 } else { u32.of(uncharged(@totals, first, end)) else 0 }
+  match self {
+    :not_counted | :one_document => 1
+    :charged(totals) => u32.of(uncharged(totals, first, end)) else 0
+  }
 }
 
 pub spec fn Tally.is_right(
@@ -94,13 +101,6 @@ pub spec fn Tally.is_right(
   }
 }
 
-// Returns a tally that takes no time or memory, and gives each row one document.
-pub fn Tally.skipped() -> Tally {
-  claim every row: Row { result.of(row.first_slot, row.end()) == 1 }
-
-  Tally { totals: [] }
-}
-
 // Makes a tally for the rows of at least `min_length` bytes.
 pub fn Tally.new(
   corpus: Corpus,
@@ -114,7 +114,7 @@ pub fn Tally.new(
     result.is_right(corpus, order, common, min_length)
   }
 
-  if corpus.document_count() == 1 { return Tally.skipped() }
+  if corpus.document_count() == 1 { return :one_document }
 
   // Each part needs room for every document, so with very many there are fewer parts.
   owners = Owners(corpus, tuning)
@@ -129,7 +129,7 @@ pub fn Tally.new(
     add_up_charges(owners, order, common, min_length, bounds[part], edit charges)
   })
 
-  Tally { totals }
+  :charged(totals)
 }
 
 // Returns how many documents the row in `first..end` has.
@@ -137,7 +137,10 @@ pub inline fn Tally.documents_in(self, first: Size, end: Size) -> u32 {
   require first < end
   claim result == @of(first, end)
 
-  if @totals.is_empty() { 1 } else { u32(end - first - (@totals[end - 1] - @totals[first])) }
+  match self {
+    :not_counted | :one_document => 1
+    :charged(totals) => u32(end - first - (totals[end - 1] - totals[first]))
+  }
 }
 
 // Returns where each part starts, and then where the last one ends.
@@ -209,11 +212,7 @@ simd fn charge(
     push_low(common, start, slot, edit lows)
     if not is_in_a_row(common, slot, min_length) { continue }
 
-    if owners.has_table() and slot + prefetch_distance < order.size {
-      owners.prefetch(order[slot + prefetch_distance])
-      seen_until.prefetch(owners.at(order[slot + prefetch_distance / 2]))
-    }
-
+    owners.prefetch_ahead(order, slot, seen_until)
     from = replace(edit seen_until[owners.at(order[slot])], u32(slot + 1))
     spec var low = slot
     if from > 0 {

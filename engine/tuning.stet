@@ -19,6 +19,10 @@ pub fn Tuning.batch(self) -> Portion { @block.ceil_div(32) }
 // Whether all threads share a group of this size.
 pub fn Tuning.is_enormous(self, group_size: Size) -> Bool { group_size > 4 * @block }
 
+// How many bytes a large document has. That's 512 in any real run. It shrinks with a test's tiny
+// block, so that short documents can be large too.
+pub fn Tuning.large_document(self) -> Portion { min(@block, 512) }
+
 // Whether a split has done enough for a piece whose keys differ. Only in a test can a thousandth of
 // the whole be enormous.
 pub spec fn Tuning.is_cut_down(self, piece_size: Size, whole_size: Size) -> Bool {
