@@ -182,36 +182,58 @@ pub fn Bundled.new(take sorted: Sorted, ranks: [u32], tuning: Tuning) -> Bundled
 
 // Gives each follower its leader's order.
 pub fn Bundled.unpack(take self, tuning: Tuning) -> Sorted {
-  fill_followers(edit @order, @marks, none, tuning)
+  rewrite_parts(edit @order, @marks, tuning, (order, part) => with_positions(order, @marks, part))
   Sorted { order: take @order, marks: take @marks }
 }
 
 // Gives each follower its shared lengths, from those of its leader.
 pub fn Bundled.spread_lengths(self, edit common: [u32], tuning: Tuning) {
-  fill_followers(edit common, @marks, @order[..], tuning)
+  rewrite_parts(edit common, @marks, tuning, (lengths, part) => with_lengths(lengths, self, part))
 }
 
-// `table` is the shared lengths if `order` is given, and otherwise the order itself. Threads can't
-// read a table that others are writing, so they fill in copies of their parts, a wave at a time.
-fn fill_followers(edit table: [u32], all_marks: [u8], order: [u32]?, tuning: Tuning) {
+// Replaces each part of a table with what `rewritten` returns for it, unless that's none. Threads
+// can't read a table that others are writing, so they make copies of their parts, a wave at a time.
+fn rewrite_parts(
+  edit table: [u32],
+  all_marks: [u8],
+  tuning: Tuning,
+  rewritten: pure fn([u32], Span) -> List<u32>?,
+) {
   bounds = marks.bounds_between_groups(all_marks, tuning.batch())
   for first in 0..bounds.size - 1 by scatter.wave_size {
     wave = bounds[first..].first_items(scatter.wave_size + 1)
-    filled = parallel.filled_by(wave.size - 1, at => {
-      filled_part(table, all_marks, order, Span(wave[at], wave[at + 1]))
-    })
-
+    filled = parallel.filled_by(wave.size - 1, at => rewritten(table, Span(wave[at], wave[at + 1])))
     parallel.parts(edit table, wave, (at, edit part) => {
       if filled[at] is some(values) { part.copy_from(values) }
     })
   }
 }
 
-// Returns none if the part has no followers.
-simd fn filled_part(table: [u32], all_marks: [u8], order: [u32]?, part: Span) -> List<u32>? {
+// A follower's suffixes start `distance` bytes before its leader's.
+simd fn with_positions(order: [u32], all_marks: [u8], part: Span) -> List<u32>? {
+  with_followers(order, order, all_marks, part, (leader, distance, edit follower) => {
+    for k in 0..leader.size { follower[k] = leader[k] - distance }
+  })
+}
+
+// They share `distance` bytes more. The first one's neighbor is outside the group, so it's left.
+simd fn with_lengths(common: [u32], bundled: Bundled, part: Span) -> List<u32>? {
+  with_followers(common, bundled.order, bundled.marks, part, (leader, distance, edit follower) => {
+    for k in 1..leader.size { follower[k] = leader[k] + distance }
+  })
+}
+
+// Returns a copy of part of a table, in which `fill` has made each follower's entries from its
+// leader's, or none if the part has no followers. `links` is the order of a Bundled.
+inline fn with_followers(
+  table: [u32],
+  links: [u32],
+  all_marks: [u8],
+  part: Span,
+  fill: fn([u32], u32, edit [u32]),
+) -> List<u32>? {
   followers = marks.groups_in(all_marks, part, marks.is_follower)
   if followers.is_empty() { return none }
-  links = order else table
   var values = copy table[part.start..part.end]
   for at, group in followers {
     if followers.get(at + groups_ahead) is some(ahead) {
@@ -220,13 +242,8 @@ simd fn filled_part(table: [u32], all_marks: [u8], order: [u32]?, part: Span) ->
     }
 
     distance = marks.distance_of(all_marks[group.start + 1])
-    from = table[links[group.start]..][..group.size()]
-    edit to = values[group.start - part.start..][..from.size]
-    if order is none {
-      for k in 0..from.size { to[k] = from[k] - distance }
-    } else {
-      for k in 1..from.size { to[k] = from[k] + distance }
-    }
+    leader = table[links[group.start]..][..group.size()]
+    fill(leader, distance, edit values[group.start - part.start..][..leader.size])
   }
 
   values
