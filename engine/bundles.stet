@@ -106,6 +106,8 @@ simd fn describe_groups(sorted: Sorted, block: Span) -> List<Write> {
 // Returns a bit for each position of a row whose group follows the next position's. If the next
 // group isn't mixed, then the positions just before its members are all in one group, and if the
 // sizes are equal, they're the whole of it. No bundle goes past the end of a row.
+//
+// This can't use `bits_where`, since each bit compares two neighbors.
 simd fn followers_in(described: [u32]) -> u64 {
   claim every k in 0..64 {
     has_bit(result, k)

@@ -1,5 +1,6 @@
 // Records where the byte before a suffix differs from the byte before its neighbor.
 
+import ./bit_words { bits_where }
 import ./edges { Edges }
 import ./first_round { Sorted }
 import ./marks { left_break }
@@ -35,9 +36,9 @@ simd fn fill(edges: Edges, sorted: Sorted, start: Size, edit words: [u64]) {
   var stale = List<u32>()
   for at, edit word in words {
     first = start + 64 * at
-    word = marks.bits_where(sorted.marks, first, mark => mark >= left_break)
-    mixed = marks.bits_where(sorted.marks, first, marks.is_mixed)
-      | marks.bits_where(sorted.marks, first + 1, marks.is_mixed)
+    word = bits_where(sorted.marks, first, mark => mark >= left_break)
+    mixed = bits_where(sorted.marks, first, marks.is_mixed)
+      | bits_where(sorted.marks, first + 1, marks.is_mixed)
     after_mixed = (mixed <<% 1) | u64(first > 0 and marks.is_mixed(sorted.marks[first - 1]))
     unsure = (mixed | after_mixed) & ~u64(first == 0)
     word &= ~unsure

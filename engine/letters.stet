@@ -3,7 +3,7 @@
 
 part proofs/letters
 
-import masks
+import ./bit_words { bits_where }
 import ./rules
 import ./tuning { Tuning }
 
@@ -72,17 +72,7 @@ inline fn ones_below(word: u64, bit: Int) -> Int {
 simd fn fill(text: [u8], first_word: Size, edit words: [u64]) {
   claim every at, word in words { has_letters(text, 64 * (first_word + at), word) }
 
-  for at, edit word in words { word = letters_from(text, 64 * (first_word + at)) }
-}
-
-inline fn letters_from(text: [u8], start: Size) -> u64 {
-  claim has_letters(text, start, result)
-
-  rest = text[start..]
-  if rest.size >= 64 { return masks.bitmask_x64(k => is_letter(rest[k])) }
-  var bits: u64 = 0
-  for k, byte in rest { bits |= u64(is_letter(byte)) << k }
-  bits
+  for at, edit word in words { word = bits_where(text, 64 * (first_word + at), is_letter) }
 }
 
 inline fn is_letter(byte: u8) -> Bool {

@@ -6,8 +6,8 @@
 // has a left break if the group is mixed, which means that no one byte comes before all its
 // members.
 
-import masks
 import parallel
+import ./bit_words { bits_where }
 import ./corpus { Corpus }
 import ./prefixes
 import ./rules
@@ -53,20 +53,6 @@ pub proof fn roles_read_back(width: Int, distance: Int, mixed: u8) {
   claim is_tied(follower) and is_follower(follower) and not is_leader(follower)
   claim width_of(leader) == width and distance_of(follower) == distance
   claim is_mixed(leader) == (mixed != 0) and is_mixed(follower) == (mixed != 0)
-}
-
-// Returns a bit for each of the 64 slots from `start` on, which is set if its mark passes the test.
-pub inline fn bits_where(marks: [u8], start: Size, passes: pure fn(u8) -> Bool) -> u64 {
-  claim start <= marks.size
-  claim every k in 0..64 {
-    has_bit(result, k) == (start + k < marks.size and passes(marks[start + k]))
-  }
-
-  rest = marks[start..]
-  if rest.size >= 64 { return masks.bitmask_x64(k => passes(rest[k])) }
-  var bits: u64 = 0
-  for k, mark in rest { bits |= u64(passes(mark)) << k }
-  bits
 }
 
 // Returns the groups that start in a block, however far they run, and whose tied slots pass the

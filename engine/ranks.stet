@@ -1,6 +1,7 @@
 // Builds the table of each position's rank, from what the first round found.
 
 import ./batches { Agenda, Group }
+import ./bit_words { bits_where }
 import ./first_round { Sorted }
 import ./marks
 import ./scatter { Mail, Write }
@@ -25,14 +26,9 @@ simd fn untied(sorted: Sorted, block: Span) -> List<Write> {
   var writes = List<Write>()
   writes.reserve(block.size())
   for first in Int(block.start)..Int(block.end) by 64 {
-    slots.each_set(
-      ~marks.bits_where(sorted.marks, first, marks.is_tied),
-      first,
-      block.end,
-      slot => {
-        writes.push(Write { position: sorted.order[slot], value: u32(slot) })
-      },
-    )
+    slots.each_set(~bits_where(sorted.marks, first, marks.is_tied), first, block.end, slot => {
+      writes.push(Write { position: sorted.order[slot], value: u32(slot) })
+    })
   }
 
   writes

@@ -8,6 +8,7 @@ part proofs/repeats
 
 import masks
 import parallel
+import ./bit_words { bits_where }
 import ./left_breaks { LeftBreaks }
 import ./queries { Query }
 import ./ranking
@@ -157,11 +158,7 @@ inline fn candidates_from(common: [u32], breaks: LeftBreaks, from: Size, length:
 inline fn reaching(common: [u32], word: Size, length: u32) -> u64 {
   claim every k in 0..64 { has_bit(result, k) == reaches(common, 64 * word + k, length) }
 
-  rest = common[64 * word..]
-  if rest.size >= 64 { return masks.bitmask_x64(k => rest[k] >= length) }
-  var bits: u64 = 0
-  for k, shared_length in rest { bits |= u64(shared_length >= length) << k }
-  bits
+  bits_where(common, 64 * word, shared_length => shared_length >= length)
 }
 
 // Returns the first slot from `from` on that shares less than `length` bytes, or else the end.
