@@ -16,3 +16,20 @@ pub inline fn bits_where<T: Plain>(items: [T], start: Size, passes: pure fn(T) -
   for k, item in rest { bits |= u64(passes(item)) << k }
   bits
 }
+
+// How many of a word's first `size` bits are set.
+pub spec fn ones_in(word: u64, size: Int) -> Int {
+  if 0 <= size < 64 { (word & ~(u64.max_value() <<% size)).count_ones() } else { word.count_ones() }
+}
+
+pub inline fn ones_below(word: u64, bit: Int) -> Int {
+  require 0 <= bit < 64
+  claim result == ones_in(word, bit)
+
+  (word & ~(u64.max_value() <<% bit)).count_ones()
+}
+
+pub proof fn one_more_bit(word: u64, bit: Int) {
+  require 0 <= bit < 64
+  claim ones_in(word, bit + 1) == ones_in(word, bit) + Int(has_bit(word, bit))
+}

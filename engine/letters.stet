@@ -3,12 +3,15 @@
 
 part proofs/letters
 
-import ./bit_words { bits_where }
+import ./bit_words { bits_where, ones_below, ones_in }
 import ./rules
 import ./tuning { Tuning }
 
 // Each word has a bit for each of 64 positions, which is set at a letter. `totals` has how many
 // letters come before each word. There's a word for the end of the text too.
+//
+// `Owners` keeps bits and totals as well, but with a total for every 32 bits. That layout would
+// take a third more memory here, and twice as many steps to add up.
 pub type Letters { words: List<u64>, totals: List<u32> }
 
 pub spec fn Letters.of(self, start: Int, length: Int) -> Int {
@@ -60,13 +63,6 @@ inline fn Letters.before(self, position: Size) -> Int {
   claim result == @total_at(position)
 
   @totals[position / 64] + ones_below(@words[position / 64], position % 64)
-}
-
-inline fn ones_below(word: u64, bit: Int) -> Int {
-  require 0 <= bit < 64
-  claim result == ones_in(word, bit)
-
-  (word & ~(u64.max_value() <<% bit)).count_ones()
 }
 
 simd fn fill(text: [u8], first_word: Size, edit words: [u64]) {

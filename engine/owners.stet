@@ -3,6 +3,7 @@
 
 part proofs/owners
 
+import ./bit_words { ones_below, ones_in }
 import ./corpus { Corpus }
 import ./tuning { Tuning, prefetch_distance }
 
@@ -13,6 +14,9 @@ pub type Owners { pub readonly corpus: read Corpus, lookup: Lookup, pub readonly
 type Lookup = in_corpus | in_table(List<Stretch>)
 
 // `lasts` has a bit for each of 32 positions, which is set at the last byte of a document.
+//
+// `Letters` keeps its bits and its totals in two lists. Here they have to stay side by side, since
+// a tally looks up every slot at random, and a second list would double its misses of the cache.
 data Stretch { first_owner: u32, lasts: u32 }
 
 pub spec fn Owners.of(self, position: Int) -> Int {
@@ -77,8 +81,7 @@ pub inline fn Owners.at(self, position: Size) -> Size {
     :in_corpus => @corpus.document_at(position)
     :in_table(table) => {
       stretch = table[position / 32]
-      Int(stretch.first_owner)
-        + (stretch.lasts & ~(u32.max_value() <<% (position % 32))).count_ones()
+      stretch.first_owner + ones_below(stretch.lasts, position % 32)
     }
   }
 }

@@ -9,11 +9,6 @@ spec fn has_letters(text: [u8], start: Int, word: u64) -> Bool {
   }
 }
 
-// How many of a word's first `size` bits are set.
-spec fn ones_in(word: u64, size: Int) -> Int {
-  if 0 <= size < 64 { (word & ~(u64.max_value() <<% size)).count_ones() } else { word.count_ones() }
-}
-
 spec fn Letters.total_at(self, position: Int) -> Int {
   at = position / 64
   if position >= 0 and at < @totals.size and at < @words.size {
@@ -21,11 +16,6 @@ spec fn Letters.total_at(self, position: Int) -> Int {
   } else {
     0
   }
-}
-
-proof fn one_more_bit(word: u64, bit: Int) {
-  require 0 <= bit < 64
-  claim ones_in(word, bit + 1) == ones_in(word, bit) + Int(has_bit(word, bit))
 }
 
 proof fn part_of_a_word(text: [u8], start: Int, word: u64, size: Int) {
@@ -36,7 +26,7 @@ proof fn part_of_a_word(text: [u8], start: Int, word: u64, size: Int) {
 
   if size > 0 {
     part_of_a_word(text, start, word, size - 1)
-    one_more_bit(word, size - 1)
+    bit_words.one_more_bit(word, size - 1)
   }
 }
 

@@ -23,22 +23,12 @@ spec fn has_totals(table: [Stretch], end: Int) -> Bool {
   }
 }
 
-// How many of a word's first `size` bits are set.
-spec fn ones_in(word: u32, size: Int) -> Int {
-  if 0 <= size < 32 { (word & ~(u32.max_value() <<% size)).count_ones() } else { word.count_ones() }
-}
-
 spec fn owner_in(table: [Stretch], position: Int) -> Int {
   if 0 <= position < 32 * table.size {
     table[position / 32].first_owner + ones_in(table[position / 32].lasts, position % 32)
   } else {
     -1
   }
-}
-
-proof fn one_more_bit(word: u32, bit: Int) {
-  require 0 <= bit < 32
-  claim ones_in(word, bit + 1) == ones_in(word, bit) + Int(has_bit(word, bit))
 }
 
 proof fn owners_rise_with_documents(corpus: Corpus, table: [Stretch], low: Int, high: Int) {
@@ -53,7 +43,7 @@ proof fn owners_rise_with_documents(corpus: Corpus, table: [Stretch], low: Int, 
 
   if low < high {
     owners_rise_with_documents(corpus, table, low, high - 1)
-    one_more_bit(table[(high - 1) / 32].lasts, (high - 1) % 32)
+    bit_words.one_more_bit(table[(high - 1) / 32].lasts, (high - 1) % 32)
     ends_here = is_last(corpus, corpus.document_count(), high - 1)
     prove has_bit(table[(high - 1) / 32].lasts, (high - 1) % 32) == ends_here
   }
