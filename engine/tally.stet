@@ -137,10 +137,8 @@ pub inline fn Tally.documents_in(self, first: Size, end: Size) -> u32 {
   require first < end
   claim result == @of(first, end)
 
-  match self {
-    :not_counted | :one_document => 1
-    :charged(totals) => u32(end - first - (totals[end - 1] - totals[first]))
-  }
+  :charged(totals) = self else return 1
+  u32(end - first - (totals[end - 1] - totals[first]))
 }
 
 // Returns where each part starts, and then where the last one ends.
