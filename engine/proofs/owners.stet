@@ -31,6 +31,15 @@ spec fn owner_in(table: [Stretch], position: Int) -> Int {
   }
 }
 
+// `ones_in` takes a word of 64 bits, and a stretch has the lower half of one.
+proof fn one_more_in_a_stretch(lasts: u32, bit: Int) {
+  require 0 <= bit < 32
+  claim ones_in(lasts, bit + 1) == ones_in(lasts, bit) + Int(has_bit(lasts, bit))
+  claim ones_in(lasts, 32) == lasts.count_ones()
+
+  bit_words.one_more_bit(lasts, bit)
+}
+
 proof fn owners_rise_with_documents(corpus: Corpus, table: [Stretch], low: Int, high: Int) {
   require has_lasts(corpus, corpus.document_count(), table), has_totals(table, table.size)
   require 0 <= low <= high < corpus.text.size
@@ -43,7 +52,7 @@ proof fn owners_rise_with_documents(corpus: Corpus, table: [Stretch], low: Int, 
 
   if low < high {
     owners_rise_with_documents(corpus, table, low, high - 1)
-    bit_words.one_more_bit(table[(high - 1) / 32].lasts, (high - 1) % 32)
+    one_more_in_a_stretch(table[(high - 1) / 32].lasts, (high - 1) % 32)
     ends_here = is_last(corpus, corpus.document_count(), high - 1)
     prove has_bit(table[(high - 1) / 32].lasts, (high - 1) % 32) == ends_here
   }
