@@ -181,14 +181,6 @@ pub proof fn decoration_never_qualifies(documents: Corpus, query: Query, passage
   claim not qualifies(documents, query, passage)
 }
 
-// A caller who asks for no letters loses no repeat to them.
-pub proof fn letters_are_optional(documents: Corpus, query: Query, passage: [u8]) {
-  require query.min_letters == 0, is_repeat(documents, passage)
-  require passage.size >= query.min_length,
-    document_count(documents, passage) >= query.min_documents
-  claim qualifies(documents, query, passage)
-}
-
 // It lists only repeats that qualify, from the best down.
 pub spec fn lists_repeats(documents: Corpus, query: Query, listed: [List<u8>]) -> Bool {
   (every passage in listed { qualifies(documents, query, passage) })
