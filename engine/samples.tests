@@ -14,6 +14,14 @@ pub table Letter | byte: u8 {
   highest        | 255
 }
 
+// These are short enough for a slow model to count every passage.
+pub type ShortTexts = List<ShortText> where it.size <= 6
+pub type ShortText = List<Letter> where it.size <= 50
+
+pub fn bytes_of(texts: ShortTexts) -> List<List<u8>> {
+  texts.map(text => text.map(letter => letter.byte))
+}
+
 // A document is made of repeated phrases, so that its repeats are longer than a prefix key.
 pub data Phrase { letters: List<Letter>, times: Int } where letters.size <= 4, 1 <= times <= 24
 pub type Document = List<Phrase> where it.size <= 3

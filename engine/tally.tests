@@ -1,8 +1,6 @@
 import ./plain
-import ./samples { Letter, TinyTuning }
+import ./samples { ShortTexts, TinyTuning }
 
-type ShortText = List<Letter> where it.size <= 20
-type ShortTexts = List<ShortText> where it.size <= 6
 type MinLength = Int where 1 <= it <= 4
 
 fn expect_plain_counts(texts: [List<u8>], min_length: Size, tuning: Tuning) {
@@ -22,8 +20,7 @@ test "both ways agree with listing each repeat's documents" (
   min_length: MinLength,
   tiny: TinyTuning,
 ) {
-  bytes = texts.map(text => text.map(letter => letter.byte))
-  expect_plain_counts(bytes, min_length, tiny.tuning())
+  expect_plain_counts(samples.bytes_of(texts), min_length, tiny.tuning())
 }
 
 test "both ways agree with listing each repeat's documents in repetitive text" {
