@@ -292,7 +292,7 @@ test "a repeat with too few letters keeps no other out" {
     == ["ab-- x2"]
 }
 
-test "the distinct report in README.md" {
+test "a distinct report on source lists a licence once, and indentation once" {
   index = index_of([
     "// MIT licence\n      one()",
     "// MIT licence\n        two()",
