@@ -197,7 +197,6 @@ simd fn write_dense(
     while left != 0 {
       invariant 0 <= passed <= 64
         and every k in 0..64 { has_bit(left, k) == (k >= passed and has_bit(word, k)) }
-      invariant cursor.is_in(corpus) and cursor.start <= first + 64 * at + passed
       invariant 0 <= done <= places.size
         and are_at(corpus, places[..done], among(positions, first, first + 64 * at + passed))
 

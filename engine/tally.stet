@@ -122,8 +122,6 @@ pub fn Tally.new(
   bounds = cut_between_rows(common, min_length, part_size)
   var totals = List.filled(order.size, u32(0))
   parallel.parts(edit totals, bounds, (part, edit charges) => {
-    invariant totals.size == order.size
-      and every slot in bounds[part]..totals.size { totals[slot] == 0 }
     invariant has_totals(corpus, order, common, min_length, 0, bounds[part], totals)
 
     add_up_charges(owners, order, common, min_length, bounds[part], edit charges)

@@ -76,6 +76,7 @@ pub fn best(
   var kept = List<Row>(), cover = Cover(order.size, patience), last: Row? = none
   var sample = Sample(common, breaks, counts, query, tuning), batch_size: Size = 2 * tuning.batch()
   while kept.size < query.limit {
+    // Each batch takes up the ranking just where the last one left it.
     invariant has_gone_down_to(order, common, breaks, counts, query, kept, last)
 
     until = sample.advance(order, cover, query.measure, last, batch_size / 2)

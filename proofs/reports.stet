@@ -130,13 +130,10 @@ proof fn left_end(index: Index, passage: [u8], first: Int, end: Int) {
   }
 
   if every slot in first + 1..end { not index.left_breaks.is_set(slot) } {
-    prove not index.left_breaks.is_set(first + 1)
     byte: u8 = rules.byte_before(index.corpus, index.order[first]) else 0
     prove every slot in first..end { rules.byte_before(index.corpus, index.order[slot]) == byte }
     prove every slot in first..end {
       rules.occurs_at(index.corpus, [byte] + passage, index.order[slot] - 1)
-    } by {
-      lengthened_left(index.corpus, passage, byte, index.order[slot])
     }
 
     prove not rules.loses_left(index.corpus, passage, byte)
@@ -261,6 +258,8 @@ proof fn counts_the_letters(index: Index, counts: Counts, query: Query, row: Row
     // Any occurrence has the passage's letters, so the first in the row will do.
     position = index.order[row.first_slot]
     prove passage == index.corpus.text[position..position + row.length]
+
+    // The difference of two running totals is the count between them.
     letters.counts_a_stretch(counts.letters, index.corpus.text, position, row.length)
   }
 }

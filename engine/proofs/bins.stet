@@ -34,19 +34,9 @@ proof fn bin_ends_at_next(keys: [Int], bin: Int) {
   claim next_in(keys, bin, keys.size) == start_of(keys, bin + 1)
 }
 
-proof fn counts_grow(keys: [Int], bin: Int, done: Int, later: Int) {
-  require 0 <= done <= later <= keys.size
-  decreases later
-  claim 0 <= count_in(keys, bin, done) <= count_in(keys, bin, later)
-
-  if later > 0 { counts_grow(keys, bin, min(done, later - 1), later - 1) }
-}
-
 proof fn slot_is_in_bin(keys: [Int], at: Int) {
   require 0 <= at < keys.size
   claim start_of(keys, keys[at]) <= slot_of(keys, at) < start_of(keys, keys[at] + 1)
-
-  counts_grow(keys, keys[at], at + 1, keys.size)
 }
 
 proof fn starts_grow(keys: [Int], bin: Int, later: Int) {

@@ -2,19 +2,12 @@
 
 part of doubling
 
-proof fn suffix_further_on(corpus: Corpus, position: Int, depth: Int) {
-  require 0 <= depth < rules.suffix(corpus, position).size
-  claim 0 <= position and position + depth < corpus.text.size
-  claim rules.suffix(corpus, position + depth) == rules.suffix(corpus, position)[depth..]
-}
-
 proof fn the_rest_decides(corpus: Corpus, a: Int, b: Int, depth: Int) {
   require are_tied(corpus, a, b, depth)
   claim 0 <= a + depth < corpus.text.size and 0 <= b + depth < corpus.text.size
   claim rules.sorts_before(corpus, a, b) == rules.sorts_before(corpus, a + depth, b + depth)
   claim if are_tied(corpus, a + depth, b + depth, depth) { are_tied(corpus, a, b, 2 * depth) }
 
-  suffix_further_on(corpus, b, depth)
   less_past(rules.suffix(corpus, a), rules.suffix(corpus, b), depth)
 }
 

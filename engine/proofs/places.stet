@@ -37,14 +37,6 @@ proof fn among_adds_up(positions: [u32], from: Int, middle: Int, to: Int) {
   if middle < to { among_adds_up(positions, from, middle, to - 1) }
 }
 
-proof fn among_skips(positions: [u32], from: Int, middle: Int, to: Int) {
-  require middle <= to, every position in middle..to { not lists(positions, position) }
-  decreases to - middle
-  claim among(positions, from, to) == among(positions, from, middle)
-
-  if middle < to { among_skips(positions, from, middle, to - 1) }
-}
-
 proof fn among_same(a: [u32], b: [u32], from: Int, to: Int) {
   require every position in from..to { lists(a, position) == lists(b, position) }
   decreases to - from
@@ -65,8 +57,6 @@ proof fn skips_clear_bits(
   require every bit in from..to { not has_bit(words[word], bit) }
   claim among(positions, first, first + 64 * word + to)
     == among(positions, first, first + 64 * word + from)
-
-  among_skips(positions, first, first + 64 * word + from, first + 64 * word + to)
 }
 
 proof fn rising_are_among(rising: [u32], from: Int, to: Int) {

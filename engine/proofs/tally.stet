@@ -19,8 +19,6 @@ proof fn one_more(corpus: Corpus, positions: [u32], first: Int, at: Int, documen
 proof fn order_is_ignored(corpus: Corpus, a: [u32], b: [u32]) {
   require is_permutation(a, b)
   claim documents_of(corpus, a) == documents_of(corpus, b)
-
-  permutation_has_same_items(a, b)
 }
 
 spec fn sum_of(charges: [u32], from: Int, to: Int) -> Int {
